@@ -1,0 +1,22 @@
+test "each surge is gone before the next one, and within its own week" (seed: u32) {
+  surges = plan(seed).surges
+  for i in 1..surges.size { expect surges[i - 1].gone_at() <= surges[i].from }
+  for surge in surges {
+    expect surge.from / calendar.week == surge.gone_at() / calendar.week
+  }
+}
+
+test "no bad water comes until the keeper has had some hours to settle in" (seed: u32) {
+  for surge in plan(seed).surges {
+    if surge.water.is_bad { expect surge.from >= calendar.arrival + 7 * hour }
+  }
+}
+
+test "every season brings the same amount of trouble" (seed: u32) {
+  river = plan(seed)
+  expect river.surges.count(surge => surge.water == :muddy) == 9
+  expect river.surges.count(surge => surge.water == :tainted) == 6
+  expect river.trucks.size == 14 * 3 + 14 * 5
+}
+
+expect plan(1) == plan(1) and plan(1) != plan(2)
