@@ -1,0 +1,125 @@
+// One clam, and how it decides whether to be open. It knows nothing of the others, or of the alarm.
+import ./calendar { Tick, day, hour }
+import ./quirk { Quirk }
+import ./river { Water }
+
+pub const full_level = 1000
+pub const low_level = 200
+pub const sated_level = 700
+
+// The energy that a tick of rest gives back. One shift a day makes up for the other three.
+const recovery = 10
+
+// A hungry clam goes on feeding for this much longer before it shuts for the water.
+const hunger_delay = hour
+
+pub type Level = Int where 0 <= it <= full_level
+
+// How far a shell is open, in percent.
+pub type Gape = Int where 30 <= it <= 100
+
+pub table Reason | label: Str {
+  water          | "tasting the water"
+  startled       | "startled"
+  full           | "full"
+  sleepy         | "asleep"
+}
+
+pub type Shell = open(Gape) | shut(Reason)
+
+// All that a clam can sense in one tick.
+pub data Surroundings { tick: Tick, water: Water, is_shaking: Bool, is_resting: Bool }
+
+pub type Clam {
+  pub readonly quirk: Quirk,
+  // The time of day at which its nap begins, give or take 20 minutes.
+  pub readonly bedtime: Tick,
+  pub readonly food: Level,
+  pub readonly energy: Level = full_level,
+  pub readonly full_for: Size = 0,
+  pub readonly startled_for: Size = 0,
+  // How long it has been in water that it dislikes.
+  pub readonly bothered_for: Tick = 0,
+}
+
+pub fn Clam.new(quirk: Quirk, bedtime: Tick, food: Level) -> Clam { Clam { quirk, bedtime, food } }
+
+pub fn Clam.is_hungry(self) -> Bool { @food < low_level }
+
+pub fn Clam.is_tired(self) -> Bool { @energy < low_level }
+
+pub fn Clam.has_appetite(self) -> Bool { @food < sated_level }
+
+// A clam that has no appetite leaves the food.
+pub fn Clam.fed(self) -> Clam {
+  if not @has_appetite() { return self }
+  Clam { ..self, food: full_level, full_for: quirk.meal_length(@quirk) }
+}
+
+// Returns the clam as it is after one more tick, and what its shell did during that tick.
+pub fn Clam.live(self, around: Surroundings) -> (Clam, Shell) {
+  // A clam is never shut without a cause in its own body, or in what has reached it.
+  claim match result.1 {
+    :shut(:water) => around.water.is_bad or (around.water == :cloudy and @quirk == :fussy)
+    :shut(:startled) => around.is_shaking or @startled_for > 0
+    :shut(:full) => @full_for > 0
+    :shut(:sleepy) => @is_napping(around.tick) or @is_tired()
+    :open(_) => @full_for == 0 and not @is_napping(around.tick)
+  }
+
+  // Even a hungry stoic shuts after a little over two hours in a spill.
+  claim if around.water == :tainted and @bothered_for >= 2 * hour { result.1 == :shut(:water) }
+
+  var clam = self
+  clam.sense(around)
+  shell = clam.shell(around)
+  clam.age(around.is_resting)
+  (clam, shell)
+}
+
+fn Clam.sense(edit self, around: Surroundings) {
+  if around.is_shaking { @startled_for = quirk.fright_length(@quirk) }
+  is_bothered = quirk.patience(@quirk, around.water) is not none
+  @bothered_for = if is_bothered { min(@bothered_for + 1, calendar.season) } else { 0 }
+}
+
+fn Clam.shell(self, around: Surroundings) -> Shell {
+  if @has_had_enough_of(around.water) { return :shut(:water) }
+  if @full_for > 0 { return :shut(:full) }
+  if @is_napping(around.tick) or @is_nodding_off(around.tick) { return :shut(:sleepy) }
+  if @startled_for > 0 { return :shut(:startled) }
+  :open(@gape(around.tick))
+}
+
+fn Clam.age(edit self, is_resting: Bool) {
+  @full_for = max(@full_for - 1, 0)
+  @startled_for = max(@startled_for - 1, 0)
+  @food = max(@food - quirk.appetite(@quirk), 0)
+  @energy = if is_resting {
+    min(@energy + recovery, full_level)
+  } else {
+    max(@energy - quirk.strain(@quirk), 0)
+  }
+}
+
+fn Clam.has_had_enough_of(self, water: Water) -> Bool {
+  patience = quirk.patience(@quirk, water) else return false
+  @bothered_for >= patience + (if @is_hungry() { hunger_delay } else { 0 })
+}
+
+pub fn Clam.is_napping(self, tick: Tick) -> Bool {
+  drift = (tick / day * 3 + @bedtime) % 5 - 2
+  0 <= tick % day - (@bedtime + drift) < quirk.nap_length(@quirk)
+}
+
+// A tired clam sleeps for two hours in every three.
+fn Clam.is_nodding_off(self, tick: Tick) -> Bool {
+  @is_tired() and (tick + @bedtime) % (3 * hour) < 2 * hour
+}
+
+// An open shell sways and trembles as it pumps, and droops as its owner tires.
+fn Clam.gape(self, tick: Tick) -> Gape {
+  sway = ((tick + 5 * @bedtime) % 26 - 13).abs()
+  tremble = (tick + @bedtime) * (tick + 37) % 101 % 18
+  30 + @energy / 25 + sway + tremble
+}
