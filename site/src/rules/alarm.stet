@@ -1,0 +1,52 @@
+// The alarm. It has no state of its own, so it can't disagree with the pens or the rota.
+import ./calendar { Shift }
+import ./post { Post }
+import ./river { berth_count }
+
+pub const longest_wait = 9
+
+// How many clams have to agree.
+pub type Quorum = Int where 1 <= it <= berth_count
+
+// For how many ticks each of them has to stay shut.
+pub type Wait = Int where 1 <= it <= longest_wait
+
+pub data Dials { quorum: Quorum, wait: Wait }
+
+// The rule in the words of the pen: each of its last `wait` readings shows a shut shell.
+pub spec fn has_stayed_shut(post: Post, wait: Wait) -> Bool {
+  size = post.trace.size
+  size >= wait and every i in size - wait..size { post.trace[i].shell is :shut(_) }
+}
+
+// Whether this clam is one of those that the alarm is counting now.
+pub fn counts(post: Post, wait: Wait, shift: Shift) -> Bool {
+  claim result == (not post.rests_in(shift) and has_stayed_shut(post, wait))
+
+  not post.rests_in(shift) and post.shut_for() >= wait
+}
+
+pub fn is_sounding(posts: [Post], dials: Dials, shift: Shift) -> Bool {
+  claim result
+    == (posts.count(post => not post.rests_in(shift) and has_stayed_shut(post, dials.wait))
+      >= dials.quorum)
+
+  // However long the resting clams stay shut, they can't make up the numbers.
+  claim if result { on_duty(posts, shift) >= dials.quorum }
+
+  posts.count(post => counts(post, dials.wait, shift)) >= dials.quorum
+}
+
+pub fn on_duty(posts: [Post], shift: Shift) -> Size {
+  posts.count(post => not post.rests_in(shift))
+}
+
+// Put any other resting clams in the places of those that rest, and the alarm doesn't notice.
+pub proof fn ignores_resting_clams(posts: [Post], others: [Post], dials: Dials, shift: Shift) {
+  require posts.size == others.size
+  require every i, post in posts {
+    post == others[i] or (post.rests_in(shift) and others[i].rests_in(shift))
+  }
+
+  claim is_sounding(posts, dials, shift) == is_sounding(others, dials, shift)
+}

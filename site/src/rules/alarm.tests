@@ -1,0 +1,35 @@
+import ./clam { Clam }
+import ./post { Reading }
+
+// In a trace, "#" is a tick spent shut, and "." is one spent open.
+fn traced(line: Str, rests_at_night: Bool = false) -> Post {
+  trace = line.bytes.map(mark => Reading {
+    shell: if mark == '#' { :shut(:sleepy) } else { :open(50) },
+    is_resting: false,
+  })
+
+  Post { clam: Clam(:fussy, 72, 500), rota: [rests_at_night, false, false, false], trace }
+}
+
+const two_for_three = Dials { quorum: 2, wait: 3 }
+
+fn sounds_for(first: Str, second: Str) -> Bool {
+  is_sounding([traced(first), traced(second), traced("....")], two_for_three, :night)
+}
+
+test sounds_for {
+  ".###", ".###" => true
+  "####", ".###" => true
+  "####", "..##" => false
+  "####", "##.#" => false
+  "####", "###." => false
+  "####", "...." => false
+  "##", "##"     => false
+  "", ""         => false
+}
+
+test "a clam counts only outside its rest" {
+  posts = [traced("####"), traced("####", rests_at_night: true)]
+  expect not is_sounding(posts, two_for_three, :night) and on_duty(posts, :night) == 1
+  expect is_sounding(posts, two_for_three, :morning) and on_duty(posts, :morning) == 2
+}

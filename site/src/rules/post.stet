@@ -1,0 +1,67 @@
+// A post is one berth in the flume: its clam, the clam's rota, and what its pen has drawn.
+import ./calendar { Shift, Tick }
+import ./clam { Clam, Shell, Surroundings }
+import ./river { Water }
+
+// What the pen drew in one tick.
+pub data Reading { shell: Shell, is_resting: Bool }
+
+pub fn Reading.is_shut(self) -> Bool { @shell is :shut(_) }
+
+pub data Post {
+  clam: Clam,
+  // Whether the clam rests in each shift of the day.
+  rota: [Bool; 4] = [false; 4],
+  // There's a reading for each tick that has passed.
+  trace: List<Reading> = [],
+  meals: List<Tick> = [],
+}
+
+pub fn Post.rests_in(self, shift: Shift) -> Bool { @rota[Int(shift)] }
+
+// For how many ticks the shell has been shut, without a break, up to now.
+pub fn Post.shut_for(self) -> Size {
+  claim result <= @trace.size
+  claim every i in @trace.size - result..@trace.size { @trace[i].is_shut() }
+  claim result == @trace.size or not @trace[@trace.size - result - 1].is_shut()
+
+  last_open = @trace.find_last_where(reading => not reading.is_shut()) else return @trace.size
+  @trace.size - last_open - 1
+}
+
+// Lives through one tick. A resting clam is lifted out of the flume into a dish of spring water, so
+// the river doesn't reach it, though a truck still does.
+pub fn Post.live(edit self, tick: Tick, flume_water: Water, is_shaking: Bool) {
+  claim @has_lived(old self, tick, flume_water, is_shaking)
+
+  is_resting = @rests_in(calendar.shift_at(tick))
+  water = if is_resting { Water.clear } else { flume_water }
+  (clam, shell) = @clam.live(Surroundings { tick, water, is_shaking, is_resting })
+  @clam = clam
+  @trace.push(Reading { shell, is_resting })
+}
+
+// Whether this is what `before` becomes in one tick, given that water and nothing else.
+pub spec fn Post.has_lived(
+  self,
+  before: Post,
+  tick: Tick,
+  flume_water: Water,
+  is_shaking: Bool,
+) -> Bool {
+  is_resting = before.rests_in(calendar.shift_at(tick))
+  water = if is_resting { Water.clear } else { flume_water }
+  (clam, shell) = before.clam.live(Surroundings { tick, water, is_shaking, is_resting })
+  @clam == clam
+    and @trace == before.trace + [Reading { shell, is_resting }]
+    and @rota == before.rota
+    and @meals == before.meals
+}
+
+pub fn Post.feed(edit self, now: Tick) {
+  claim @trace == old @trace and @rota == old @rota
+
+  if not @clam.has_appetite() { return }
+  @clam = @clam.fed()
+  @meals.push(now)
+}
