@@ -41,7 +41,7 @@ pub table appetite(quirk: Quirk) -> Size {
 
 // How much energy it uses up in each tick on duty.
 pub table strain(quirk: Quirk) -> Size {
-  :delicate => 9
+  :delicate => 7
   else      => 3
 }
 
