@@ -1,0 +1,99 @@
+// The town's side of the story: what it hears from the works, and how far it trusts the clams.
+import ./calendar { Tick, hour }
+import ./river { Berth, Surge, berth_count, gate_place }
+import ./works { Works }
+
+pub const first_trust = 50
+
+// The water tower runs dry if the gate stays shut for this long.
+pub const tower_lasts = 12 * hour
+
+pub type Trust = Int where 0 <= it <= 100
+
+// A spell for which the gate is shut. It's justified once it has turned away some bad water.
+pub data Closure { from: Tick, raised_by: List<Berth>, is_justified: Bool = false }
+
+pub type News =
+  | alarm(raised_by: List<Berth>)
+  | false_alarm(Closure)
+  | kept_out(Surge)
+  | let_through(Surge, ticks: Size)
+  | dry_taps
+
+pub data Entry { at: Tick, news: News }
+
+pub fn News.trust_change(self) -> Int {
+  match self {
+    :alarm(_) => 0
+    :false_alarm(_) => -4
+    :kept_out(_) => 5
+    :let_through(_, ticks) => -min(2 + 2 * ticks, 12)
+    :dry_taps => -10
+  }
+}
+
+pub type Ledger { pub readonly entries: List<Entry>, pub readonly closure: Closure? = none }
+
+pub fn Ledger.new() -> Ledger { Ledger { entries: [] } }
+
+// The town's trust after all the news up to and including this time.
+pub fn Ledger.trust_at(self, tick: Tick) -> Trust {
+  var trust: Trust = first_trust
+  for entry in @entries {
+    if entry.at <= tick { trust = (trust + entry.news.trust_change()).clamp(0, 100) }
+  }
+
+  trust
+}
+
+// Call this just before each tick, when the keeper can no longer change the dials for it.
+pub fn Ledger.watch_gate(edit self, works: Works) {
+  if not works.is_gate_shut() {
+    closure = @closure.take() else return
+    if not closure.is_justified {
+      @entries.push(Entry { at: works.now, news: :false_alarm(closure) })
+    }
+
+    return
+  }
+
+  if @closure is none {
+    raised_by = counting(works)
+    @closure = Closure { from: works.now, raised_by }
+    @entries.push(Entry { at: works.now, news: :alarm(raised_by) })
+  }
+
+  if edit @closure is some(closure) {
+    if works.river.water_at(gate_place, works.now).is_bad { closure.is_justified = true }
+    shut_for = works.now - closure.from
+    if shut_for > 0 and shut_for % tower_lasts == 0 {
+      @entries.push(Entry { at: works.now, news: :dry_taps })
+    }
+  }
+}
+
+// Call this just after each tick. The laboratory reports on bad water once all of it has gone by.
+pub fn Ledger.test_water(edit self, works: Works) {
+  for surge in works.river.surges {
+    if not surge.water.is_bad or surge.gone_at() != works.now { continue }
+    var ticks = 0
+    for tick in surge.from + gate_place..works.now {
+      if works.delivered(tick) == surge.water { ticks += 1 }
+    }
+
+    news: News = if ticks == 0 { :kept_out(surge) } else { :let_through(surge, ticks) }
+    @entries.push(Entry { at: works.now, news })
+  }
+}
+
+// The clams that the alarm is counting, and so the only ones that can be blamed for it.
+pub fn counting(works: Works) -> List<Berth> {
+  claim every berth in result { not works.is_resting(berth) }
+
+  var berths = List<Berth>()
+  for berth in 0..berth_count {
+    if works.counts(berth) { berths.push(berth) }
+  }
+
+  berths
+}
