@@ -1,5 +1,7 @@
 // Time at the waterworks. It passes in ticks of ten minutes, and tick 0 begins the first Monday.
 
+import json { Json }
+
 pub const tick_minutes = 10
 pub const hour = 6
 pub const day = 24 * hour
@@ -23,6 +25,8 @@ pub table Shift | hours: Str {
   afternoon     | "12–18"
   evening       | "18–24"
 }
+
+pub Shift is Json
 
 pub fn shift_at(tick: Tick) -> Shift { Shift.all[tick % day / shift_length] }
 

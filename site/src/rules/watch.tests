@@ -1,0 +1,72 @@
+import ./calendar { day }
+
+type Step = wait(u8) | give(Order)
+
+test "a saved diary brings back the very same game" (seed: u32, steps: List<Step>) {
+  var watch = Watch(seed)
+  for step in steps {
+    match step {
+      :wait(ticks) => for _ in 0..ticks { watch.tick() }
+      :give(order) => watch.obey(order)
+    }
+  }
+
+  expect replay(json.decode<Diary>(json.encode(watch.diary()))) == watch
+}
+
+test "guesses are marked at midnight, and a known quirk stays known" {
+  var watch = Watch(1)
+  truth = watch.works.posts[0].clam.quirk
+  watch.obey(:guess(0, truth))
+  watch.obey(:guess(1, truth))
+  watch.run_until(2 * day - 1)
+  expect watch.notes[0].known is none and watch.notes[1].ruled_out.is_empty()
+  watch.tick()
+  expect watch.notes[0].known == truth and watch.notes[0].guess is none
+  expect watch.notes[1].known is none and watch.notes[1].ruled_out == [truth]
+  watch.obey(:guess(0, watch.works.posts[1].clam.quirk))
+  expect watch.notes[0].known == truth and watch.notes[0].guess is none
+}
+
+test "nothing changes once the season is over" {
+  var watch = replay(Diary { seed: 1, now: calendar.season })
+  ended = copy watch
+  watch.tick()
+  watch.obey(:feed(0))
+  expect watch.is_over() and watch == ended
+}
+
+// Feeds one hungry clam at a time, and only while it rests.
+fn feed_carefully(edit watch: Watch) {
+  for berth in 0..berth_count {
+    is_peckish = watch.works.posts[berth].clam.food < 650
+    is_shift_change = watch.works.now % calendar.shift_length == 0
+    if is_peckish and is_shift_change and watch.works.is_resting(berth) { watch.obey(:feed(berth)) }
+  }
+}
+
+// Rests each clam through its nap, and the delicate one for a second shift.
+fn rest_through_naps(edit watch: Watch) {
+  for berth in 0..berth_count {
+    clam = copy watch.works.posts[berth].clam
+    nap = Int(calendar.shift_at(clam.bedtime))
+    for shift in Shift.all {
+      is_extra = clam.quirk == :delicate and Int(shift) == (nap + 2) % 4
+      watch.obey(:rest(berth, shift, Int(shift) == nap or is_extra))
+    }
+  }
+}
+
+test "a keeper who knows the clams wins the town over, and one who does nothing loses it" {
+  seed = each(0..5)
+  var watch = Watch(seed)
+  watch.obey(:set_dials(3, 5))
+  rest_through_naps(edit watch)
+  while not watch.is_over() {
+    feed_carefully(edit watch)
+    watch.tick()
+  }
+
+  expect watch.trust() >= 75
+  expect replay(Diary { seed, now: calendar.season }).trust() <= 10
+}
