@@ -3,7 +3,8 @@ import ./calendar { Tick, hour }
 import ./river { Berth, Surge, berth_count, gate_place }
 import ./works { Works }
 
-pub const first_trust = 50
+// A season has 15 floods and spills, so only a faultless one ends at 100.
+pub const first_trust = 40
 
 // The water tower runs dry if the gate stays shut for this long.
 pub const tower_lasts = 12 * hour
@@ -26,7 +27,7 @@ pub fn News.trust_change(self) -> Int {
   match self {
     :alarm(_) => 0
     :false_alarm(_) => -4
-    :kept_out(_) => 5
+    :kept_out(_) => 4
     :let_through(_, ticks) => -min(2 + 2 * ticks, 12)
     :dry_taps => -10
   }
