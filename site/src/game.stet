@@ -1,0 +1,66 @@
+// The game that's being played: its clock, and its copy in the browser's storage.
+import storage
+import ./rules/calendar
+import ./rules/watch { Diary, Order, Watch, replay }
+
+pub table Pace | label: Str | tick_time: Duration {
+  slow         | "Slow"     | 400ms
+  brisk        | "Brisk"    | 150ms
+  fast         | "Fast"     | 50ms
+}
+
+live saved = storage.slot("clam-watch", Diary { seed: 0 }, on.outside_change: follow_other_tab())
+
+pub var watch = replay(@saved.found else Diary { seed: new_seed() })
+pub var pace = Pace.slow
+pub var is_running = false
+
+pub live works = @watch.works
+
+fn new_seed() -> Int { Random.below(1_000_000_000) }
+
+fn save() { @saved.set(@watch.diary()) }
+
+// Only one tab can keep the watch, so this one stops and shows what the other has done.
+fn follow_other_tab() {
+  diary = @saved.found else return
+  @is_running = false
+  @watch = replay(diary)
+}
+
+pub fn give(order: Order) {
+  @watch.obey(order)
+  save()
+}
+
+pub fn play() {
+  @is_running = not @watch.is_over()
+  save()
+}
+
+pub fn pause() {
+  if not @is_running { return }
+  @is_running = false
+  save()
+}
+
+pub fn set_pace(pace: Pace) { @pace = pace }
+
+task keep_time {
+  run while @is_running
+
+  loop {
+    await sleep(@pace.tick_time)
+    @watch.tick()
+    if @watch.works.now % calendar.hour == 0 { save() }
+    if @watch.works.now % calendar.week == 0 { pause() }
+  }
+}
+
+// Nothing should befall the town while nobody is looking.
+task pause_when_hidden {
+  loop {
+    await Window.wait_for(["visibilitychange"])
+    if not Window.is_visible() { pause() }
+  }
+}

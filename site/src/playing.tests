@@ -1,0 +1,25 @@
+// Helpers for the page's tests.
+import json
+import test_tabs { BrowserTab, css, open_blank_tab, wait }
+import ./rules/calendar { day, hour }
+import ./rules/watch { Diary }
+
+pub fn open_diary(diary: Diary) -> BrowserTab {
+  tab = open_blank_tab()
+  tab.visit("/")
+  tab.store(:local, "clam-watch", json.encode(diary))
+  tab.reload()
+  tab
+}
+
+// Opens the season of seed 1 at this tick.
+pub fn open_at(now: Int = calendar.arrival) -> BrowserTab { open_diary(Diary { seed: 1, now }) }
+
+// Plays at the slow pace for this many ticks, and pauses.
+pub fn play(tab: BrowserTab, ticks: Int) {
+  tab.click("Play")
+  wait(400ms * ticks + 100ms)
+  tab.click("Pause")
+}
+
+pub fn text_of(tab: BrowserTab, selector: Str) -> Text { tab.texts(css(selector)).join(" | ") }

@@ -1,0 +1,35 @@
+header {
+  display: flex;
+  flex-wrap: wrap;
+  align-items: center;
+  gap: 0.5rem 1.5rem;
+  color: var(--paper);
+}
+
+hgroup { margin-right: auto; }
+h1 { font-size: 1.6rem; line-height: 1.1; }
+#week { margin: 0; color: var(--mist); font-size: 0.85rem; }
+
+#clock {
+  margin: 0;
+  font: 1.2rem var(--font-heading);
+  font-variant-numeric: tabular-nums lining-nums;
+  white-space: nowrap;
+}
+
+.controls { display: flex; gap: 0.5rem; }
+.play { width: 6rem; border: 0; background: var(--brass); color: var(--deep); font-weight: 700; }
+.play:hover { background: #f3cd79; }
+
+.paces { display: flex; padding: 3px; border-radius: var(--radius); background: #ffffff14; }
+.paces button { min-height: 0; border: 0; background: none; box-shadow: none; color: var(--mist); }
+.paces button:hover { color: white; }
+.paces button[aria-pressed="true"] { background: #ffffff2b; color: white; }
+
+.trust { display: grid; gap: 4px; width: 9.5rem; color: var(--mist); font-size: 0.85rem; }
+.trust > :first-child { display: flex; align-items: baseline; justify-content: space-between; }
+.trust b { color: var(--paper); font-size: 1.2rem; line-height: 1; }
+.bar { height: 6px; border-radius: 3px; background: #ffffff24; }
+.bar span { display: block; height: 100%; border-radius: inherit; background: #7fd6b4; transition: width 0.6s; }
+
+button:focus-visible { outline-color: white; }

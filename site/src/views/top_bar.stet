@@ -1,0 +1,46 @@
+// The bar along the top, with the clock, its controls and the town's trust.
+import icons { Icon }
+import ../game { Pace }
+import ../rules/almanac
+import ../rules/calendar
+
+pub view TopBar() {
+  live now = game.works.now
+  live week = calendar.week_at(@now)
+
+  <header>
+    <hgroup>
+      <h1>"The Clam Watch"</h1>
+      <p id="week">"Week {@week + 1} of {calendar.week_count}: {almanac.outlooks[@week].title}"</p>
+    </hgroup>
+    <p id="clock">"{calendar.weekday(@now)} " <b>{calendar.time_of_day(@now)}</b></p>
+    <Controls/>
+    <div class="trust">
+      <span>"Town's trust " <b id="trust">"{game.watch.trust()}"</b></span>
+      <span class="bar"><span style.width="{game.watch.trust()}%"></span></span>
+    </div>
+  </header>
+}
+
+view Controls() {
+  <div class="controls">
+    <button
+      class="play"
+      disabled={game.watch.is_over()}
+      on.click={if game.is_running { game.pause() } else { game.play() }}
+    >
+      if game.is_running {
+        <Icon name={icons.pause}/>"Pause"
+      } else {
+        <Icon name={icons.play}/>"Play"
+      }
+    </button>
+    <div class="paces" role="group" aria-label="Speed">
+      for pace in Pace.all {
+        <button aria-pressed={pace == game.pace} on.click={game.set_pace(pace)}>
+          {pace.label}
+        </button>
+      }
+    </div>
+  </div>
+}
