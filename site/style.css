@@ -23,7 +23,7 @@
   --tainted: #9a5bc4;
 }
 
-body { background: var(--deep); }
+html, body { background: var(--deep); }
 
 .watch {
   --background: var(--paper);
@@ -44,6 +44,20 @@ body { background: var(--deep); }
 .pace-slow { --tick: 400ms; }
 .pace-brisk { --tick: 150ms; }
 .pace-fast { --tick: 50ms; }
+
+/* The water and the rain stand still while the game is paused. */
+.watch { --motion: paused; }
+.watch.running { --motion: running; }
+
+/* Each clam has a color for its shell, and a darker one for its pen. */
+.tint-0 { --shell: #f2c9c4; --pen: #9c3848; }
+.tint-1 { --shell: #b9c9e6; --pen: #2f4f8f; }
+.tint-2 { --shell: #f8f2e6; --pen: #6b6259; }
+.tint-3 { --shell: #e9b878; --pen: #8a4a12; }
+.tint-4 { --shell: #d5c0e8; --pen: #663d91; }
+.tint-5 { --shell: #bad29a; --pen: #3f6522; }
+.tint-6 { --shell: #f5de86; --pen: #7a6208; }
+.tint-7 { --shell: #8fa3ad; --pen: #1f3f4c; }
 
 h1, h2, h3 { font-family: var(--font-heading); letter-spacing: 0; }
 

@@ -1,8 +1,10 @@
 import ./game
+import ./views/scene { Scene }
 import ./views/top_bar { TopBar }
 
 view Page() {
   <div class="light watch pace-{game.pace.name}" class.running={game.is_running}>
     <TopBar/>
+    <Scene/>
   </div>
 }

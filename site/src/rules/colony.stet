@@ -25,7 +25,7 @@ pub fn deal(seed: Int) -> List<Post> {
   var posts = List<Post>()
   for berth in 0..berth_count {
     bedtime = pick_bedtime(edit rng, quirks[berth], naps[berth])
-    clam = Clam(quirks[berth], bedtime, rng.between(550, 1000))
+    clam = Clam(quirks[berth], bedtime, rng.between(750, 1000))
 
     // The last keeper rested them in turn, with no thought for their habits.
     var rota = [false; 4]

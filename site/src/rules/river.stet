@@ -36,6 +36,17 @@ pub fn River.water_at(self, place: Place, tick: Tick) -> Water {
   @surges.first_where(surge => surge.is_at(place, tick))?.water else :clear
 }
 
+pub type Rain = dry | shower | downpour
+
+// Rain upstream comes two hours ahead of the water that it stirs up. A spill gives no such warning.
+pub fn River.rain_at(self, tick: Tick) -> Rain {
+  match @water_at(0, min(tick + 2 * calendar.hour, calendar.season)) {
+    :cloudy => :shower
+    :muddy => :downpour
+    :clear | :tainted => :dry
+  }
+}
+
 // The water at each place is what was one place upstream a tick before.
 pub proof fn flows_downstream(river: River, place: Place, tick: Tick) {
   require place < gate_place and tick < calendar.season

@@ -1,0 +1,40 @@
+import test_tabs { css }
+import ../playing { open_at, play, text_of }
+
+with test_tabs
+
+// With seed 1, a flood enters at tick 236, a spill at 454, and a truck passes at 193.
+
+test "the rota's clams are lifted out, and the shift changes at noon" {
+  tab = open_at(215)
+  expect text_of(tab, ".station.resting") == "Otto | Basil"
+  play(tab, 1)
+  expect text_of(tab, ".station.resting") == "Pearl | Nell"
+}
+
+test "mud is drawn as far as it has come, and the clams that it has upset are shut" {
+  tab = open_at(239)
+  expect tab.count(css(".place.water-muddy")) == 3 and tab.count(css(".place.water-clear")) == 10
+  expect tab.count(css(".station .shut.tint-0")) == 1
+    and tab.count(css(".station .shut.tint-5")) == 0
+}
+
+test "the bell rings and the gate shuts once four lamps are lit" {
+  tab = open_at(244)
+
+  // Ida is napping, and Cosmo still hasn't got over a truck.
+  expect text_of(tab, ".station.counting") == "Mabel | Ida | Cosmo"
+  expect tab.count(css(".ringing")) == 0 and text_of(tab, "#gate") == "GATE OPEN"
+  play(tab, 1)
+  expect text_of(tab, ".station.counting") == "Mabel | Ida | Basil | Cosmo"
+  expect tab.count(css(".ringing")) == 1 and text_of(tab, "#gate") == "GATE SHUT"
+}
+
+test "a spill can't be seen" { expect open_at(460).count(css(".place.water-clear")) == 13 }
+
+test "the works shake just as a truck goes over" {
+  tab = open_at(193)
+  expect tab.count(css(".truck")) == 1 and tab.count(css(".shaking")) == 0
+  play(tab, 1)
+  expect tab.count(css(".shaking")) == 1
+}
