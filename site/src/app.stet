@@ -1,4 +1,5 @@
 import ./game
+import ./views/recorder { Recorder }
 import ./views/scene { Scene }
 import ./views/top_bar { TopBar }
 
@@ -6,5 +7,8 @@ view Page() {
   <div class="light watch pace-{game.pace.name}" class.running={game.is_running}>
     <TopBar/>
     <Scene/>
+    <main class="desk">
+      <Recorder/>
+    </main>
   </div>
 }

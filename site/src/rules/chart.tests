@@ -1,0 +1,33 @@
+import ./helpers { surge_of, works_of }
+
+fn run_to(edit works: Works, tick: Tick) {
+  while works.now < tick { works.tick() }
+}
+
+test "a clam's strip shows only the water that reached it" {
+  var works = works_of(:wakeful, surge_of(:muddy, 26, 46))
+  works.set_rest(3, :morning, true)
+  run_to(edit works, 60)
+  expect waters(works, 2, 0, 60) == [Span { from: 28, to: 48, value: Water.muddy }]
+  expect waters(works, 3, 0, 60) == [Span { from: 29, to: 36, value: Water.muddy }]
+  expect rests(works, 3, 40, 50) == [Span { from: 40, to: 50, value: true }]
+}
+
+test "a spill appears only when it has gone past the gate" {
+  var works = works_of(:wakeful, surge_of(:tainted, 10, 20))
+  run_to(edit works, 31)
+  expect waters(works, 0, 0, 31).is_empty()
+  works.tick()
+  expect waters(works, 0, 0, 32) == [Span { from: 10, to: 20, value: Water.tainted }]
+}
+
+test "a closing is split where its reason changes" {
+  var works = works_of(:wakeful, surge_of(:muddy, 5, 12))
+  works.feed(0)
+  run_to(edit works, 20)
+  expect closings(works, 0, 0, 20)
+    == [Span { from: 0, to: 5, value: Reason.full }, Span { from: 5, to: 12, value: Reason.water }]
+  expect pen_line(works, 0, 10, 12) == "11,86 12,86"
+}
+
+expect pen_depth(:open(100)) == 11 and pen_depth(:open(30)) == 64

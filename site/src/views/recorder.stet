@@ -1,0 +1,44 @@
+// The recorder: a row for each clam, with the last 24 hours of its trace.
+import ../game
+import ../rules/calendar { day }
+import ../rules/chart
+import ../rules/colony { names }
+import ../rules/river { Berth, berth_count }
+import ./shell { ClamFigure }
+import ./strip { Legend, Ruler, Strip }
+
+live yesterday = game.works.now - day
+
+pub view Recorder() {
+  <section class="panel" aria-labelledby="recorder-title">
+    <div class="line heads">
+      <h2 id="recorder-title">"The pens"</h2>
+      <div class="trace"><Ruler from={@yesterday}/></div>
+    </div>
+    for berth in 0..berth_count { <ClamRow berth={berth}/> }
+    <footer><Legend/></footer>
+  </section>
+}
+
+view ClamRow(berth: Berth) {
+  live post = game.works.posts[berth]
+  live shell = @post.trace[game.works.now - 1].shell
+  live state = if @post.shut_for() == 0 {
+    "open"
+  } else {
+    "shut for {calendar.duration(@post.shut_for())}"
+  }
+
+  <div class="line tint-{berth}" id="clam-{berth}" role="group" aria-label={names[berth]}>
+    <div class="who">
+      <svg viewBox="-36 -46 74 68" aria-hidden="true">
+        <ClamFigure berth={berth} shell={@shell} is_tired={@post.clam.is_tired()}/>
+      </svg>
+      <b>{names[berth]}</b>
+    </div>
+    <div class="trace">
+      <Strip berth={berth} from={@yesterday} label="{names[berth]}'s trace, now {@state}"/>
+      <span class="nib" style.top="{chart.pen_depth(@shell)}%"></span>
+    </div>
+  </div>
+}

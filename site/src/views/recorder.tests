@@ -1,0 +1,46 @@
+import test_tabs { BrowserTab, css }
+import ../playing { open_at, text_of }
+
+with test_tabs
+
+// The ticks of the points that lie along the bottom of a clam's strip.
+fn flat_ticks(tab: BrowserTab, berth: Int) -> List<Text> {
+  points = tab.attribute(css("#clam-{berth} polyline"), "points") else panic("there's no line")
+  points.split(' ').list().filter_map(point => point.strip_suffix(",86").map(tick => "{tick}"))
+}
+
+// Where a mark is, in ticks.
+fn ticks_of(tab: BrowserTab, selector: Str, attribute: Str) -> F64 {
+  text = tab.attribute(css(selector), attribute) else panic("there's no such attribute")
+  percent = text.strip_suffix("%")?.to_float() else panic("it isn't a percentage")
+  (percent * 1.44).round()
+}
+
+test "each pen draws its own clam's closings" {
+  tab = open_at(239)
+
+  // Mabel shuts for the trucks at 99, 193 and 232, and for the flood at 236.
+  expect flat_ticks(tab, 0).join(" ") == "100 101 194 195 233 234 237 238 239"
+
+  // Pearl ignores the trucks, and has one nap.
+  expect flat_ticks(tab, 2).join(" ") == "159 160 161 162 163 164 165 166 167 168 169 170"
+  expect tab.attribute(css("#clam-0 .strip"), "aria-label") == "Mabel's trace, now shut for 30 min"
+  expect tab.attribute(css("#clam-2 .strip"), "aria-label") == "Pearl's trace, now open"
+}
+
+test "a flood is marked later on a strip further downstream, and not during a rest" {
+  tab = open_at(270)
+  expect ticks_of(tab, "#clam-0 .water-muddy", "x") == 236.0
+  expect ticks_of(tab, "#clam-0 .water-muddy", "width") == 20.0
+  expect ticks_of(tab, "#clam-5 .water-muddy", "x") == 241.0
+  expect ticks_of(tab, "#clam-2 .rest", "x") == 216.0
+    and ticks_of(tab, "#clam-2 .water-muddy", "x") == 252.0
+}
+
+test "the ruler has the hours, the trucks that have passed and the alarm" {
+  tab = open_at(250)
+  expect text_of(tab, ".ruler text") == "12:00 | 18:00 | Tue | 06:00 | 12:00"
+  expect tab.count(css(".truck-mark")) == 2
+  expect ticks_of(tab, ".ruler .alarm", "x") == 245.0
+    and ticks_of(tab, ".ruler .alarm", "width") == 5.0
+}

@@ -1,0 +1,41 @@
+.strip, .ruler { display: block; width: 100%; overflow: hidden; }
+.strip { height: var(--strip-height, 41px); background: #fffdf7; }
+.ruler { height: 30px; }
+.paper { transition: translate var(--slide, 0s) linear; }
+.stretched, .truck-mark { overflow: visible; }
+
+polyline {
+  fill: none;
+  stroke: var(--pen);
+  stroke-width: 1.5;
+  stroke-linejoin: round;
+  vector-effect: non-scaling-stroke;
+}
+
+.ruling { stroke: var(--rule); }
+line.tremor { stroke: #7d7668; stroke-dasharray: 2 3; }
+.ruler text { fill: var(--faint-ink); font-size: 11px; }
+.truck-mark { fill: #5d584d; stroke: var(--paper); stroke-width: 0.6; }
+
+.rest { --mark: #dbe9f1; }
+.water-cloudy { --mark: #cfd8bd; }
+.water-muddy { --mark: #dcb583; }
+.water-tainted { --mark: #d9b8ee; }
+.alarm { --mark: #f59c8c; }
+.meal { --mark: #3f9b4f; }
+rect, .meal { fill: var(--mark); }
+
+.legend {
+  display: flex;
+  flex-wrap: wrap;
+  gap: 2px 14px;
+  margin: 0;
+  padding: 0;
+  list-style: none;
+  color: var(--faint-ink);
+  font-size: 0.75rem;
+}
+.legend li { display: flex; align-items: center; gap: 5px; margin: 0; }
+.legend i { width: 14px; height: 11px; border-radius: 2px; background: var(--mark); }
+.legend .meal { width: 8px; height: 8px; border-radius: 50%; }
+.legend .tremor { width: 0; border-left: 1.5px dashed #7d7668; }

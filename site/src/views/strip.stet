@@ -1,0 +1,90 @@
+// Strips of chart paper, each 24 hours wide. What's on one is placed by its tick, and the paper
+// slides under it to bring the day that starts at `from` into view.
+import ../game
+import ../rules/calendar { Tick, day, shift_length }
+import ../rules/chart
+import ../rules/river { Berth }
+
+fn percent(ticks: Int) -> F64 { F64(ticks) * 100.0 / F64(day) }
+
+// A little is drawn before `from` too, since the paper is still sliding past it.
+fn drawn_from(from: Tick) -> Tick { max(from - 2, 0) }
+
+fn drawn_to(from: Tick) -> Tick { min(from + day, game.works.now) }
+
+fn within(ticks: [Tick], from: Tick) -> List<Tick> {
+  ticks.filter(tick => drawn_from(from) <= tick < drawn_to(from))
+}
+
+fn shift_changes(from: Tick) -> List<Int> {
+  List.filled_by(5, i => (from / shift_length + i) * shift_length)
+}
+
+view Paper(from: Tick, children: view(), ...svg) {
+  <svg role="img" ...>
+    <g class="paper" style.translate="{-percent(from)}% 0">children()</g>
+  </svg>
+}
+
+view Band(from: Int, to: Int, ...rect) {
+  <rect x="{percent(from)}%" width="{percent(to - from)}%" height="100%" .../>
+}
+
+view Upright(tick: Int, ...line) {<line x1="{percent(tick)}%" x2="{percent(tick)}%" y2="100%" .../>}
+
+// One clam's trace.
+pub view Strip(berth: Berth, from: Tick, label: Str) {
+  live start = drawn_from(from)
+  live end = drawn_to(from)
+
+  <Paper from={from} class="strip tint-{berth}" aria-label={label}>
+    for span in chart.rests(game.works, berth, @start, @end) key span.from {
+      <Band class="rest" from={span.from} to={span.to}/>
+    }
+    for span in chart.waters(game.works, berth, @start, @end) key span.from {
+      <Band class="water-{span.value.name}" from={span.from} to={span.to}/>
+    }
+    for tick in shift_changes(from) { <Upright class="ruling" tick={tick}/> }
+    for tick in within(game.works.river.trucks, from) { <Upright class="tremor" tick={tick}/> }
+    <svg class="stretched" viewBox="0 0 {day} 100" preserveAspectRatio="none">
+      <polyline points={chart.pen_line(game.works, berth, @start, @end)}/>
+    </svg>
+    for tick in game.works.posts[berth].meals if @start <= tick <= @end {
+      <circle class="meal" cx="{percent(tick)}%" cy="18%" r="4"/>
+    }
+  </Paper>
+}
+
+// The hours, and what concerns every clam: the trucks and the alarm.
+pub view Ruler(from: Tick) {
+  <Paper from={from} class="ruler" aria-label="Hours, trucks and alarms">
+    for span in chart.alarms(game.works, drawn_from(from), drawn_to(from)) key span.from {
+      <Band class="alarm" from={span.from} to={span.to}/>
+    }
+    for tick in shift_changes(from) if tick <= calendar.season {
+      <text x="{percent(tick)}%" dx="3" y="12">
+        if tick % day == 0 { {calendar.short_weekday(tick)} } else { {calendar.time_of_day(tick)} }
+      </text>
+      <Upright class="ruling" tick={tick}/>
+    }
+    for tick in within(game.works.river.trucks, from) {
+      <svg class="truck-mark" x="{percent(tick)}%" y="25">
+        <path d="M-7-8H2V-6H5L7-3V0H-7Z"/>
+        <circle cx="-4" cy="1" r="2"/>
+        <circle cx="4" cy="1" r="2"/>
+      </svg>
+    }
+  </Paper>
+}
+
+pub view Legend() {
+  <ul class="legend" aria-label="Key to the chart">
+    <li><i class="rest"></i>"Resting"</li>
+    <li><i class="meal"></i>"Meal"</li>
+    <li><i class="tremor"></i>"Truck"</li>
+    <li><i class="water-cloudy"></i>"Cloudy, harmless"</li>
+    <li><i class="water-muddy"></i>"Flood"</li>
+    <li><i class="water-tainted"></i>"Spill, once tested"</li>
+    <li><i class="alarm"></i>"Alarm"</li>
+  </ul>
+}
