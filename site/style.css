@@ -62,10 +62,18 @@ html, body { background: var(--deep); }
 h1, h2, h3 { font-family: var(--font-heading); letter-spacing: 0; }
 
 .desk { display: grid; grid-template-columns: minmax(0, 1fr) 18.5rem; gap: 12px; }
+.side-panels { display: grid; grid-template-rows: auto 1fr; gap: 12px; }
 .panel { padding: 12px 14px; border-radius: 12px; background: var(--paper); }
 .panel h2 { margin: 0; font-size: 1.1rem; }
 
+@media (max-width: 1050px) {
+  .desk { grid-template-columns: minmax(0, 1fr); }
+  .side-panels { grid-template: auto / 1fr 1fr; }
+}
+
 @media (max-width: 640px) {
+  .side-panels { grid-template: auto / minmax(0, 1fr); }
+  .panel { padding-inline: 10px; }
   .watch { padding: 10px 8px 20px; }
 }
 

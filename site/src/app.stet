@@ -1,4 +1,5 @@
 import ./game
+import ./views/alarm_panel { AlarmPanel }
 import ./views/recorder { Recorder }
 import ./views/scene { Scene }
 import ./views/top_bar { TopBar }
@@ -9,6 +10,9 @@ view Page() {
     <Scene/>
     <main class="desk">
       <Recorder/>
+      <div class="side-panels">
+        <AlarmPanel/>
+      </div>
     </main>
   </div>
 }

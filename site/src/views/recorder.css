@@ -2,17 +2,17 @@ section { --slide: var(--tick); container-type: inline-size; padding-block: 8px;
 
 .line {
   display: grid;
-  grid-template-columns: 8.25rem minmax(0, 1fr) 6.25rem 3.75rem 9.5rem;
+  grid-template: "who trace needs feed rota" / 8rem minmax(0, 1fr) 5.5rem 3.25rem 9.5rem;
   align-items: center;
   column-gap: 10px;
   border-bottom: 1px solid var(--rule);
 }
 
-.who { display: grid; grid-template-columns: 38px 1fr; align-items: center; column-gap: 6px; }
+.who { display: grid; grid-area: who; grid-template-columns: 38px 1fr; align-items: center; column-gap: 6px; }
 .who svg { grid-row: span 2; width: 38px; }
 .who b { color: var(--pen); font: 700 1rem/1.1 var(--font-heading); }
 
-.trace { position: relative; margin-right: 12px; }
+.trace { position: relative; grid-area: trace; margin-right: 10px; }
 .nib {
   position: absolute;
   left: 100%;
@@ -25,3 +25,14 @@ section { --slide: var(--tick); container-type: inline-size; padding-block: 8px;
 }
 
 footer { padding-top: 7px; }
+
+/* On a phone, each trace gets a line of its own, under the clam's controls. */
+@container (max-width: 640px) {
+  .line {
+    grid-template: "who needs feed rota" "trace trace trace trace" / 6.25rem minmax(0, 1fr) 2.75rem 8.25rem;
+    gap: 4px 6px;
+    padding-block: 6px;
+  }
+  .who { grid-template-columns: 28px 1fr; column-gap: 4px; }
+  .who svg { width: 28px; }
+}

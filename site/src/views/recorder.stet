@@ -1,9 +1,10 @@
-// The recorder: a row for each clam, with the last 24 hours of its trace.
+// The recorder: a row for each clam, with the last 24 hours of its trace, and its care.
 import ../game
 import ../rules/calendar { day }
 import ../rules/chart
 import ../rules/colony { names }
 import ../rules/river { Berth, berth_count }
+import ./care { FeedButton, Needs, Rota, RotaHeads }
 import ./shell { ClamFigure }
 import ./strip { Legend, Ruler, Strip }
 
@@ -14,6 +15,7 @@ pub view Recorder() {
     <div class="line heads">
       <h2 id="recorder-title">"The pens"</h2>
       <div class="trace"><Ruler from={@yesterday}/></div>
+      <RotaHeads/>
     </div>
     for berth in 0..berth_count { <ClamRow berth={berth}/> }
     <footer><Legend/></footer>
@@ -40,5 +42,8 @@ view ClamRow(berth: Berth) {
       <Strip berth={berth} from={@yesterday} label="{names[berth]}'s trace, now {@state}"/>
       <span class="nib" style.top="{chart.pen_depth(@shell)}%"></span>
     </div>
+    <Needs berth={berth}/>
+    <FeedButton berth={berth}/>
+    <Rota berth={berth}/>
   </div>
 }

@@ -1,0 +1,42 @@
+.needs { display: grid; grid-area: needs; gap: 3px; }
+.gauge {
+  display: grid;
+  grid-template-columns: 2.6rem 1fr;
+  align-items: center;
+  color: var(--faint-ink);
+  font-size: 0.7rem;
+  line-height: 1.1;
+}
+.gauge-food { --fill: #5ea65f; }
+.gauge-energy { --fill: #4d8fb8; }
+.gauge.low { --fill: var(--alarm); color: var(--alarm); font-weight: 700; }
+.track { height: 6px; border-radius: 3px; background: var(--rule); }
+.track span { display: block; height: 100%; border-radius: inherit; background: var(--fill); }
+
+.feed { grid-area: feed; width: 100%; padding-inline: 0; }
+.feed.urgent { border-color: #b98620; background: var(--brass); font-weight: 700; }
+
+.rota { display: grid; grid-area: rota; grid-template-columns: repeat(4, 1fr); gap: 2px; }
+.rota button {
+  display: grid;
+  place-items: center;
+  height: 30px;
+  padding: 0;
+  border: 1px solid var(--rule);
+  border-radius: 5px;
+  background: #fffdf7;
+  color: #8d846d;
+  font-size: 0.75rem;
+}
+.rota button:hover { border-color: #4d8fb8; }
+.rota button[aria-pressed="true"] { border-color: #a9c8db; background: #cfe3ef; color: #1f5577; font-weight: 700; }
+.rota button.now { border-color: #b98620; box-shadow: 0 0 0 1px #b98620; }
+
+.rota-heads { color: var(--faint-ink); font-size: 0.68rem; text-align: center; white-space: nowrap; }
+.rota-heads .now { border-radius: 4px; background: var(--brass); color: var(--deep); }
+
+@container (max-width: 420px) {
+  .gauge { grid-template-columns: 1fr; font-size: 0.65rem; }
+  .track { height: 4px; }
+  .rota-heads { font-size: 0.62rem; }
+}

@@ -1,0 +1,71 @@
+// The controls for looking after one clam.
+import icons { Icon }
+import ../game
+import ../rules/calendar { Shift }
+import ../rules/clam { Level, full_level }
+import ../rules/colony { names }
+import ../rules/river { Berth }
+
+pub view Needs(berth: Berth) {
+  live clam = game.works.posts[berth].clam
+
+  <div class="needs">
+    <Gauge name="food" owner={names[berth]} level={@clam.food} is_low={@clam.is_hungry()}>
+      if @clam.is_hungry() { "Hungry" } else { "Food" }
+    </Gauge>
+    <Gauge name="energy" owner={names[berth]} level={@clam.energy} is_low={@clam.is_tired()}>
+      if @clam.is_tired() { "Tired" } else { "Energy" }
+    </Gauge>
+  </div>
+}
+
+view Gauge(name: Literal, owner: Str, level: Level, is_low: Bool, children: view()) {
+  live percent = level * 100 / full_level
+
+  <div class="gauge gauge-{name}" class.low={is_low}>
+    <span>children()</span>
+    <span class="track" role="meter" aria-label="{owner}'s {name}" aria-valuenow={@percent}>
+      <span style.width="{@percent}%"></span>
+    </span>
+  </div>
+}
+
+pub view FeedButton(berth: Berth) {
+  live clam = game.works.posts[berth].clam
+
+  <button
+    class="feed small"
+    class.urgent={@clam.is_hungry()}
+    aria-label="Feed {names[berth]}"
+    disabled={not @clam.has_appetite() or game.watch.is_over()}
+    on.click={game.give(:feed(berth))}
+  >
+    if @clam.has_appetite() { "Feed" } else { "Fed" }
+  </button>
+}
+
+pub view Rota(berth: Berth) {
+  <div class="rota">
+    for shift in Shift.all {
+      rests = game.works.posts[berth].rests_in(shift)
+      <button
+        class="plain"
+        class.now={shift == game.works.shift()}
+        aria-label="Rest {names[berth]} {shift.hours}"
+        aria-pressed={rests}
+        disabled={game.watch.is_over()}
+        on.click={game.give(:rest(berth, shift, not rests))}
+      >
+        if rests { "rest" } else { <Icon name={icons.eye}/> }
+      </button>
+    }
+  </div>
+}
+
+pub view RotaHeads() {
+  <div class="rota rota-heads">
+    for shift in Shift.all {
+      <span class.now={shift == game.works.shift()}>{shift.hours}</span>
+    }
+  </div>
+}
