@@ -1,5 +1,6 @@
 import ./game
 import ./views/alarm_panel { AlarmPanel }
+import ./views/logbook { Logbook }
 import ./views/recorder { Recorder }
 import ./views/scene { Scene }
 import ./views/top_bar { TopBar }
@@ -12,6 +13,7 @@ view Page() {
       <Recorder/>
       <div class="side-panels">
         <AlarmPanel/>
+        <Logbook/>
       </div>
     </main>
   </div>

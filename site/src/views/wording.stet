@@ -16,3 +16,7 @@ test named {
   [0, 7]    => "Mabel and Cosmo"
   [0, 1, 4] => "Mabel, Otto and Ida"
 }
+
+pub fn signed(change: Int) -> Text {
+  if change < 0 { "−{-change}" } else { "+{change}" }
+}

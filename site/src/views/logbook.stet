@@ -1,0 +1,46 @@
+// The ledger's news in words, with the newest first.
+import ../game
+import ../rules/calendar
+import ../rules/ledger { Entry, News }
+import ./wording { named, signed }
+
+fn describe(news: News) -> Text {
+  match news {
+    :alarm(raised_by) => "Alarm! {named(raised_by)} stayed shut."
+    :false_alarm(_) => "That alarm was false. There was nothing wrong with the water."
+    :kept_out(surge) => "A {surge.water.label} went by, and not a drop reached the town."
+    :let_through(surge, ticks) =>
+      "A {surge.water.label} ran from the town's taps for {calendar.duration(ticks)}."
+    :dry_taps => "The gate has been shut so long that the taps are dry."
+  }
+}
+
+pub view Logbook() {
+  <section class="panel" aria-labelledby="log-title">
+    <h2 id="log-title">"Logbook"</h2>
+    <div class="pages" role="log" tabindex="0" aria-labelledby="log-title">
+      for i, entry in reverse game.watch.ledger.entries key i { <Line entry={entry}/> }
+      <Handover/>
+    </div>
+  </section>
+}
+
+view Line(entry: Entry) {
+  live change = entry.news.trust_change()
+
+  <p class="entry">
+    <time>"{calendar.short_weekday(entry.at)} {calendar.time_of_day(entry.at)}"</time>
+    <span>{describe(entry.news)}</span>
+    if @change != 0 { <b class.loss={@change < 0}>{signed(@change)}</b> }
+  </p>
+}
+
+view Handover() {
+  <div class="handover">
+    <p>"Clams shut for bad water, but also when they're full, startled or sleepy."</p>
+    <p>
+      "Find each one's nap on the chart, and rest it then. Feed the hungry, a few at a time. Now press Play."
+    </p>
+    <p class="signature">"— the last keeper"</p>
+  </div>
+}

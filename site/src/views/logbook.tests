@@ -1,0 +1,35 @@
+import test_tabs { css }
+import ../playing { open_at, play, text_of }
+
+with test_tabs
+
+test "a new log has just the last keeper's note" {
+  tab = open_at()
+  expect tab.count(css(".entry")) == 0 and tab.is_visible("— the last keeper")
+}
+
+test "the log lists the news, newest first, and its changes add up to the trust" {
+  tab = open_at(480)
+  expect tab.texts(css(".entry > *")) == [
+    "Thu 07:30",
+    "A spill ran from the town's taps for 1 h 50 min.",
+    "−12",
+    "Tue 20:40",
+    "A flood went by, and not a drop reached the town.",
+    "+4",
+    "Tue 16:50",
+    "Alarm! Mabel, Ida, Basil and Cosmo stayed shut.",
+  ]
+  expect text_of(tab, "#trust") == "32"
+}
+
+test "feeding four on duty at once raises a false alarm" {
+  tab = open_at(205)
+  for name in ["Mabel", "Pearl", "Gus", "Ida"] { tab.click("Feed {name}") }
+  play(tab, 21)
+
+  // Nell is tired, and has nodded off, so she gets some of the blame.
+  expect text_of(tab, ".entry span")
+    == "That alarm was false. There was nothing wrong with the water. | Alarm! Mabel, Pearl, Gus, Ida and Nell stayed shut."
+  expect text_of(tab, "#trust") == "36"
+}
