@@ -1,12 +1,13 @@
 import ./game
 import ./views/alarm_panel { AlarmPanel }
 import ./views/logbook { Logbook }
+import ./views/notebook_sheet { NotebookSheet }
 import ./views/recorder { Recorder }
 import ./views/scene { Scene }
 import ./views/top_bar { TopBar }
 
 view Page() {
-  <div class="light watch pace-{game.pace.name}" class.running={game.is_running}>
+  <div class="light watch pace-{game.pace.name}" class.running={game.is_ticking}>
     <TopBar/>
     <Scene/>
     <main class="desk">
@@ -16,5 +17,10 @@ view Page() {
         <Logbook/>
       </div>
     </main>
+    if game.sheet is some(sheet) {
+      match sheet {
+        :notebook(berth) => <NotebookSheet berth={berth}/>
+      }
+    }
   </div>
 }

@@ -1,6 +1,7 @@
 // The game that's being played: its clock, and its copy in the browser's storage.
 import storage
 import ./rules/calendar
+import ./rules/river { Berth }
 import ./rules/watch { Diary, Order, Watch, replay }
 
 pub table Pace | label: Str | tick_time: Duration {
@@ -9,13 +10,17 @@ pub table Pace | label: Str | tick_time: Duration {
   fast         | "Fast"     | 50ms
 }
 
+pub type Sheet = notebook(Berth)
+
 live saved = storage.slot("clam-watch", Diary { seed: 0 }, on.outside_change: follow_other_tab())
 
 pub var watch = replay(@saved.found else Diary { seed: new_seed() })
 pub var pace = Pace.slow
 pub var is_running = false
+pub var sheet: Sheet? = none
 
 pub live works = @watch.works
+pub live is_ticking = @is_running and @sheet is none
 
 fn new_seed() -> Int { Random.below(1_000_000_000) }
 
@@ -46,8 +51,12 @@ pub fn pause() {
 
 pub fn set_pace(pace: Pace) { @pace = pace }
 
+pub fn open(sheet: Sheet) { @sheet = sheet }
+
+pub fn close() { @sheet = none }
+
 task keep_time {
-  run while @is_running
+  run while @is_ticking
 
   loop {
     await sleep(@pace.tick_time)

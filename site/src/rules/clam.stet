@@ -19,7 +19,7 @@ pub type Level = Int where 0 <= it <= full_level
 pub type Gape = Int where 30 <= it <= 100
 
 pub table Reason | label: Str {
-  water          | "tasting the water"
+  water          | "water!"
   startled       | "startled"
   full           | "full"
   sleepy         | "asleep"

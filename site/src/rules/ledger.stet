@@ -1,5 +1,6 @@
 // The town's side of the story: what it hears from the works, and how far it trusts the clams.
 import ./calendar { Tick, hour }
+import ./quirk { Quirk }
 import ./river { Berth, Surge, berth_count, gate_place }
 import ./works { Works }
 
@@ -20,12 +21,13 @@ pub type News =
   | kept_out(Surge)
   | let_through(Surge, ticks: Size)
   | dry_taps
+  | guess_marked(Berth, Quirk, is_right: Bool)
 
 pub data Entry { at: Tick, news: News }
 
 pub fn News.trust_change(self) -> Int {
   match self {
-    :alarm(_) => 0
+    :alarm(_) | :guess_marked(_, _, _) => 0
     :false_alarm(_) => -4
     :kept_out(_) => 4
     :let_through(_, ticks) => -min(2 + 2 * ticks, 12)
@@ -36,6 +38,8 @@ pub fn News.trust_change(self) -> Int {
 pub type Ledger { pub readonly entries: List<Entry>, pub readonly closure: Closure? = none }
 
 pub fn Ledger.new() -> Ledger { Ledger { entries: [] } }
+
+pub fn Ledger.add(edit self, at: Tick, take news: News) { @entries.push(Entry { at, news }) }
 
 // The town's trust after all the news up to and including this time.
 pub fn Ledger.trust_at(self, tick: Tick) -> Trust {
@@ -51,9 +55,7 @@ pub fn Ledger.trust_at(self, tick: Tick) -> Trust {
 pub fn Ledger.watch_gate(edit self, works: Works) {
   if not works.is_gate_shut() {
     closure = @closure.take() else return
-    if not closure.is_justified {
-      @entries.push(Entry { at: works.now, news: :false_alarm(closure) })
-    }
+    if not closure.is_justified { @add(works.now, :false_alarm(closure)) }
 
     return
   }
@@ -61,15 +63,13 @@ pub fn Ledger.watch_gate(edit self, works: Works) {
   if @closure is none {
     raised_by = counting(works)
     @closure = Closure { from: works.now, raised_by }
-    @entries.push(Entry { at: works.now, news: :alarm(raised_by) })
+    @add(works.now, :alarm(raised_by))
   }
 
   if edit @closure is some(closure) {
     if works.river.water_at(gate_place, works.now).is_bad { closure.is_justified = true }
     shut_for = works.now - closure.from
-    if shut_for > 0 and shut_for % tower_lasts == 0 {
-      @entries.push(Entry { at: works.now, news: :dry_taps })
-    }
+    if shut_for > 0 and shut_for % tower_lasts == 0 { @add(works.now, :dry_taps) }
   }
 }
 
@@ -82,8 +82,7 @@ pub fn Ledger.test_water(edit self, works: Works) {
       if works.delivered(tick) == surge.water { ticks += 1 }
     }
 
-    news: News = if ticks == 0 { :kept_out(surge) } else { :let_through(surge, ticks) }
-    @entries.push(Entry { at: works.now, news })
+    @add(works.now, if ticks == 0 { :kept_out(surge) } else { :let_through(surge, ticks) })
   }
 }
 

@@ -46,8 +46,14 @@ pub fn Watch.tick(edit self) {
   @ledger.watch_gate(@works)
   @works.tick()
   @ledger.test_water(@works)
-  if @works.now % calendar.day == 0 {
-    for berth in 0..berth_count { @notes[berth].mark(@works.posts[berth].clam.quirk) }
+  if @works.now % calendar.day == 0 { @mark_guesses() }
+}
+
+fn Watch.mark_guesses(edit self) {
+  for berth in 0..berth_count {
+    guess = @notes[berth].guess else continue
+    @notes[berth].mark(@works.posts[berth].clam.quirk)
+    @ledger.add(@works.now, :guess_marked(berth, guess, @notes[berth].known == guess))
   }
 }
 

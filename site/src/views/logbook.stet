@@ -1,6 +1,7 @@
 // The ledger's news in words, with the newest first.
 import ../game
 import ../rules/calendar
+import ../rules/colony { names }
 import ../rules/ledger { Entry, News }
 import ./wording { named, signed }
 
@@ -12,6 +13,9 @@ fn describe(news: News) -> Text {
     :let_through(surge, ticks) =>
       "A {surge.water.label} ran from the town's taps for {calendar.duration(ticks)}."
     :dry_taps => "The gate has been shut so long that the taps are dry."
+    :guess_marked(berth, quirk, true) => "The biologist confirms {quirk.title} for {names[berth]}."
+    :guess_marked(berth, quirk, false) =>
+      "The biologist rules out {quirk.title} for {names[berth]}."
   }
 }
 

@@ -8,9 +8,13 @@ section { --slide: var(--tick); container-type: inline-size; padding-block: 8px;
   border-bottom: 1px solid var(--rule);
 }
 
-.who { display: grid; grid-area: who; grid-template-columns: 38px 1fr; align-items: center; column-gap: 6px; }
+.who { display: grid; grid-area: who; grid-template-columns: 38px 1fr; align-items: center; gap: 0 6px; padding: 0; text-align: left; }
 .who svg { grid-row: span 2; width: 38px; }
 .who b { color: var(--pen); font: 700 1rem/1.1 var(--font-heading); }
+
+.who small { color: var(--faint-ink); font-size: 0.72rem; line-height: 1.2; text-decoration: underline dotted; white-space: nowrap; }
+.who:hover b { text-decoration: underline; }
+.who .known { color: var(--good); font-weight: 700; text-decoration: none; }
 
 .trace { position: relative; grid-area: trace; margin-right: 10px; }
 .nib {

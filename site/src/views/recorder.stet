@@ -2,6 +2,7 @@
 import ../game
 import ../rules/calendar { day }
 import ../rules/chart
+import ../rules/clam { Shell }
 import ../rules/colony { names }
 import ../rules/river { Berth, berth_count }
 import ./care { FeedButton, Needs, Rota, RotaHeads }
@@ -32,12 +33,7 @@ view ClamRow(berth: Berth) {
   }
 
   <div class="line tint-{berth}" id="clam-{berth}" role="group" aria-label={names[berth]}>
-    <div class="who">
-      <svg viewBox="-36 -46 74 68" aria-hidden="true">
-        <ClamFigure berth={berth} shell={@shell} is_tired={@post.clam.is_tired()}/>
-      </svg>
-      <b>{names[berth]}</b>
-    </div>
+    <NameTag berth={berth} shell={@shell}/>
     <div class="trace">
       <Strip berth={berth} from={@yesterday} label="{names[berth]}'s trace, now {@state}"/>
       <span class="nib" style.top="{chart.pen_depth(@shell)}%"></span>
@@ -46,4 +42,28 @@ view ClamRow(berth: Berth) {
     <FeedButton berth={berth}/>
     <Rota berth={berth}/>
   </div>
+}
+
+view NameTag(berth: Berth, shell: Shell) {
+  live note = game.watch.notes[berth]
+
+  <button
+    class="plain who"
+    aria-label="Study {names[berth]}"
+    on.click={game.open(:notebook(berth))}
+  >
+    <svg viewBox="-36 -46 74 68" aria-hidden="true">
+      <ClamFigure berth={berth} shell={shell} is_tired={game.works.posts[berth].clam.is_tired()}/>
+    </svg>
+    <b>{names[berth]}</b>
+    <small class.known={@note.known is not none}>
+      if @note.known is some(quirk) {
+        {quirk.title}
+      } else if @note.guess is some(quirk) {
+        "{quirk.title}?"
+      } else {
+        "Guess quirk"
+      }
+    </small>
+  </button>
 }

@@ -34,6 +34,10 @@ stop { transition: stop-color var(--tick) linear; }
 .dish { fill: #a5e3ee2e; stroke: #d9eef055; stroke-width: 1.5; }
 .hoist { translate: 0 245px; transition: translate 0.45s ease-in-out; }
 .resting .hoist { translate: 0 169px; }
+.thought rect { fill: var(--paper); }
+.thought text { fill: var(--ink); font-size: 11.5px; font-weight: 700; text-anchor: middle; }
+.thought-water rect { fill: var(--alarm); }
+.thought-water text { fill: white; }
 .name { fill: var(--paper); font: 700 14px var(--font-heading); }
 .resting .name { fill: var(--mist); font-weight: 400; }
 .lamp { fill: #10242a; stroke: #80705a; stroke-width: 1.5; }

@@ -130,6 +130,11 @@ view Station(berth: Berth) {
     <path class="dish" d="M-40 158H40V178Q40 190 28 190H-28Q-40 190-40 178Z"/>
     <g class="hoist">
       <ClamFigure berth={berth} shell={@post.trace[@tick].shell} is_tired={@post.clam.is_tired()}/>
+      if game.watch.notes[berth].known is not none and @post.trace[@tick].shell is :shut(why) {
+        <g class="thought thought-{why.name}">
+          <rect x="-30" y="-44" width="60" height="17" rx="8"/><text y="-31.5">{why.label}</text>
+        </g>
+      }
     </g>
     <circle class="lamp" cx="-27" cy="278" r="5"/>
     <text class="name" x="-16" y="283">{names[berth]}</text>

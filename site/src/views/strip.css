@@ -23,6 +23,11 @@ line.tremor { stroke: #7d7668; stroke-dasharray: 2 3; }
 .water-tainted { --mark: #d9b8ee; }
 .alarm { --mark: #f59c8c; }
 .meal { --mark: #3f9b4f; }
+.why-water { --mark: #a82413; }
+.why-startled { --mark: #8a5a00; }
+.why-full { --mark: #2b7539; }
+.why-sleepy { --mark: #4a55a8; }
+.closing text { fill: var(--mark); font-size: 10px; font-weight: 700; text-anchor: middle; }
 rect, .meal { fill: var(--mark); }
 
 .legend {

@@ -2,7 +2,8 @@
 // slides under it to bring the day that starts at `from` into view.
 import ../game
 import ../rules/calendar { Tick, day, shift_length }
-import ../rules/chart
+import ../rules/chart { Span }
+import ../rules/clam { Reason }
 import ../rules/river { Berth }
 
 fn percent(ticks: Int) -> F64 { F64(ticks) * 100.0 / F64(day) }
@@ -49,10 +50,25 @@ pub view Strip(berth: Berth, from: Tick, label: Str) {
     <svg class="stretched" viewBox="0 0 {day} 100" preserveAspectRatio="none">
       <polyline points={chart.pen_line(game.works, berth, @start, @end)}/>
     </svg>
+    if game.watch.notes[berth].known is not none {
+      for span in chart.closings(game.works, berth, @start, @end) key span.from {
+        <Closing span={span}/>
+      }
+    }
     for tick in game.works.posts[berth].meals if @start <= tick <= @end {
       <circle class="meal" cx="{percent(tick)}%" cy="18%" r="4"/>
     }
   </Paper>
+}
+
+// Says why a clam was shut. A short closing has room for its color, but not for the word.
+view Closing(span: Span<Reason>) {
+  <g class="closing why-{span.value.name}">
+    <rect x="{percent(span.from)}%" width="{percent(span.to - span.from)}%" y="91%" height="9%"/>
+    if span.to - span.from >= 8 {
+      <text x="{percent(span.from + span.to + 1) / 2.0}%" y="70%">{span.value.label}</text>
+    }
+  </g>
 }
 
 // The hours, and what concerns every clam: the trucks and the alarm.
@@ -77,7 +93,7 @@ pub view Ruler(from: Tick) {
   </Paper>
 }
 
-pub view Legend() {
+pub view Legend(has_alarm: Bool = true) {
   <ul class="legend" aria-label="Key to the chart">
     <li><i class="rest"></i>"Resting"</li>
     <li><i class="meal"></i>"Meal"</li>
@@ -85,6 +101,6 @@ pub view Legend() {
     <li><i class="water-cloudy"></i>"Cloudy, harmless"</li>
     <li><i class="water-muddy"></i>"Flood"</li>
     <li><i class="water-tainted"></i>"Spill, once tested"</li>
-    <li><i class="alarm"></i>"Alarm"</li>
+    if has_alarm { <li><i class="alarm"></i>"Alarm"</li> }
   </ul>
 }

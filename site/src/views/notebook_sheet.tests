@@ -1,0 +1,70 @@
+import test_tabs { BrowserTab, css, role, wait }
+import ../playing { open_at, play, text_of }
+
+with test_tabs
+
+// With seed 1, Mabel is wakeful, Otto is a glutton and Ida is a sleepyhead.
+
+fn guess(tab: BrowserTab, name: Str, quirk: Str) {
+  tab.click("Study {name}")
+  tab.click(quirk)
+  tab.click("Close")
+}
+
+test "the notebook shows up to seven days of the chosen clam" {
+  tab = open_at()
+  tab.click("Study Ida")
+  expect text_of(tab, ".day > span") == "Mon | Tue" and tab.count(css(".day .tint-4")) == 2
+  tab.click(role(:tab, "Gus"))
+  expect tab.is_visible("Gus, day by day") and tab.count(css(".day .tint-3")) == 2
+
+  later = open_at(1200)
+  later.click("Study Ida")
+  expect text_of(later, ".day > span") == "Wed | Thu | Fri | Sat | Sun | Mon | Tue"
+}
+
+test "the clock stands still while the notebook is open, and then carries on" {
+  tab = open_at()
+  tab.click("Play")
+  tab.click("Study Ida")
+  wait(1m)
+  tab.press("escape")
+  wait(900ms)
+  expect text_of(tab, "#clock") == "Tuesday 08:20"
+}
+
+test "a right guess is confirmed at midnight, and labels that clam's closings" {
+  tab = open_at(287)
+  guess(tab, "Ida", "Sleepyhead")
+  expect text_of(tab, "#clam-4 small") == "Sleepyhead?" and tab.count(css(".closing")) == 0
+  play(tab, 1)
+  expect text_of(tab, "#clam-4 small") == "Sleepyhead"
+  expect tab.is_visible("The biologist confirms Sleepyhead for Ida.")
+  expect text_of(tab, ".closing text") == "asleep | water!"
+  expect tab.count(css("#clam-4 .why-startled")) == 2
+
+  tab.click("Feed Ida")
+  tab.click("Feed Gus")
+  play(tab, 1)
+  expect text_of(tab, ".thought") == "full"
+  tab.click("Study Otto")
+  expect tab.is_disabled("Sleepyhead") and text_of(tab, ".choice i") == "Ida"
+}
+
+test "a wrong guess is ruled out, and can't be made again" {
+  tab = open_at(287)
+  guess(tab, "Otto", "Jumpy")
+  play(tab, 1)
+  expect tab.is_visible("The biologist rules out Jumpy for Otto.")
+  expect text_of(tab, "#clam-1 small") == "Guess quirk" and tab.count(css(".closing")) == 0
+  tab.click("Study Otto")
+  expect tab.is_disabled("Jumpy") and not tab.is_disabled("Glutton")
+}
+
+test "a guess that's pressed again is rubbed out" {
+  tab = open_at(287)
+  guess(tab, "Mabel", "Wakeful")
+  guess(tab, "Mabel", "Wakeful")
+  play(tab, 1)
+  expect text_of(tab, "#clam-0 small") == "Guess quirk"
+}

@@ -1,0 +1,11 @@
+.paper-sheet {
+  width: min(62rem, 100vw - 16px);
+  max-width: none;
+  max-height: calc(100dvh - 24px);
+  padding: 16px clamp(12px, 3vw, 28px) 20px;
+  background: var(--paper);
+  color: var(--ink);
+}
+.paper-sheet::backdrop { background: #06171bb8; }
+header { display: flex; align-items: center; justify-content: space-between; }
+h2 { margin: 0; font-size: 1.5rem; }

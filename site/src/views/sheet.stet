@@ -1,0 +1,16 @@
+// A sheet of paper that's laid over the page. The clock stands still while one is open.
+import icons { Icon }
+import widgets/dialog
+import ../game
+
+pub view Sheet(title: Str, children: view()) {
+  <dialog.Dialog class="paper-sheet" aria-label={title} on.close={game.close()}>
+    <header>
+      <h2>{title}</h2>
+      <button class="icon ghost" aria-label="Close" on.click={game.close()}>
+        <Icon name={icons.x}/>
+      </button>
+    </header>
+    children()
+  </dialog.Dialog>
+}
