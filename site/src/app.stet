@@ -3,6 +3,7 @@ import ./views/alarm_panel { AlarmPanel }
 import ./views/logbook { Logbook }
 import ./views/notebook_sheet { NotebookSheet }
 import ./views/recorder { Recorder }
+import ./views/report_sheet { ReportSheet }
 import ./views/scene { Scene }
 import ./views/top_bar { TopBar }
 
@@ -20,6 +21,7 @@ view Page() {
     if game.sheet is some(sheet) {
       match sheet {
         :notebook(berth) => <NotebookSheet berth={berth}/>
+        :report(week) => <ReportSheet week={week}/>
       }
     }
   </div>

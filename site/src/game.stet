@@ -1,6 +1,7 @@
 // The game that's being played: its clock, and its copy in the browser's storage.
 import storage
-import ./rules/calendar
+import ./rules/calendar { Week }
+import ./rules/report
 import ./rules/river { Berth }
 import ./rules/watch { Diary, Order, Watch, replay }
 
@@ -10,14 +11,14 @@ pub table Pace | label: Str | tick_time: Duration {
   fast         | "Fast"     | 50ms
 }
 
-pub type Sheet = notebook(Berth)
+pub type Sheet = notebook(Berth) | report(Week)
 
 live saved = storage.slot("clam-watch", Diary { seed: 0 }, on.outside_change: follow_other_tab())
 
 pub var watch = replay(@saved.found else Diary { seed: new_seed() })
 pub var pace = Pace.slow
 pub var is_running = false
-pub var sheet: Sheet? = none
+pub var sheet: Sheet? = report_due(@watch)
 
 pub live works = @watch.works
 pub live is_ticking = @is_running and @sheet is none
@@ -26,11 +27,24 @@ fn new_seed() -> Int { Random.below(1_000_000_000) }
 
 fn save() { @saved.set(@watch.diary()) }
 
+// The report on the week that has just ended, if one has.
+fn report_due(watch: Watch) -> Sheet? {
+  if watch.works.now % calendar.week == 0 { :report(report.weeks_done(watch) - 1) } else { none }
+}
+
+pub fn start_season() {
+  @watch = Watch(new_seed())
+  @is_running = false
+  @sheet = none
+  save()
+}
+
 // Only one tab can keep the watch, so this one stops and shows what the other has done.
 fn follow_other_tab() {
   diary = @saved.found else return
   @is_running = false
   @watch = replay(diary)
+  @sheet = report_due(@watch)
 }
 
 pub fn give(order: Order) {
@@ -62,7 +76,10 @@ task keep_time {
     await sleep(@pace.tick_time)
     @watch.tick()
     if @watch.works.now % calendar.hour == 0 { save() }
-    if @watch.works.now % calendar.week == 0 { pause() }
+    if report_due(@watch) is some(due) {
+      pause()
+      open(due)
+    }
   }
 }
 

@@ -1,4 +1,5 @@
 // The weekly report, which says which clams earned their keep.
+import fields
 import ./calendar { Tick, Week, hour }
 import ./ledger { Entry, Trust }
 import ./post { Post }
@@ -14,6 +15,8 @@ pub table Verdict | label: Str {
   let_it_pass     | "Let it pass"
   untested        | "Not put to the test"
 }
+
+pub Verdict is fields.Fields
 
 pub data Record { berth: Berth, duty_ticks: Size, warnings: Size, misses: Size, false_alarms: Size }
 

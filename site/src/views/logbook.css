@@ -1,4 +1,5 @@
 section { display: grid; grid-template-rows: auto 1fr; gap: 4px; }
+header { display: flex; align-items: baseline; justify-content: space-between; }
 
 /* The log takes the height that's left, and never stretches the page. */
 .pages { contain: size; min-height: 9.5rem; overflow-y: auto; font-size: 0.82rem; line-height: 1.3; scrollbar-width: thin; }

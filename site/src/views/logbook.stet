@@ -3,6 +3,7 @@ import ../game
 import ../rules/calendar
 import ../rules/colony { names }
 import ../rules/ledger { Entry, News }
+import ../rules/report
 import ./wording { named, signed }
 
 fn describe(news: News) -> Text {
@@ -20,8 +21,15 @@ fn describe(news: News) -> Text {
 }
 
 pub view Logbook() {
+  live weeks_done = report.weeks_done(game.watch)
+
   <section class="panel" aria-labelledby="log-title">
-    <h2 id="log-title">"Logbook"</h2>
+    <header>
+      <h2 id="log-title">"Logbook"</h2>
+      if @weeks_done > 0 {
+        <button class="link" on.click={game.open(:report(@weeks_done - 1))}>"Reports"</button>
+      }
+    </header>
     <div class="pages" role="log" tabindex="0" aria-labelledby="log-title">
       for i, entry in reverse game.watch.ledger.entries key i { <Line entry={entry}/> }
       <Handover/>

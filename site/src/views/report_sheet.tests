@@ -1,0 +1,70 @@
+import test_tabs { css, open_tab, role, wait }
+import ../playing { open_at, open_diary, play, text_of }
+import ../rules/watch { DatedOrder, Diary }
+
+with test_tabs
+
+test "the week ends with a report, and the clock waits for the keeper" {
+  tab = open_at(1006)
+  expect not tab.is_visible("Reports")
+  tab.click("Play")
+  wait(1m)
+  expect tab.is_visible("Week 1 report: Settling in")
+  expect text_of(tab, "#summary")
+    == "0 of 8 clams earned their keep. The town's trust went from 40 to 22."
+  expect text_of(tab, ".days li > *")
+    == "Mon | Tue | flood kept out | Wed | Thu | spill got in | Fri | Sat | flood got in | Sun | false alarm"
+  expect text_of(tab, "#outlook b") == "Week 2: Roadworks."
+
+  tab.click("Back to the clams")
+  wait(1m)
+  expect text_of(tab, "#clock") == "Monday 00:00"
+    and text_of(tab, "#week") == "Week 2 of 4: Roadworks"
+  play(tab, 1)
+  expect text_of(tab, "#clock") == "Monday 00:10" and tab.is_visible("Reports")
+}
+
+test "the table has each clam's own record" {
+  // Mabel is kept fed, and is resting when the spill comes. Gus gets afternoons off from Tuesday.
+  tab = open_diary(Diary {
+    seed: 1,
+    now: 1008,
+    orders: [
+      DatedOrder { at: 192, order: :rest(3, :afternoon, true) },
+      DatedOrder { at: 300, order: :feed(0) },
+      DatedOrder { at: 600, order: :feed(0) },
+    ],
+  })
+
+  expect text_of(tab, "tbody tr:nth-child(1) td") == "Mabel | 126 | 2 | 0 | 0 | Earned its keep"
+  expect text_of(tab, "tbody tr:nth-child(4) td") == "Gus | 90 | 0 | 1 | 0 | Let it pass"
+  expect text_of(tab, "#summary b:first-child") == "1 of 8 clams"
+}
+
+test "an earlier report can be read again" {
+  tab = open_at(2100)
+  tab.click("Reports")
+  expect tab.is_visible("Week 2 report: Roadworks")
+  tab.click(role(:tab, "Week 1"))
+  expect text_of(tab, "#summary b") == "0 of 8 clams | 22"
+    and tab.count(css(".portrait small")) == 0
+}
+
+test "the last report tells every quirk, and leads to a new season in every tab" {
+  tab = open_at(4031)
+  tab.click("Play")
+  wait(1s)
+  other = open_tab("/")
+  expect text_of(other, "#outlook")
+    == "The season is over. The town orders a machine. The clams retire to a pond."
+  expect text_of(tab, ".portrait small")
+    == "Wakeful | Glutton | Stoic | Mudlark | Sleepyhead | Fussy | Delicate | Jumpy"
+
+  tab.click("Close")
+  expect tab.is_disabled("Play") and tab.is_disabled("Feed Otto")
+  tab.click("Reports")
+  tab.click("Meet eight new clams")
+  wait(1s)
+  expect text_of(tab, "#clock") == "Tuesday 08:00" and text_of(tab, "#trust") == "40"
+  expect text_of(other, "#clock") == "Tuesday 08:00" and other.count(css("dialog")) == 0
+}
