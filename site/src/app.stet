@@ -1,5 +1,8 @@
+import widgets/dialog
+import ./commands
 import ./game
 import ./views/alarm_panel { AlarmPanel }
+import ./views/help_sheet { HelpSheet }
 import ./views/logbook { Logbook }
 import ./views/notebook_sheet { NotebookSheet }
 import ./views/recorder { Recorder }
@@ -8,7 +11,11 @@ import ./views/scene { Scene }
 import ./views/top_bar { TopBar }
 
 view Page() {
-  <div class="light watch pace-{game.pace.name}" class.running={game.is_ticking}>
+  <div
+    class="light watch pace-{game.pace.name}"
+    class.running={game.is_ticking}
+    on.keydown={commands.press(event)}
+  >
     <TopBar/>
     <Scene/>
     <main class="desk">
@@ -22,7 +29,9 @@ view Page() {
       match sheet {
         :notebook(berth) => <NotebookSheet berth={berth}/>
         :report(week) => <ReportSheet week={week}/>
+        :help => <HelpSheet/>
       }
     }
+    <dialog.ConfirmDialog/>
   </div>
 }

@@ -11,7 +11,7 @@ pub table Pace | label: Str | tick_time: Duration {
   fast         | "Fast"     | 50ms
 }
 
-pub type Sheet = notebook(Berth) | report(Week)
+pub type Sheet = notebook(Berth) | report(Week) | help
 
 live saved = storage.slot("clam-watch", Diary { seed: 0 }, on.outside_change: follow_other_tab())
 
@@ -52,12 +52,12 @@ pub fn give(order: Order) {
   save()
 }
 
-pub fn play() {
-  @is_running = not @watch.is_over()
+pub fn play_or_pause() {
+  @is_running = not @is_running and not @watch.is_over()
   save()
 }
 
-pub fn pause() {
+fn pause() {
   if not @is_running { return }
   @is_running = false
   save()

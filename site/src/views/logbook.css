@@ -20,4 +20,5 @@ b { color: var(--good); }
 .loss { color: var(--alarm); }
 
 .handover { display: grid; gap: 6px; padding-top: 4px; font: italic 0.98rem/1.25 var(--font-heading); }
-.signature { color: var(--faint-ink); text-align: right; }
+.signature { color: var(--faint-ink); display: flex; align-items: baseline; justify-content: space-between; }
+.signature button { font: 0.85rem var(--font-sans); }

@@ -53,6 +53,9 @@ view Handover() {
     <p>
       "Find each one's nap on the chart, and rest it then. Feed the hungry, a few at a time. Now press Play."
     </p>
-    <p class="signature">"— the last keeper"</p>
+    <p class="signature">
+      <button class="link" on.click={game.open(:help)}>"Read the rest"</button>
+      <span>"— the last keeper"</span>
+    </p>
   </div>
 }

@@ -26,6 +26,10 @@ h1 { font-size: 1.6rem; line-height: 1.1; }
 .paces button:hover { color: white; }
 .paces button[aria-pressed="true"] { background: #ffffff2b; color: white; }
 
+.tools { display: flex; gap: 4px; }
+.tools button { border: 0; background: #ffffff14; color: var(--paper); }
+.tools button:hover { background: #ffffff2b; }
+
 .trust { display: grid; gap: 4px; width: 9.5rem; color: var(--mist); font-size: 0.85rem; }
 .trust > :first-child { display: flex; align-items: baseline; justify-content: space-between; }
 .trust b { color: var(--paper); font-size: 1.2rem; line-height: 1; }

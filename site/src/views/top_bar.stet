@@ -19,16 +19,17 @@ pub view TopBar() {
       <span>"Town's trust " <b id="trust">"{game.watch.trust()}"</b></span>
       <span class="bar"><span style.width="{game.watch.trust()}%"></span></span>
     </div>
+    <div class="tools">
+      <button class="icon" aria-label="How to play" title="How to play" on.click={game.open(:help)}>
+        <Icon name={icons.circle_question_mark}/>
+      </button>
+    </div>
   </header>
 }
 
 view Controls() {
   <div class="controls">
-    <button
-      class="play"
-      disabled={game.watch.is_over()}
-      on.click={if game.is_running { game.pause() } else { game.play() }}
-    >
+    <button class="play" disabled={game.watch.is_over()} on.click={game.play_or_pause()}>
       if game.is_running {
         <Icon name={icons.pause}/>"Pause"
       } else {

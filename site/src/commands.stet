@@ -1,0 +1,27 @@
+// The keyboard's shortcuts. The help sheet lists them from here too.
+import widgets/shortcuts { Command }
+import ./game
+import ./rules/colony { names }
+import ./rules/river { Berth, berth_count }
+
+pub type Action = play_or_pause | help | feed(Berth)
+
+pub const commands: List<Command<Action>> = [
+  Command { id: Action.play_or_pause, label: "Play or pause", keys: "p" },
+  Command { id: Action.help, label: "How to play", keys: "?" },
+]
+  + List.filled_by(berth_count, berth => Command {
+    id: Action.feed(berth),
+    label: "Feed {names[berth]}",
+    keys: "{berth + 1}",
+  })
+
+var listener = shortcuts.Listener()
+
+pub fn press(event: KeyEvent) {
+  match (@listener.press(event, commands) else return) {
+    :play_or_pause => game.play_or_pause()
+    :help => game.open(:help)
+    :feed(berth) => game.give(:feed(berth))
+  }
+}

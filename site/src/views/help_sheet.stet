@@ -1,0 +1,69 @@
+// How to play, and the way to start again.
+import widgets/dialog
+import widgets/shortcuts
+import ../commands { commands }
+import ../game
+import ../rules/clam { Shell }
+import ../rules/river { Berth }
+import ./sheet { Sheet }
+import ./shell { ClamFigure }
+
+action start_over() {
+  skip if running
+
+  is_sure = await dialog.confirm(
+    "Start a new season?",
+    detail: "These clams and your notes on them will be gone.",
+    accept: "Start over",
+    is_destructive: true,
+  )
+  if is_sure { game.start_season() }
+}
+
+pub view HelpSheet() {
+  <Sheet title="How to keep the watch">
+    <p class="lead">"For four weeks, keep bad water out of the town's taps without crying wolf."</p>
+    <div class="topics">
+      <Topic title="Read the pens" berth={0} shell={:open(90)}>
+        "A line that drops is a shell that has shut. Trucks, meals and naps shut clams harmlessly. "
+        "Floods and spills shut them one after another, as the water reaches each. You can't see a spill, but they can taste it."
+      </Topic>
+      <Topic title="Set the alarm" berth={1} shell={:shut(:water)}>
+        "It sounds when enough clams on duty have stayed shut long enough, and then the town's gate shuts. "
+        "Water takes two hours to get from Mabel to the gate, so don't ask for too many, or wait too long."
+      </Topic>
+      <Topic title="Rest them" berth={4} shell={:open(30)} is_tired={true}>
+        "The rota repeats each day. A resting clam is lifted into spring water, gets its energy back and never counts. "
+        "A clam that goes without rest starts nodding off on duty."
+      </Topic>
+      <Topic title="Feed them" berth={3} shell={:open(100)}>
+        "A hungry clam is an hour late to notice bad water. But a full one shuts for a while, so feed them a few at a time, or while they rest."
+      </Topic>
+      <Topic title="Learn their quirks" berth={5} shell={:open(60)}>
+        "Press a clam's name to compare its days and guess its quirk. Guesses are marked at midnight. Once you're right, you'll see why it shuts."
+      </Topic>
+      <Topic title="Earn the town's trust" berth={6} shell={:open(80)}>
+        "Keeping out all of a flood or a spill earns 4. Letting some in costs up to 12, and a false alarm costs 4. "
+        "Keep the gate shut for 12 hours and the taps run dry, which costs 10."
+      </Topic>
+    </div>
+    <details>
+      <summary>"Keys"</summary>
+      <shortcuts.Sheet commands={commands}/>
+    </details>
+    <footer>
+      <button class="ghost" on.click={start_over()}>"New season…"</button>
+      <button class="primary" on.click={game.close()}>"Back to the clams"</button>
+    </footer>
+  </Sheet>
+}
+
+view Topic(title: Str, berth: Berth, shell: Shell, is_tired: Bool = false, children: view()) {
+  <div class="topic">
+    <svg viewBox="-36 -46 74 68" aria-hidden="true">
+      <ClamFigure berth={berth} shell={shell} is_tired={is_tired}/>
+    </svg>
+    <h3>{title}</h3>
+    <p>children()</p>
+  </div>
+}

@@ -1,0 +1,32 @@
+import test_tabs { css, wait }
+import ../playing { open_at, text_of }
+
+with test_tabs
+
+test "starting over asks first" {
+  tab = open_at(480)
+  tab.click("How to play")
+  tab.click("New season…")
+  tab.click("Cancel")
+  expect text_of(tab, "#clock") == "Thursday 08:00"
+  tab.click("New season…")
+  tab.click("Start over")
+  tab.reload()
+  expect text_of(tab, "#clock") == "Tuesday 08:00" and tab.count(css(".entry")) == 0
+}
+
+test "the keys play, feed and open the help, but not from behind a sheet" {
+  tab = open_at()
+  tab.press("p")
+  wait(500ms)
+  tab.press("p")
+  wait(5s)
+  expect text_of(tab, "#clock") == "Tuesday 08:10"
+
+  tab.press("2")
+  tab.press("?")
+  expect tab.is_visible("How to keep the watch")
+  tab.press("3")
+  tab.press("escape")
+  expect tab.is_disabled("Feed Otto") and not tab.is_disabled("Feed Pearl")
+}
