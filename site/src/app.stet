@@ -1,4 +1,5 @@
 import widgets/dialog
+import widgets/tooltips
 import ./commands
 import ./game
 import ./views/alarm_panel { AlarmPanel }
@@ -33,5 +34,6 @@ view Page() {
       }
     }
     <dialog.ConfirmDialog/>
+    <tooltips.Tooltips/>
   </div>
 }

@@ -51,3 +51,11 @@ test "a saved game that can't be read gives way to a new one" {
   tab.reload()
   expect text_of(tab, "#clock") == "Tuesday 08:00"
 }
+
+test "an alarm can be played with the bell on, and the choice outlasts a reload" {
+  tab = open_at(244)
+  tab.click("Unmute the bell")
+  tab.reload()
+  play(tab, 3)
+  expect tab.is_visible("Mute the bell") and text_of(tab, "#alarm-status") == "Sounding"
+}

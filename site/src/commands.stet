@@ -1,5 +1,6 @@
 // The keyboard's shortcuts. The help sheet lists them from here too.
 import widgets/shortcuts { Command }
+import ./bell
 import ./game
 import ./rules/colony { names }
 import ./rules/river { Berth, berth_count }
@@ -18,9 +19,14 @@ pub const commands: List<Command<Action>> = [
 
 var listener = shortcuts.Listener()
 
+pub fn play_or_pause() {
+  bell.wake()
+  game.play_or_pause()
+}
+
 pub fn press(event: KeyEvent) {
   match (@listener.press(event, commands) else return) {
-    :play_or_pause => game.play_or_pause()
+    :play_or_pause => play_or_pause()
     :help => game.open(:help)
     :feed(berth) => game.give(:feed(berth))
   }

@@ -8,6 +8,9 @@ pub fn open_diary(diary: Diary) -> BrowserTab {
   tab = open_blank_tab()
   tab.visit("/")
   tab.store(:local, "clam-watch", json.encode(diary))
+
+  // The simulated browser has no sound, and a test that needs it is much slower.
+  tab.store(:local, "clam-watch-muted", "true")
   tab.reload()
   tab
 }

@@ -1,5 +1,7 @@
 // The bar along the top, with the clock, its controls and the town's trust.
 import icons { Icon }
+import ../bell
+import ../commands
 import ../game { Pace }
 import ../rules/almanac
 import ../rules/calendar
@@ -19,17 +21,13 @@ pub view TopBar() {
       <span>"Town's trust " <b id="trust">"{game.watch.trust()}"</b></span>
       <span class="bar"><span style.width="{game.watch.trust()}%"></span></span>
     </div>
-    <div class="tools">
-      <button class="icon" aria-label="How to play" title="How to play" on.click={game.open(:help)}>
-        <Icon name={icons.circle_question_mark}/>
-      </button>
-    </div>
+    <Tools/>
   </header>
 }
 
 view Controls() {
   <div class="controls">
-    <button class="play" disabled={game.watch.is_over()} on.click={game.play_or_pause()}>
+    <button class="play" disabled={game.watch.is_over()} on.click={commands.play_or_pause()}>
       if game.is_running {
         <Icon name={icons.pause}/>"Pause"
       } else {
@@ -43,5 +41,23 @@ view Controls() {
         </button>
       }
     </div>
+  </div>
+}
+
+view Tools() {
+  live bell_label = if bell.is_muted { "Unmute the bell" } else { "Mute the bell" }
+
+  <div class="tools">
+    <button class="icon" aria-label={@bell_label} data-tip={@bell_label} on.click={bell.toggle()}>
+      <Icon name={if bell.is_muted { icons.bell_off } else { icons.bell }}/>
+    </button>
+    <button
+      class="icon"
+      aria-label="How to play"
+      data-tip="How to play"
+      on.click={game.open(:help)}
+    >
+      <Icon name={icons.circle_question_mark}/>
+    </button>
   </div>
 }
