@@ -68,13 +68,13 @@ h1, h2, h3 { font-family: var(--font-heading); letter-spacing: 0; }
 
 @media (max-width: 1050px) {
   .desk { grid-template-columns: minmax(0, 1fr); }
-  .side-panels { grid-template: auto / 1fr 1fr; }
+  .side-panels { grid-template: auto / 1fr 1fr; order: -1; }
 }
 
 @media (max-width: 640px) {
   .side-panels { grid-template: auto / minmax(0, 1fr); }
   .panel { padding-inline: 10px; }
-  .watch { padding: 10px 8px 20px; }
+  .watch { gap: 8px; padding: 0 8px 20px; }
 }
 
 @media (prefers-reduced-motion: reduce) {

@@ -59,3 +59,18 @@ test "an alarm can be played with the bell on, and the choice outlasts a reload"
   play(tab, 3)
   expect tab.is_visible("Mute the bell") and text_of(tab, "#alarm-status") == "Sounding"
 }
+
+test "the page and its sheets fit a phone" {
+  tab = open_at(1100)
+  tab.resize(360, 740)
+  expect not tab.overflows_horizontally(css("html"))
+  for opener in ["Study Cosmo", "Reports", "How to play"] {
+    tab.click(opener)
+    expect not tab.overflows_horizontally(css("dialog"))
+    tab.click("Close")
+  }
+}
+
+test "nothing that can be pressed breaks the page" {
+  open_at(each(192, 1005, 4029)).run_random_steps(40)
+}

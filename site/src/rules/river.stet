@@ -2,11 +2,11 @@
 import ./calendar { Tick }
 
 // Tainted water looks just like clear water, and cloudy water is harmless.
-pub table Water | is_bad: Bool | label: Str {
-  clear         | false        | "clear water"
-  cloudy        | false        | "cloudy water"
-  muddy         | true         | "flood"
-  tainted       | true         | "spill"
+pub table Water | is_bad: Bool | title: Str {
+  clear         | false        | "Clear water"
+  cloudy        | false        | "Cloudy water"
+  muddy         | true         | "Flood"
+  tainted       | true         | "Spill"
 }
 
 // Water moves on by one place in each tick. The clams' berths are the first places in the flume,

@@ -1,7 +1,7 @@
 .needs { display: grid; grid-area: needs; gap: 3px; }
 .gauge {
   display: grid;
-  grid-template-columns: 2.6rem 1fr;
+  grid-template-columns: 2.8rem 1fr;
   align-items: center;
   color: var(--faint-ink);
   font-size: 0.7rem;
@@ -25,14 +25,16 @@
   border: 1px solid var(--rule);
   border-radius: 5px;
   background: #fffdf7;
-  color: #8d846d;
-  font-size: 0.75rem;
+  color: #7a725e;
+  font-size: 0.72rem;
+  font-weight: 400;
 }
 .rota button:hover { border-color: #4d8fb8; }
 .rota button[aria-pressed="true"] { border-color: #a9c8db; background: #cfe3ef; color: #1f5577; font-weight: 700; }
 .rota button.now { border-color: #b98620; box-shadow: 0 0 0 1px #b98620; }
 
-.rota-heads { color: var(--faint-ink); font-size: 0.68rem; text-align: center; white-space: nowrap; }
+.rota-heads { row-gap: 0; line-height: 1.3; color: var(--faint-ink); font-size: 0.68rem; text-align: center; white-space: nowrap; }
+.rota-heads b { grid-column: 1 / -1; }
 .rota-heads .now { border-radius: 4px; background: var(--brass); color: var(--deep); }
 
 @container (max-width: 420px) {

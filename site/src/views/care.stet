@@ -1,5 +1,4 @@
 // The controls for looking after one clam.
-import icons { Icon }
 import ../game
 import ../rules/calendar { Shift }
 import ../rules/clam { Level, full_level }
@@ -10,19 +9,31 @@ pub view Needs(berth: Berth) {
   live clam = game.works.posts[berth].clam
 
   <div class="needs">
-    <Gauge name="food" owner={names[berth]} level={@clam.food} is_low={@clam.is_hungry()}>
+    <Gauge
+      name="food"
+      owner={names[berth]}
+      level={@clam.food}
+      is_low={@clam.is_hungry()}
+      data-tip="A hungry clam is an hour late to notice bad water."
+    >
       if @clam.is_hungry() { "Hungry" } else { "Food" }
     </Gauge>
-    <Gauge name="energy" owner={names[berth]} level={@clam.energy} is_low={@clam.is_tired()}>
+    <Gauge
+      name="energy"
+      owner={names[berth]}
+      level={@clam.energy}
+      is_low={@clam.is_tired()}
+      data-tip="A tired clam nods off. Rest brings its energy back."
+    >
       if @clam.is_tired() { "Tired" } else { "Energy" }
     </Gauge>
   </div>
 }
 
-view Gauge(name: Literal, owner: Str, level: Level, is_low: Bool, children: view()) {
+view Gauge(name: Literal, owner: Str, level: Level, is_low: Bool, children: view(), ...div) {
   live percent = level * 100 / full_level
 
-  <div class="gauge gauge-{name}" class.low={is_low}>
+  <div class="gauge gauge-{name}" class.low={is_low} ...>
     <span>children()</span>
     <span class="track" role="meter" aria-label="{owner}'s {name}" aria-valuenow={@percent}>
       <span style.width="{@percent}%"></span>
@@ -56,7 +67,7 @@ pub view Rota(berth: Berth) {
         disabled={game.watch.is_over()}
         on.click={game.give(:rest(berth, shift, not rests))}
       >
-        if rests { "rest" } else { <Icon name={icons.eye}/> }
+        if rests { "rest" } else { "duty" }
       </button>
     }
   </div>
@@ -64,6 +75,7 @@ pub view Rota(berth: Berth) {
 
 pub view RotaHeads() {
   <div class="rota rota-heads">
+    <b>"Daily rota"</b>
     for shift in Shift.all {
       <span class.now={shift == game.works.shift()}>{shift.hours}</span>
     }

@@ -1,5 +1,5 @@
 p, h3 { margin: 0; }
-.lead { font: italic 1.15rem var(--font-heading); }
+.lead { margin-bottom: 16px; font: italic 1.15rem var(--font-heading); }
 .topics { display: grid; grid-template-columns: repeat(auto-fit, minmax(min(22rem, 100%), 1fr)); gap: 18px 32px; }
 .topic { display: grid; grid-template: auto 1fr / 52px 1fr; gap: 2px 12px; }
 .topic svg { grid-row: span 2; width: 52px; }

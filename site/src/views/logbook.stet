@@ -10,9 +10,10 @@ fn describe(news: News) -> Text {
   match news {
     :alarm(raised_by) => "Alarm! {named(raised_by)} stayed shut."
     :false_alarm(_) => "That alarm was false. There was nothing wrong with the water."
-    :kept_out(surge) => "A {surge.water.label} went by, and not a drop reached the town."
+    :kept_out(surge) =>
+      "A {surge.water.title.lower_ascii()} went by, and not a drop reached the town."
     :let_through(surge, ticks) =>
-      "A {surge.water.label} ran from the town's taps for {calendar.duration(ticks)}."
+      "A {surge.water.title.lower_ascii()} ran from the town's taps for {calendar.duration(ticks)}."
     :dry_taps => "The gate has been shut so long that the taps are dry."
     :guess_marked(berth, quirk, true) => "The biologist confirms {quirk.title} for {names[berth]}."
     :guess_marked(berth, quirk, false) =>
@@ -49,12 +50,14 @@ view Line(entry: Entry) {
 
 view Handover() {
   <div class="handover">
-    <p>"Clams shut for bad water, but also when they're full, startled or sleepy."</p>
+    <p>
+      "Clams shut for bad water, which is how they guard the town. But they also shut when they're full, startled or sleepy."
+    </p>
     <p>
       "Find each one's nap on the chart, and rest it then. Feed the hungry, a few at a time. Now press Play."
     </p>
     <p class="signature">
-      <button class="link" on.click={game.open(:help)}>"Read the rest"</button>
+      <button class="link" on.click={game.open(:help)}>"Full instructions"</button>
       <span>"— the last keeper"</span>
     </p>
   </div>

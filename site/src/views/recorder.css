@@ -2,7 +2,7 @@ section { --slide: var(--tick); container-type: inline-size; padding-block: 8px;
 
 .line {
   display: grid;
-  grid-template: "who trace needs feed rota" / 8rem minmax(0, 1fr) 5.5rem 3.25rem 9.5rem;
+  grid-template: "who trace needs feed rota" / 8rem minmax(0, 1fr) 5.75rem 3.25rem 9.5rem;
   align-items: center;
   column-gap: 10px;
   border-bottom: 1px solid var(--rule);
@@ -39,4 +39,5 @@ footer { padding-top: 7px; }
   }
   .who { grid-template-columns: 28px 1fr; column-gap: 4px; }
   .who svg { width: 28px; }
+  .heads h2 { white-space: nowrap; }
 }

@@ -6,7 +6,6 @@ p { margin: 0; }
 .days li { display: flex; flex-direction: column; gap: 2px; margin: 0; padding: 3px 6px 6px; border: 1px solid var(--rule); border-radius: 6px; background: #fffdf7; }
 .days span { color: var(--faint-ink); font-size: 0.75rem; }
 small { padding: 1px 6px; border-radius: 4px; font-size: 0.76rem; font-weight: 700; }
-small::first-letter { text-transform: uppercase; }
 .good { background: #d5ebdc; color: #1b5c40; }
 .bad { background: #f9d6cf; color: #962414; }
 .wrong { background: #f8e2b4; color: #7a4500; }

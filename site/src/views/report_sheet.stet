@@ -65,10 +65,10 @@ view Findings(shown: Report) {
 
 view Incident(entry: Entry) {
   match entry.news {
-    :kept_out(surge) => <small class="good">"{surge.water.label} kept out"</small>
-    :let_through(surge, _) => <small class="bad">"{surge.water.label} got in"</small>
-    :false_alarm(_) => <small class="wrong">"false alarm"</small>
-    :dry_taps => <small class="bad">"dry taps"</small>
+    :kept_out(surge) => <small class="good">"{surge.water.title} kept out"</small>
+    :let_through(surge, _) => <small class="bad">"{surge.water.title} got in"</small>
+    :false_alarm(_) => <small class="wrong">"False alarm"</small>
+    :dry_taps => <small class="bad">"Dry taps"</small>
     :alarm(_) | :guess_marked(_, _, _) => {}
   }
 }

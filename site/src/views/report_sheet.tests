@@ -13,7 +13,7 @@ test "the week ends with a report, and the clock waits for the keeper" {
   expect text_of(tab, "#summary")
     == "0 of 8 clams earned their keep. The town's trust went from 40 to 22."
   expect text_of(tab, ".days li > *")
-    == "Mon | Tue | flood kept out | Wed | Thu | spill got in | Fri | Sat | flood got in | Sun | false alarm"
+    == "Mon | Tue | Flood kept out | Wed | Thu | Spill got in | Fri | Sat | Flood got in | Sun | False alarm"
   expect text_of(tab, "#outlook b") == "Week 2: Roadworks."
 
   tab.click("Back to the clams")

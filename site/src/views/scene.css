@@ -45,3 +45,9 @@ stop { transition: stop-color var(--tick) linear; }
 
 .shaking { animation: shake 0.1s linear 4; }
 @keyframes shake { 50% { translate: 1px 2px; } }
+
+/* A phone gives up the scene's two ends, to keep the clams large enough to see. */
+@media (max-width: 640px) {
+  svg { aspect-ratio: 1010 / 290; }
+  .sign:not(#gate) { display: none; }
+}

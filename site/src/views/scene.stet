@@ -24,7 +24,12 @@ fn looks_of(water: Water) -> Water {
 }
 
 pub view Scene() {
-  <svg viewBox="0 0 1200 290" role="img" aria-label="The waterworks">
+  <svg
+    viewBox="0 0 1200 290"
+    preserveAspectRatio="xMidYMid slice"
+    role="img"
+    aria-label="The waterworks"
+  >
     <Sky now={game.works.now} rain={game.works.river.rain_at(@tick)}/>
     <Town now={game.works.now}/>
     <Belfry is_sounding={game.works.is_sounding()}/>

@@ -10,7 +10,10 @@ hgroup { margin-right: auto; }
 h1 { font-size: 1.6rem; line-height: 1.1; }
 #week { margin: 0; color: var(--mist); font-size: 0.85rem; }
 
+/* A fixed width keeps the bar still as the days' names change. */
 #clock {
+  width: 9.5rem;
+  text-align: right;
   margin: 0;
   font: 1.2rem var(--font-heading);
   font-variant-numeric: tabular-nums lining-nums;
@@ -37,3 +40,24 @@ h1 { font-size: 1.6rem; line-height: 1.1; }
 .bar span { display: block; height: 100%; border-radius: inherit; background: #7fd6b4; transition: width 0.6s; }
 
 button:focus-visible { outline-color: white; }
+
+/* On a narrow screen the page scrolls, so the clock and its controls stay at the top. */
+@media (max-width: 1050px) {
+  header { position: sticky; top: 0; z-index: 1; column-gap: 0.75rem; margin-inline: -8px; padding: 8px; background: var(--deep); }
+}
+
+@media (max-width: 640px) {
+  header {
+    display: grid;
+    grid-template: "title title tools" 2.75rem "clock trust trust" "controls controls controls" / 1fr auto auto;
+    gap: 6px 8px;
+    top: calc(-2.75rem - 8px);
+  }
+  hgroup { grid-area: title; }
+  h1 { font-size: 1.4rem; }
+  #clock { grid-area: clock; text-align: left; }
+  .trust { grid-area: trust; }
+  .tools { grid-area: tools; justify-self: end; }
+  .controls { grid-area: controls; }
+  .paces, .paces button { flex: 1; }
+}
