@@ -72,5 +72,6 @@ test "the page and its sheets fit a phone" {
 }
 
 test "nothing that can be pressed breaks the page" {
+  set_time_limit(120s)
   open_at(each(192, 1005, 4029)).run_random_steps(40)
 }

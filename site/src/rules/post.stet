@@ -34,6 +34,11 @@ pub fn Post.shut_for(self) -> Size {
 pub fn Post.live(edit self, tick: Tick, flume_water: Water, is_shaking: Bool) {
   claim @has_lived(old self, tick, flume_water, is_shaking)
 
+  // No clam is upset by water that isn't there, or that it has been lifted out of.
+  claim if @trace[@trace.size - 1].shell == :shut(:water) {
+    flume_water != :clear and not @rests_in(calendar.shift_at(tick))
+  }
+
   is_resting = @rests_in(calendar.shift_at(tick))
   water = if is_resting { Water.clear } else { flume_water }
   (clam, shell) = @clam.live(Surroundings { tick, water, is_shaking, is_resting })

@@ -33,6 +33,11 @@ pub fn River.water_at(self, place: Place, tick: Tick) -> Water {
     surge.water == result and surge.from <= tick - place < surge.to
   }
 
+  // Nor is water called clear while a surge of any other kind is there.
+  claim if result == :clear and @surges.all(surge => surge.water != :clear) {
+    every surge in @surges { tick - place < surge.from or surge.to <= tick - place }
+  }
+
   @surges.first_where(surge => surge.is_at(place, tick))?.water else :clear
 }
 

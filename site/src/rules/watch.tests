@@ -28,6 +28,10 @@ test "guesses are marked at midnight, and a known quirk stays known" {
   expect watch.notes[0].known == truth and watch.notes[0].guess is none
 }
 
+test "the keeper never inherits a shut gate" (seed: u32) {
+  expect not Watch(seed).works.is_gate_shut()
+}
+
 test "nothing changes once the season is over" {
   var watch = replay(Diary { seed: 1, now: calendar.season })
   ended = copy watch

@@ -70,13 +70,16 @@ pub fn Works.tick(edit self) {
 }
 
 pub fn Works.feed(edit self, berth: Berth) {
-  claim @now == old @now
+  claim @now == old @now and @alarms == old @alarms
+  claim every other in 0..berth_count { other == berth or @posts[other] == (old @posts)[other] }
 
   @posts[berth].feed(@now)
 }
 
 pub fn Works.set_rest(edit self, berth: Berth, shift: Shift, is_resting: Bool) {
   claim @now == old @now and @posts[berth].rests_in(shift) == is_resting
+  claim every other in 0..berth_count { other == berth or @posts[other] == (old @posts)[other] }
+  claim @posts[berth].trace == (old @posts)[berth].trace
 
   @posts[berth].rota[Int(shift)] = is_resting
 }
