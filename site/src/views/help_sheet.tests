@@ -30,3 +30,10 @@ test "the keys play, feed and open the help, but not from behind a sheet" {
   tab.press("escape")
   expect tab.is_disabled("Feed Otto") and not tab.is_disabled("Feed Pearl")
 }
+
+test "the keys still work after a meal has disabled the button that had the focus" {
+  tab = open_at()
+  tab.click("Feed Otto")
+  tab.press("p")
+  expect tab.is_visible("Pause")
+}

@@ -61,6 +61,7 @@ test "the last report tells every quirk, and leads to a new season in every tab"
     == "Wakeful | Glutton | Stoic | Mudlark | Sleepyhead | Fussy | Delicate | Jumpy"
 
   tab.click("Close")
+  expect text_of(tab, "#week") == "The season is over"
   expect tab.is_disabled("Play") and tab.is_disabled("Feed Otto")
   tab.click("Reports")
   tab.click("Meet eight new clams")

@@ -13,7 +13,13 @@ pub view TopBar() {
   <header>
     <hgroup>
       <h1>"The Clam Watch"</h1>
-      <p id="week">"Week {@week + 1} of {calendar.week_count}: {almanac.outlooks[@week].title}"</p>
+      <p id="week">
+        if game.watch.is_over() {
+          "The season is over"
+        } else {
+          "Week {@week + 1} of {calendar.week_count}: {almanac.outlooks[@week].title}"
+        }
+      </p>
     </hgroup>
     <p id="clock">"{calendar.weekday(@now)} " <b>{calendar.time_of_day(@now)}</b></p>
     <Controls/>
