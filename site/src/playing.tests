@@ -26,3 +26,7 @@ pub fn play(tab: BrowserTab, ticks: Int) {
 }
 
 pub fn text_of(tab: BrowserTab, selector: Str) -> Text { tab.texts(css(selector)).join(" | ") }
+
+pub fn style_of(tab: BrowserTab, selector: Str) -> Text {
+  tab.attribute(css(selector), "style") else panic("that has no style")
+}

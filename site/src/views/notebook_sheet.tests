@@ -1,5 +1,5 @@
 import test_tabs { BrowserTab, css, role, wait }
-import ../playing { open_at, play, text_of }
+import ../playing { open_at, play, style_of, text_of }
 
 with test_tabs
 
@@ -21,6 +21,8 @@ test "the notebook shows up to seven days of the chosen clam" {
   later = open_at(1200)
   later.click("Study Ida")
   expect text_of(later, ".day > span") == "Wed | Thu | Fri | Sat | Sun | Mon | Tue"
+  expect style_of(later, "[aria-label$='Wednesday'] .paper").contains("translate: -200%")
+  expect style_of(later, "[aria-label$='Tuesday'] .paper").contains("translate: -800%")
 }
 
 test "the clock stands still while the notebook is open, and then carries on" {

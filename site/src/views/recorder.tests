@@ -1,5 +1,5 @@
 import test_tabs { BrowserTab, css }
-import ../playing { open_at, text_of }
+import ../playing { open_at, play, style_of, text_of }
 
 with test_tabs
 
@@ -43,4 +43,18 @@ test "the ruler has the hours, the trucks that have passed and the alarm" {
   expect tab.count(css(".truck-mark")) == 2
   expect ticks_of(tab, ".ruler .alarm", "x") == 245.0
     and ticks_of(tab, ".ruler .alarm", "width") == 5.0
+}
+
+test "the paper shows the last 24 hours, and the nib is at the end of its line" {
+  tab = open_at(252)
+  expect style_of(tab, "#clam-0 .paper").contains("translate: -75%")
+  expect style_of(tab, ".ruler .paper").contains("translate: -75%")
+  expect flat_ticks(tab, 0).has("252") and style_of(tab, "#clam-0 .nib").contains("top: 86%")
+}
+
+test "a meal is marked when it was given" {
+  tab = open_at(200)
+  tab.click("Feed Gus")
+  play(tab, 5)
+  expect ticks_of(tab, "#clam-3 .meal", "cx") == 200.0
 }

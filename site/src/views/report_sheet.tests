@@ -14,6 +14,7 @@ test "the week ends with a report, and the clock waits for the keeper" {
     == "0 of 8 clams earned their keep. The town's trust went from 40 to 22."
   expect text_of(tab, ".days li > *")
     == "Mon | Tue | Flood kept out | Wed | Thu | Spill got in | Fri | Sat | Flood got in | Sun | False alarm"
+  expect text_of(tab, "tbody td:nth-child(5)") == "0 | 0 | 0 | 1 | 1 | 1 | 0 | 1"
   expect text_of(tab, "#outlook b") == "Week 2: Roadworks."
 
   tab.click("Back to the clams")

@@ -109,7 +109,7 @@ view Gate(is_shut: Bool) {
 
   <path class="pipe" d={@to_town + @to_drain}/>
   <path class="bore empty-bore" d={@to_town + @to_drain}/>
-  <path class="bore" stroke="url(#water)" d={@open_way}/>
+  <path class="bore" id="outflow" stroke="url(#water)" d={@open_way}/>
   <path class="current" d={@open_way}/>
   <g class="gate" class.shut={is_shut} transform="translate({gate_x} 238)">
     <g class="wheel"><circle r="19"/><path d="M-19 0H19M0-19V19"/></g>

@@ -1,5 +1,5 @@
 import test_tabs { css }
-import ../playing { open_at, play, text_of }
+import ../playing { open_at, play, style_of, text_of }
 
 with test_tabs
 
@@ -25,12 +25,24 @@ test "the bell rings and the gate shuts once four lamps are lit" {
   // Ida is napping, and Cosmo still hasn't got over a truck.
   expect text_of(tab, ".station.counting") == "Mabel | Ida | Cosmo"
   expect tab.count(css(".ringing")) == 0 and text_of(tab, "#gate") == "GATE OPEN"
+  expect tab.attribute(css("#outflow"), "d") == "M1060 238H1145Q1167 238 1167 216V112"
   play(tab, 1)
   expect text_of(tab, ".station.counting") == "Mabel | Ida | Basil | Cosmo"
   expect tab.count(css(".ringing")) == 1 and text_of(tab, "#gate") == "GATE SHUT"
+  expect tab.attribute(css("#outflow"), "d") == "M1060 238V290"
 }
 
-test "a spill can't be seen" { expect open_at(460).count(css(".place.water-clear")) == 13 }
+test "a shut clam's lid is down, and an open one's is up" {
+  tab = open_at(239)
+  expect style_of(tab, ".station .tint-0 .lid").contains("rotate: 0deg")
+  expect not style_of(tab, ".station .tint-5 .lid").contains("rotate: 0deg")
+}
+
+test "a downpour comes before a flood, but a spill can't be seen" {
+  expect open_at(230).count(css(".rain-downpour")) == 1
+  expect open_at(448).count(css(".rain-dry")) == 1
+  expect open_at(460).count(css(".place.water-clear")) == 13
+}
 
 test "the works shake just as a truck goes over" {
   tab = open_at(193)
