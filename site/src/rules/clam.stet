@@ -52,6 +52,14 @@ pub fn Clam.has_appetite(self) -> Bool { @food < sated_level }
 
 // A clam that has no appetite leaves the food.
 pub fn Clam.fed(self) -> Clam {
+  // A meal fills a clam up, and changes nothing else about it.
+  claim result == Clam { ..self, food: result.food, full_for: result.full_for }
+  claim if @food < sated_level {
+    result.food == full_level and result.full_for == quirk.meal_length(@quirk)
+  } else {
+    result == self
+  }
+
   if not @has_appetite() { return self }
   Clam { ..self, food: full_level, full_for: quirk.meal_length(@quirk) }
 }

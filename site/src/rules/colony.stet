@@ -16,6 +16,9 @@ const nap_shifts: List<Shift> = [
 
 pub fn deal(seed: Int) -> List<Post> {
   claim result.size == berth_count and every post in result { post.trace.is_empty() }
+  claim every berth, post in result {
+    every shift: Shift { post.rests_in(shift) == (Int(shift) == berth % 4) }
+  }
 
   var rng = random.stream(seed, 1)
   var quirks = List.filled_by(berth_count, i => Quirk.all[i]), naps = copy nap_shifts

@@ -65,8 +65,24 @@ pub spec fn Post.has_lived(
 
 pub fn Post.feed(edit self, now: Tick) {
   claim @trace == old @trace and @rota == old @rota
+  claim @was_fed(old self, now)
 
   if not @clam.has_appetite() { return }
   @clam = @clam.fed()
   @meals.push(now)
+}
+
+// Whether this is what `before` becomes when it's offered a meal. Only one that's eaten is marked.
+pub spec fn Post.was_fed(self, before: Post, now: Tick) -> Bool {
+  @clam == before.clam.fed()
+    and @meals == (if @clam == before.clam { before.meals } else { before.meals + [now] })
+    and @trace == before.trace
+    and @rota == before.rota
+}
+
+// Whether this is `before` with that one shift of its rota set, and nothing else changed.
+pub spec fn Post.was_rostered(self, before: Post, shift: Shift, is_resting: Bool) -> Bool {
+  self == Post { ..before, rota: @rota }
+    and @rests_in(shift) == is_resting
+    and every other: Shift { other == shift or @rests_in(other) == before.rests_in(other) }
 }

@@ -8,7 +8,7 @@ import ./ledger { Ledger, Trust }
 import ./notebook { Note }
 import ./quirk { Quirk }
 import ./river { Berth, berth_count }
-import ./works { Works }
+import ./works { Works, first_dials }
 
 pub type Order =
   | feed(Berth)
@@ -30,8 +30,35 @@ pub type Watch {
   pub readonly notes: List<Note> = List.filled(berth_count, Note()),
   orders: List<DatedOrder> = [],
 }
+  // Only the keeper's orders set the dials and the rota, whatever else happens in a game.
+  claim @works.dials == chosen_dials(@orders)
+  claim every berth in 0..berth_count {
+    every shift: Shift {
+      @works.posts[berth].rests_in(shift) == chosen_rest(@orders, berth, shift)
+    }
+  }
+
+// The dials as the keeper last set them.
+spec fn chosen_dials(orders: [DatedOrder]) -> Dials {
+  latest = orders.last() else return first_dials
+  if latest.order is :set_dials(quorum, wait) { return Dials { quorum, wait } }
+  chosen_dials(orders[..orders.size - 1])
+}
+
+// Whether the keeper last chose to rest this clam in this shift, or else whether the old rota did.
+spec fn chosen_rest(orders: [DatedOrder], berth: Berth, shift: Shift) -> Bool {
+  latest = orders.last() else return Int(shift) == berth % 4
+  if latest.order is :rest(whom, during, is_resting) and whom == berth and during == shift {
+    return is_resting
+  }
+
+  chosen_rest(orders[..orders.size - 1], berth, shift)
+}
 
 pub fn Watch.new(seed: Int) -> Watch {
+  claim result.seed == seed and result.works.now == arrival
+  claim result.orders.is_empty() and result.ledger.entries.is_empty()
+
   var works = Works(almanac.plan(seed), colony.deal(seed))
   while works.now < arrival { works.tick() }
   Watch { seed, works }
@@ -42,6 +69,14 @@ pub fn Watch.is_over(self) -> Bool { @works.now == calendar.season }
 pub fn Watch.trust(self) -> Trust { @ledger.trust_at(@works.now) }
 
 pub fn Watch.tick(edit self) {
+  claim if old @works.now < calendar.season {
+    @works.has_ticked(old @works)
+  } else {
+    identical(self, old self)
+  }
+
+  claim @seed == old @seed and @orders == old @orders
+
   if @is_over() { return }
   @ledger.watch_gate(@works)
   @works.tick()
@@ -58,10 +93,21 @@ fn Watch.mark_guesses(edit self) {
 }
 
 pub fn Watch.run_until(edit self, tick: Tick) {
+  claim @works.now == max(old @works.now, tick) and @seed == old @seed and @orders == old @orders
+
   while @works.now < tick { @tick() }
 }
 
 pub fn Watch.obey(edit self, order: Order) {
+  claim @seed == old @seed and @ledger == old @ledger
+
+  // An order is carried out and written down, unless the season is over.
+  claim if old @works.now == calendar.season {
+    identical(self, old self)
+  } else {
+    @has_obeyed(old self, order) and @orders == old @orders + [DatedOrder { at: @works.now, order }]
+  }
+
   if @is_over() { return }
   match order {
     :feed(berth) => @works.feed(berth)
@@ -71,6 +117,21 @@ pub fn Watch.obey(edit self, order: Order) {
   }
 
   @orders.push(DatedOrder { at: @works.now, order })
+}
+
+// Whether the works differ from `before` by just what the order asked for.
+pub spec fn Watch.has_obeyed(self, before: Watch, order: Order) -> Bool {
+  match order {
+    :feed(berth) => @works.differs_only_at(before.works, berth)
+      and @works.posts[berth].was_fed(before.works.posts[berth], @works.now)
+      and @notes == before.notes
+    :rest(berth, shift, is_resting) => @works.differs_only_at(before.works, berth)
+      and @works.posts[berth].was_rostered(before.works.posts[berth], shift, is_resting)
+      and @notes == before.notes
+    :set_dials(quorum, wait) =>
+      @works.was_dialed(before.works, Dials { quorum, wait }) and @notes == before.notes
+    :guess(_, _) => @works == before.works
+  }
 }
 
 pub fn Watch.diary(self) -> Diary { Diary { seed: @seed, now: @works.now, orders: @orders } }

@@ -7,10 +7,12 @@ import ./river { Berth, Place, River, Water, berth_count, gate_place }
 // After an alarm, the gate stays shut until all that was in the works has gone down the drain.
 pub const flush_length = 12
 
+pub const first_dials = Dials { quorum: 4, wait: 4 }
+
 pub type Works {
   pub readonly river: River,
   pub readonly posts: List<Post>,
-  pub readonly dials: Dials = Dials { quorum: 4, wait: 4 },
+  pub readonly dials: Dials = first_dials,
   // The number of ticks that have passed.
   pub readonly now: Tick = 0,
   // Whether the alarm was sounding as each of those ticks began.
@@ -46,18 +48,7 @@ pub fn Works.is_sounding(self) -> Bool {
 
 pub fn Works.tick(edit self) {
   require @now < calendar.season
-  claim @now == old @now + 1 and @alarms == old @alarms + [(old self).is_sounding()]
-  claim @river == old @river and @dials == old @dials
-
-  // Each clam is given the water at its own berth, and nothing about any other clam.
-  claim every berth in 0..berth_count {
-    @posts[berth].has_lived(
-      (old @posts)[berth],
-      old @now,
-      @river.water_at(berth, old @now),
-      @river.trucks.has(old @now),
-    )
-  }
+  claim @has_ticked(old self)
 
   is_sounding = @is_sounding()
   is_shaking = @river.trucks.has(@now)
@@ -69,17 +60,46 @@ pub fn Works.tick(edit self) {
   @now += 1
 }
 
+// Whether this is what `before` becomes in one tick. Each clam is given the water at its own berth,
+// and nothing about any other clam.
+pub spec fn Works.has_ticked(self, before: Works) -> Bool {
+  @now == before.now + 1
+    and @alarms == before.alarms + [before.is_sounding()]
+    and @river == before.river
+    and @dials == before.dials
+    and every berth in 0..berth_count {
+      @posts[berth].has_lived(
+        before.posts[berth],
+        before.now,
+        @river.water_at(berth, before.now),
+        @river.trucks.has(before.now),
+      )
+    }
+}
+
+// Whether everything in the works is as it was, but for this one post.
+pub spec fn Works.differs_only_at(self, before: Works, berth: Berth) -> Bool {
+  @river == before.river
+    and @dials == before.dials
+    and @now == before.now
+    and @alarms == before.alarms
+    and every other in 0..berth_count { other == berth or @posts[other] == before.posts[other] }
+}
+
+// Whether this is `before` with these dials, and nothing else changed.
+pub spec fn Works.was_dialed(self, before: Works, dials: Dials) -> Bool {
+  self == Works { ..before, dials }
+}
+
 pub fn Works.feed(edit self, berth: Berth) {
-  claim @now == old @now and @alarms == old @alarms
-  claim every other in 0..berth_count { other == berth or @posts[other] == (old @posts)[other] }
+  claim @differs_only_at(old self, berth) and @posts[berth].was_fed((old @posts)[berth], @now)
 
   @posts[berth].feed(@now)
 }
 
 pub fn Works.set_rest(edit self, berth: Berth, shift: Shift, is_resting: Bool) {
-  claim @now == old @now and @posts[berth].rests_in(shift) == is_resting
-  claim every other in 0..berth_count { other == berth or @posts[other] == (old @posts)[other] }
-  claim @posts[berth].trace == (old @posts)[berth].trace
+  claim @differs_only_at(old self, berth)
+  claim @posts[berth].was_rostered((old @posts)[berth], shift, is_resting)
 
   @posts[berth].rota[Int(shift)] = is_resting
 }
