@@ -38,6 +38,8 @@ pub fn is_sounding(posts: [Post], dials: Dials, shift: Shift) -> Bool {
 }
 
 pub fn on_duty(posts: [Post], shift: Shift) -> Size {
+  claim result + posts.count(post => post.rests_in(shift)) == posts.size
+
   posts.count(post => not post.rests_in(shift))
 }
 

@@ -28,7 +28,18 @@ pub table Shift | hours: Str {
 
 pub Shift is Json
 
-pub fn shift_at(tick: Tick) -> Shift { Shift.all[tick % day / shift_length] }
+pub fn shift_at(tick: Tick) -> Shift {
+  // Each shift covers the hours that are on its label.
+  spec hour_of_day = tick * tick_minutes / 60 % 24
+  claim match result {
+    :night => hour_of_day < 6
+    :morning => 6 <= hour_of_day < 12
+    :afternoon => 12 <= hour_of_day < 18
+    :evening => 18 <= hour_of_day
+  }
+
+  Shift.all[tick % day / shift_length]
+}
 
 // The moment at which the season ends still belongs to its last week.
 pub fn week_at(tick: Tick) -> Week { min(tick / week, week_count - 1) }

@@ -90,6 +90,13 @@ pub fn Ledger.test_water(edit self, works: Works) {
 pub fn counting(works: Works) -> List<Berth> {
   claim every berth in result { not works.is_resting(berth) }
 
+  // It lists each clam that's counted, once, from upstream to downstream.
+  claim every berth in 0..berth_count { result.has(berth) == works.is_counted(berth) }
+  claim every i in 1..result.size { result[i - 1] < result[i] }
+
+  // So the panel's lamps are all lit just when the alarm sounds.
+  claim (result.size >= works.dials.quorum) == works.is_sounding()
+
   var berths = List<Berth>()
   for berth in 0..berth_count {
     if works.counts(berth) { berths.push(berth) }

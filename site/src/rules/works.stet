@@ -31,17 +31,24 @@ pub fn Works.shift(self) -> Shift { calendar.shift_at(@now) }
 
 pub fn Works.is_resting(self, berth: Berth) -> Bool { @posts[berth].rests_in(@shift()) }
 
+// The alarm's rule for one clam: it's on duty now, and has stayed shut for the chosen wait.
+pub spec fn Works.is_counted(self, berth: Berth) -> Bool {
+  post = @posts[berth]
+  not post.rests_in(calendar.shift_at(@now)) and alarm.has_stayed_shut(post, @dials.wait)
+}
+
 pub fn Works.counts(self, berth: Berth) -> Bool {
   claim if @is_resting(berth) { not result }
+  claim result == @is_counted(berth)
 
   alarm.counts(@posts[berth], @dials.wait, @shift())
 }
 
 pub fn Works.is_sounding(self) -> Bool {
+  spec shift = calendar.shift_at(@now)
   claim result
-    == (@posts.count(
-      post => not post.rests_in(@shift()) and alarm.has_stayed_shut(post, @dials.wait)
-    ) >= @dials.quorum)
+    == (@posts.count(post => not post.rests_in(shift) and alarm.has_stayed_shut(post, @dials.wait))
+      >= @dials.quorum)
 
   alarm.is_sounding(@posts, @dials, @shift())
 }
@@ -49,6 +56,10 @@ pub fn Works.is_sounding(self) -> Bool {
 pub fn Works.tick(edit self) {
   require @now < calendar.season
   claim @has_ticked(old self)
+
+  // The gate does what the panel said that it would, and what has been delivered stays delivered.
+  claim @was_gate_shut(old @now) == (old self).is_gate_shut()
+  claim every tick in 0..old @now { @delivered(tick) == (old self).delivered(tick) }
 
   is_sounding = @is_sounding()
   is_shaking = @river.trucks.has(@now)
@@ -110,22 +121,33 @@ pub fn Works.set_dials(edit self, dials: Dials) {
   @dials = dials
 }
 
+// The gate is shut during a tick if the alarm sounded then, or less than two hours before.
+pub spec fn is_flushing(alarms: [Bool], tick: Int) -> Bool {
+  any earlier, did_sound in alarms { did_sound and 0 <= tick - earlier < 2 * calendar.hour }
+}
+
 // Whether the gate was shut during a tick that has passed.
 pub fn Works.was_gate_shut(self, tick: Tick) -> Bool {
   require tick < @now
-  claim result == any earlier in 0..=tick { tick - earlier < flush_length and @alarms[earlier] }
+  claim result == is_flushing(@alarms, tick)
 
   @alarms[max(tick + 1 - flush_length, 0)..tick + 1].has(true)
 }
 
 // Whether it will be shut during the coming tick.
 pub fn Works.is_gate_shut(self) -> Bool {
+  claim result == (@is_sounding() or is_flushing(@alarms, @now))
+
   @is_sounding() or @alarms[max(@now + 1 - flush_length, 0)..].has(true)
 }
 
 // The water that went on to the town during a tick that has passed, if any did.
 pub fn Works.delivered(self, tick: Tick) -> Water? {
   require tick < @now
+
+  // Only an alarm keeps water from the town.
+  claim (result is none) == is_flushing(@alarms, tick)
+  claim if result is some(water) { water == @river.water_at(gate_place, tick) }
 
   if @was_gate_shut(tick) { none } else { @river.water_at(gate_place, tick) }
 }
