@@ -66,6 +66,8 @@ pub fn Clam.fed(self) -> Clam {
 
 // Returns the clam as it is after one more tick, and what its shell did during that tick.
 pub fn Clam.live(self, around: Surroundings) -> (Clam, Shell) {
+  claim never panics
+
   // A clam is never shut without a cause in its own body, or in what has reached it.
   claim match result.1 {
     :shut(:water) => around.water.is_bad or (around.water == :cloudy and @quirk == :fussy)
@@ -78,12 +80,49 @@ pub fn Clam.live(self, around: Surroundings) -> (Clam, Shell) {
   // Even a hungry stoic shuts after a little over two hours in a spill.
   claim if around.water == :tainted and @bothered_for >= 2 * hour { result.1 == :shut(:water) }
 
+  // And it's never open when it has a cause. If it has several, the first of these is its reason.
+  spec is_upset = @is_upset_by(around.water)
+  spec is_full = @full_for > 0
+  spec is_asleep = @is_napping(around.tick) or (@energy < low_level and @is_drowsy_at(around.tick))
+  spec fright = if around.is_shaking { quirk.fright_length(@quirk) } else { @startled_for }
+  claim match result.1 {
+    :shut(:water) => is_upset
+    :shut(:full) => is_full and not is_upset
+    :shut(:sleepy) => is_asleep and not (is_upset or is_full)
+    :shut(:startled) => fright > 0 and not (is_upset or is_full or is_asleep)
+    :open(_) => not (is_upset or is_full or is_asleep or fright > 0)
+  }
+
+  // It stays the same clam. A meal and a fright wear off, and it forgets water that has gone by.
+  spec after = result.0
+  claim after.quirk == @quirk and after.bedtime == @bedtime
+  claim after.full_for == max(@full_for - 1, 0) and after.startled_for == max(fright - 1, 0)
+  claim after.bothered_for
+    == (if quirk.minds(@quirk, around.water) { min(@bothered_for + 1, calendar.season) } else { 0 })
+
+  // It grows hungry all the time, and tired only on duty.
+  claim after.food == max(@food - quirk.appetite(@quirk), 0)
+  claim after.energy
+    == (@energy + (if around.is_resting { recovery } else { -quirk.strain(@quirk) })).clamp(
+      0,
+      full_level,
+    )
+
   var clam = self
   clam.sense(around)
   shell = clam.shell(around)
   clam.age(around.is_resting)
   (clam, shell)
 }
+
+// Whether one more tick in this water uses up its patience. A hungry clam has an hour more of that.
+pub spec fn Clam.is_upset_by(self, water: Water) -> Bool {
+  quirk.patience(@quirk, water) is some(patience)
+    and @bothered_for + 1 >= patience + (if @food < low_level { hour } else { 0 })
+}
+
+// Whether it would sleep now if it were tired, as it then does for two hours in every three.
+pub spec fn Clam.is_drowsy_at(self, tick: Tick) -> Bool { (tick + @bedtime) / hour % 3 != 2 }
 
 fn Clam.sense(edit self, around: Surroundings) {
   if around.is_shaking { @startled_for = quirk.fright_length(@quirk) }
@@ -116,6 +155,14 @@ fn Clam.has_had_enough_of(self, water: Water) -> Bool {
 }
 
 pub fn Clam.is_napping(self, tick: Tick) -> Bool {
+  // A nap begins within 20 minutes of bedtime, and lasts as long as the quirk says.
+  spec since_bedtime = tick % day - @bedtime
+  claim if result {
+    -2 <= since_bedtime < quirk.nap_length(@quirk) + 2 and @quirk != :wakeful
+  }
+
+  claim if 2 <= since_bedtime < quirk.nap_length(@quirk) - 2 { result }
+
   drift = (tick / day * 3 + @bedtime) % 5 - 2
   0 <= tick % day - (@bedtime + drift) < quirk.nap_length(@quirk)
 }
@@ -130,4 +177,32 @@ fn Clam.gape(self, tick: Tick) -> Gape {
   sway = ((tick + 5 * @bedtime) % 26 - 13).abs()
   tremble = (tick + @bedtime) * (tick + 37) % 101 % 18
   30 + @energy / 25 + sway + tremble
+}
+
+// A clam as it is after it has lived through each of these in turn.
+pub spec fn after_living(clam: Clam, spell: [Surroundings]) -> Clam {
+  latest = spell.last() else return clam
+  after_living(clam, spell[..spell.size - 1]).live(latest).0
+}
+
+// Whatever state it's in, a clam doesn't sit open in a flood or a spill. It's shut for the water
+// after 2 h 10 min, or 30 minutes if it's fed and isn't the stoic. Only the mudlark ignores floods.
+pub proof fn bad_water_shuts_it(clam: Clam, spell: [Surroundings], next: Surroundings) {
+  require every around in spell { around.water == next.water }
+  require next.water == :tainted or (next.water == :muddy and clam.quirk != :mudlark)
+
+  spec soaked = after_living(clam, spell)
+  spec is_alert = clam.quirk != :stoic and soaked.food >= low_level
+  claim if spell.size + 1 >= (if is_alert { hour / 2 } else { 2 * hour + 1 }) {
+    soaked.live(next).1 == :shut(:water)
+  }
+
+  remembers_the_water(clam, spell, next.water)
+}
+
+proof fn remembers_the_water(clam: Clam, spell: [Surroundings], water: Water) {
+  require quirk.minds(clam.quirk, water) and every around in spell { around.water == water }
+
+  claim after_living(clam, spell).quirk == clam.quirk
+  claim after_living(clam, spell).bothered_for >= min(spell.size, calendar.season)
 }

@@ -39,6 +39,9 @@ pub fn Post.live(edit self, tick: Tick, flume_water: Water, is_shaking: Bool) {
     flume_water != :clear and not @rests_in(calendar.shift_at(tick))
   }
 
+  // A truck shuts every clam but the stoic, even one that's resting.
+  claim if is_shaking and @clam.quirk != :stoic { @trace[@trace.size - 1].shell is :shut(_) }
+
   is_resting = @rests_in(calendar.shift_at(tick))
   water = if is_resting { Water.clear } else { flume_water }
   (clam, shell) = @clam.live(Surroundings { tick, water, is_shaking, is_resting })

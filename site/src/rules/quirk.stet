@@ -56,3 +56,37 @@ pub table patience(quirk: Quirk, water: Water) -> Size? {
   _        | :muddy   => 2
   _        | :tainted => 3
 }
+
+// Every clam minds a spill, all but the mudlark mind a flood, and only the fussy one minds cloud.
+pub spec fn minds(quirk: Quirk, water: Water) -> Bool {
+  match water {
+    :clear => false
+    :cloudy => quirk == :fussy
+    :muddy => quirk != :mudlark
+    :tainted => true
+  }
+}
+
+// The tables do what the notebook tells the keeper about each quirk.
+pub proof fn habits_are_true(quirk: Quirk, water: Water) {
+  claim (patience(quirk, water) is not none) == minds(quirk, water)
+  claim if patience(quirk, water) is some(ticks) {
+    match quirk {
+      :fussy | :wakeful => ticks == 1
+      :stoic => ticks == hour + 1
+      else => 1 < ticks <= hour / 2
+    }
+  }
+
+  claim nap_length(quirk)
+    == hour * (match quirk {
+      :sleepyhead => 5
+      :wakeful => 0
+      else => 2
+    })
+
+  claim (fright_length(quirk) == 0) == (quirk == :stoic) and fright_length(:jumpy) == 2 * hour
+  claim meal_length(quirk) > 0 and meal_length(:glutton) == 4 * hour
+  claim quirk == :glutton or 0 < appetite(quirk) < appetite(:glutton)
+  claim quirk == :delicate or 0 < strain(quirk) < strain(:delicate)
+}
