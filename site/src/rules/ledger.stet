@@ -26,6 +26,15 @@ pub type News =
 pub data Entry { at: Tick, news: News }
 
 pub fn News.trust_change(self) -> Int {
+  // These are the figures on the help sheet.
+  claim match self {
+    :kept_out(_) => result == 4
+    :let_through(_, _) => -12 <= result < 0
+    :false_alarm(_) => result == -4
+    :dry_taps => result == -10
+    :alarm(_) | :guess_marked(_, _, _) => result == 0
+  }
+
   match self {
     :alarm(_) | :guess_marked(_, _, _) => 0
     :false_alarm(_) => -4
@@ -43,6 +52,8 @@ pub fn Ledger.add(edit self, at: Tick, take news: News) { @entries.push(Entry { 
 
 // The town's trust after all the news up to and including this time.
 pub fn Ledger.trust_at(self, tick: Tick) -> Trust {
+  claim result == trust_after(@entries, tick)
+
   var trust: Trust = first_trust
   for entry in @entries {
     if entry.at <= tick { trust = (trust + entry.news.trust_change()).clamp(0, 100) }
@@ -51,8 +62,18 @@ pub fn Ledger.trust_at(self, tick: Tick) -> Trust {
   trust
 }
 
+// Each piece of news moves the trust in turn. None is banked above 100, or owed below 0.
+pub spec fn trust_after(entries: [Entry], tick: Tick) -> Int {
+  latest = entries.last() else return first_trust
+  before = trust_after(entries[..entries.size - 1], tick)
+  if latest.at > tick { before } else { max(min(before + latest.news.trust_change(), 100), 0) }
+}
+
 // Call this just before each tick, when the keeper can no longer change the dials for it.
 pub fn Ledger.watch_gate(edit self, works: Works) {
+  claim @closure == next_closure(old @closure, works)
+  claim @entries == old @entries + gate_reports(old @closure, works)
+
   if not works.is_gate_shut() {
     closure = @closure.take() else return
     if not closure.is_justified { @add(works.now, :false_alarm(closure)) }
@@ -73,17 +94,62 @@ pub fn Ledger.watch_gate(edit self, works: Works) {
   }
 }
 
+// The spell that the gate is in once the coming tick has begun, given the one that it was in.
+pub spec fn next_closure(closure: Closure?, works: Works) -> Closure? {
+  if not works.is_gate_shut() { return none }
+  spell = closure else Closure { from: works.now, raised_by: counting(works) }
+  turns_away_bad_water = works.river.water_at(gate_place, works.now).is_bad
+  Closure { ..spell, is_justified: spell.is_justified or turns_away_bad_water }
+}
+
+// What the town hears of the gate as the coming tick begins.
+pub spec fn gate_reports(closure: Closure?, works: Works) -> [Entry] {
+  at = works.now
+  match (closure, works.is_gate_shut()) {
+    (none, true) => [Entry { at, news: :alarm(counting(works)) }]
+    (some(spell), true) if at > spell.from and (at - spell.from) % (12 * hour) == 0 => [
+      Entry { at, news: :dry_taps },
+    ]
+    (some(spell), false) if not spell.is_justified => [Entry { at, news: :false_alarm(spell) }]
+    else => []
+  }
+}
+
 // Call this just after each tick. The laboratory reports on bad water once all of it has gone by.
 pub fn Ledger.test_water(edit self, works: Works) {
-  for surge in works.river.surges {
+  claim @closure == old @closure
+    and @entries == old @entries + lab_reports(works, works.river.surges)
+
+  for at, surge in works.river.surges {
+    invariant @entries == old @entries + lab_reports(works, works.river.surges[..at])
+
     if not surge.water.is_bad or surge.gone_at() != works.now { continue }
     var ticks = 0
     for tick in surge.from + gate_place..works.now {
+      invariant ticks == ticks_delivered(works, surge, tick)
+
       if works.delivered(tick) == surge.water { ticks += 1 }
     }
 
     @add(works.now, if ticks == 0 { :kept_out(surge) } else { :let_through(surge, ticks) })
   }
+}
+
+// What the laboratory has to say about the floods and spills that have just gone past the gate.
+pub spec fn lab_reports(works: Works, surges: [Surge]) -> [Entry] {
+  surges
+    .filter(surge => surge.water.is_bad and surge.to + gate_place == works.now)
+    .map(surge => Entry { at: works.now, news: lab_result(works, surge) })
+}
+
+pub spec fn lab_result(works: Works, surge: Surge) -> News {
+  ticks = ticks_delivered(works, surge, works.now)
+  if ticks == 0 { :kept_out(surge) } else { :let_through(surge, ticks) }
+}
+
+// For how many ticks before `until` the town was given this surge's water.
+pub spec fn ticks_delivered(works: Works, surge: Surge, until: Int) -> Int {
+  range_list(surge.from + gate_place, until).count(tick => works.delivered(tick) == surge.water)
 }
 
 // The clams that the alarm is counting, and so the only ones that can be blamed for it.

@@ -4,7 +4,7 @@ import ./alarm { Dials, Quorum, Wait }
 import ./almanac
 import ./calendar { Shift, Tick, arrival }
 import ./colony
-import ./ledger { Ledger, Trust }
+import ./ledger { Entry, Ledger, Trust }
 import ./notebook { Note }
 import ./quirk { Quirk }
 import ./river { Berth, berth_count }
@@ -37,6 +37,9 @@ pub type Watch {
       @works.posts[berth].rests_in(shift) == chosen_rest(@orders, berth, shift)
     }
   }
+  // The notebook never confirms a wrong quirk, or rules out the right one.
+  claim @notes.size == berth_count
+  claim every berth, note in @notes { note.is_true_of(@works.posts[berth].clam.quirk) }
 
 // The dials as the keeper last set them.
 spec fn chosen_dials(orders: [DatedOrder]) -> Dials {
@@ -66,7 +69,11 @@ pub fn Watch.new(seed: Int) -> Watch {
 
 pub fn Watch.is_over(self) -> Bool { @works.now == calendar.season }
 
-pub fn Watch.trust(self) -> Trust { @ledger.trust_at(@works.now) }
+pub fn Watch.trust(self) -> Trust {
+  claim result == ledger.trust_after(@ledger.entries, @works.now)
+
+  @ledger.trust_at(@works.now)
+}
 
 pub fn Watch.tick(edit self) {
   claim if old @works.now < calendar.season {
@@ -77,6 +84,29 @@ pub fn Watch.tick(edit self) {
 
   claim @seed == old @seed and @orders == old @orders
 
+  // The town hears of the gate, the laboratory's findings and the marked guesses, and no more.
+  claim if old @works.now < calendar.season {
+    @ledger.closure == ledger.next_closure(old @ledger.closure, old @works)
+      and @ledger.entries
+        == old @ledger.entries
+          + ledger.gate_reports(old @ledger.closure, old @works)
+          + ledger.lab_reports(@works, @works.river.surges)
+          + (if @works.now % calendar.day == 0 {
+            marks(old @notes, @works, berth_count)
+          } else {
+            []
+          })
+  }
+
+  // Guesses are marked at midnight, and at no other time.
+  claim if old @works.now < calendar.season and @works.now % calendar.day == 0 {
+    every berth in 0..berth_count {
+      @notes[berth].was_marked((old @notes)[berth], @works.posts[berth].clam.quirk)
+    }
+  } else {
+    @notes == old @notes
+  }
+
   if @is_over() { return }
   @ledger.watch_gate(@works)
   @works.tick()
@@ -84,8 +114,27 @@ pub fn Watch.tick(edit self) {
   if @works.now % calendar.day == 0 { @mark_guesses() }
 }
 
+// What the biologist says of the guesses for the first `count` berths.
+spec fn marks(notes: [Note], works: Works, count: Int) -> [Entry] {
+  if count <= 0 or count > min(notes.size, berth_count) { return [] }
+  berth = count - 1
+  earlier = marks(notes, works, berth)
+  guess = notes[berth].guess else return earlier
+  is_right = guess == works.posts[berth].clam.quirk
+  earlier + [Entry { at: works.now, news: :guess_marked(berth, guess, is_right) }]
+}
+
 fn Watch.mark_guesses(edit self) {
+  claim identical(self, Watch { ..old self, notes: @notes, ledger: @ledger })
+  claim @ledger.closure == old @ledger.closure
+  claim @ledger.entries == old @ledger.entries + marks(old @notes, @works, berth_count)
+  claim every berth in 0..berth_count {
+    @notes[berth].was_marked((old @notes)[berth], @works.posts[berth].clam.quirk)
+  }
+
   for berth in 0..berth_count {
+    invariant @ledger.entries == old @ledger.entries + marks(old @notes, @works, berth)
+
     guess = @notes[berth].guess else continue
     @notes[berth].mark(@works.posts[berth].clam.quirk)
     @ledger.add(@works.now, :guess_marked(berth, guess, @notes[berth].known == guess))
@@ -119,7 +168,7 @@ pub fn Watch.obey(edit self, order: Order) {
   @orders.push(DatedOrder { at: @works.now, order })
 }
 
-// Whether the works differ from `before` by just what the order asked for.
+// Whether the works and the notebook differ from `before` by just what the order asked for.
 pub spec fn Watch.has_obeyed(self, before: Watch, order: Order) -> Bool {
   match order {
     :feed(berth) => @works.differs_only_at(before.works, berth)
@@ -130,7 +179,9 @@ pub spec fn Watch.has_obeyed(self, before: Watch, order: Order) -> Bool {
       and @notes == before.notes
     :set_dials(quorum, wait) =>
       @works.was_dialed(before.works, Dials { quorum, wait }) and @notes == before.notes
-    :guess(_, _) => @works == before.works
+    :guess(berth, guess) => @works == before.works
+      and @notes[berth].was_penciled(before.notes[berth], guess)
+      and every other in 0..berth_count { other == berth or @notes[other] == before.notes[other] }
   }
 }
 
