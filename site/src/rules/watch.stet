@@ -2,6 +2,7 @@
 import json { Json }
 import ./alarm { Dials, Quorum, Wait }
 import ./almanac
+import ./audit
 import ./calendar { Shift, Tick, arrival }
 import ./colony
 import ./ledger { Entry, Ledger, Trust }
@@ -40,6 +41,8 @@ pub type Watch {
   // The notebook never confirms a wrong quirk, or rules out the right one.
   claim @notes.size == berth_count
   claim every berth, note in @notes { note.is_true_of(@works.posts[berth].clam.quirk) }
+  // Nor does the logbook ever report what didn't happen, or blame a clam that was resting or open.
+  claim audit.is_truthful(@ledger, @works)
 
 // The dials as the keeper last set them.
 spec fn chosen_dials(orders: [DatedOrder]) -> Dials {
@@ -111,6 +114,7 @@ pub fn Watch.tick(edit self) {
   @ledger.watch_gate(@works)
   @works.tick()
   @ledger.test_water(@works)
+  proof audit.survives_a_tick(old @ledger, @ledger, old @works, @works)
   if @works.now % calendar.day == 0 { @mark_guesses() }
 }
 

@@ -1,0 +1,137 @@
+// What has to have happened for the logbook to say what it does. Nothing here runs. It's worded
+// from the pens, the river and the alarm's history, and knows nothing of how the ledger is kept.
+import ./calendar { Tick, hour }
+import ./ledger { Closure, Entry, Ledger }
+import ./river { Berth, Surge, berth_count, gate_place }
+import ./works { Works, is_flushing }
+
+pub spec fn is_truthful(ledger: Ledger, works: Works) -> Bool {
+  (every entry in ledger.entries { is_true(entry, works) })
+    and (if ledger.closure is some(closure) { has_lasted(closure, works, works.now) } else { true })
+}
+
+spec fn is_true(entry: Entry, works: Works) -> Bool {
+  at = entry.at
+  match entry.news {
+    :alarm(raised_by) =>
+      at < works.now and is_flushing(works.alarms, at) and were_shut_on_duty(raised_by, works, at)
+    :false_alarm(closure) => at < works.now
+      and has_lasted(closure, works, at)
+      and not closure.is_justified
+      and not is_flushing(works.alarms, at)
+    :dry_taps => 12 * hour <= at < works.now and was_shut_throughout(works, at - 12 * hour, at + 1)
+    :kept_out(surge) => is_reported(surge, works, at) and not got_in(surge, works)
+    :let_through(surge, _) => is_reported(surge, works, at) and got_in(surge, works)
+    :guess_marked(berth, guess, is_right) => is_right == (guess == works.posts[berth].clam.quirk)
+  }
+}
+
+// The gate was shut from the closure's start until just before this tick, and the closure is
+// justified just if bad water came to the gate in that time.
+spec fn has_lasted(closure: Closure, works: Works, until: Tick) -> Bool {
+  closure.from < until <= works.now
+    and was_shut_throughout(works, closure.from, until)
+    and were_shut_on_duty(closure.raised_by, works, closure.from)
+    and closure.is_justified
+      == any tick in closure.from..until { works.river.water_at(gate_place, tick).is_bad }
+}
+
+spec fn was_shut_throughout(works: Works, from: Int, until: Int) -> Bool {
+  every tick in from..until { is_flushing(works.alarms, tick) }
+}
+
+// The pens show that each of these clams was shut as this tick began, and on duty during it.
+spec fn were_shut_on_duty(berths: [Berth], works: Works, tick: Tick) -> Bool {
+  every berth in berths {
+    0 < tick < works.now
+      and works.posts[berth].trace[tick - 1].shell is :shut(_)
+      and not works.posts[berth].trace[tick].is_resting
+  }
+}
+
+spec fn is_reported(surge: Surge, works: Works, at: Tick) -> Bool {
+  works.river.surges.has(surge) and surge.water.is_bad and surge.to + gate_place == at <= works.now
+}
+
+// Whether the gate was open at any time when this surge's water was there.
+spec fn got_in(surge: Surge, works: Works) -> Bool {
+  any tick in surge.from + gate_place..min(surge.to + gate_place, works.now) {
+    not is_flushing(works.alarms, tick) and works.river.water_at(gate_place, tick) == surge.water
+  }
+}
+
+// A tick leaves the old news true, and the news that it brings is true too.
+pub proof fn survives_a_tick(before: Ledger, after: Ledger, was: Works, works: Works) {
+  require is_truthful(before, was) and works.has_ticked(was)
+  require after.closure == ledger.next_closure(before.closure, was)
+  require after.entries
+    == before.entries
+      + ledger.gate_reports(before.closure, was)
+      + ledger.lab_reports(works, works.river.surges)
+
+  claim is_truthful(after, works)
+
+  the_past_is_kept(was, works)
+  prove every entry in before.entries { is_true(entry, works) } by { stays_true(entry, was, works) }
+  the_gate_is_reported_truly(before.closure, was, works)
+  the_laboratory_reports_truly(works)
+}
+
+spec fn has_same_past(works: Works, was: Works) -> Bool {
+  works.river == was.river
+    and works.now >= was.now
+    and (every tick in 0..was.now {
+      is_flushing(works.alarms, tick) == is_flushing(was.alarms, tick)
+    })
+    and every berth in 0..berth_count {
+      works.posts[berth].clam.quirk == was.posts[berth].clam.quirk and every tick in 0..was.now {
+        works.posts[berth].trace[tick] == was.posts[berth].trace[tick]
+      }
+    }
+}
+
+proof fn the_past_is_kept(was: Works, works: Works) {
+  require works.has_ticked(was)
+
+  claim has_same_past(works, was)
+  claim is_flushing(works.alarms, was.now) == was.is_gate_shut()
+}
+
+proof fn stays_true(entry: Entry, was: Works, works: Works) {
+  require is_true(entry, was) and has_same_past(works, was)
+
+  claim is_true(entry, works)
+}
+
+proof fn the_gate_is_reported_truly(closure: Closure?, was: Works, works: Works) {
+  require works.has_ticked(was)
+  require if closure is some(spell) { has_lasted(spell, was, was.now) }
+
+  claim if ledger.next_closure(closure, was) is some(spell) { has_lasted(spell, works, works.now) }
+  claim every entry in ledger.gate_reports(closure, was) { is_true(entry, works) }
+
+  the_past_is_kept(was, works)
+  prove were_shut_on_duty(ledger.counting(was), works, was.now)
+  prove if closure is some(spell) { has_lasted(spell, works, was.now) }
+}
+
+proof fn the_laboratory_reports_truly(works: Works) {
+  claim every entry in ledger.lab_reports(works, works.river.surges) { is_true(entry, works) }
+
+  prove every surge in works.river.surges {
+    if surge.to + gate_place == works.now {
+      (ledger.ticks_delivered(works, surge, works.now) > 0) == got_in(surge, works)
+    }
+  } by {
+    counts_what_got_in(surge, works, works.now)
+  }
+}
+
+proof fn counts_what_got_in(surge: Surge, works: Works, until: Tick) {
+  require until <= works.now
+
+  claim (ledger.ticks_delivered(works, surge, until) > 0)
+    == any tick in surge.from + gate_place..until { works.delivered(tick) == surge.water }
+
+  if until > surge.from + gate_place { counts_what_got_in(surge, works, until - 1) }
+}
