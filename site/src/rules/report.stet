@@ -47,6 +47,7 @@ pub fn weeks_done(watch: Watch) -> Int { watch.works.now / calendar.week }
 
 pub fn of_week(watch: Watch, week: Week) -> Report {
   require week < weeks_done(watch)
+  claim never panics
 
   // Each clam has a record, of its own doings in that week.
   claim result.records.size == berth_count

@@ -43,6 +43,8 @@ pub type Watch {
   claim every berth, note in @notes { note.is_true_of(@works.posts[berth].clam.quirk) }
   // Nor does the logbook ever report what didn't happen, or blame a clam that was resting or open.
   claim audit.is_truthful(@ledger, @works)
+  // The laboratory and the weekly report rely on this.
+  claim almanac.is_orderly(@works.river.surges)
 
 // The dials as the keeper last set them.
 spec fn chosen_dials(orders: [DatedOrder]) -> Dials {
@@ -62,7 +64,9 @@ spec fn chosen_rest(orders: [DatedOrder], berth: Berth, shift: Shift) -> Bool {
 }
 
 pub fn Watch.new(seed: Int) -> Watch {
+  claim never panics
   claim result.seed == seed and result.works.now == arrival
+  claim result.works.river == almanac.plan(seed)
   claim result.orders.is_empty() and result.ledger.entries.is_empty()
 
   var works = Works(almanac.plan(seed), colony.deal(seed))
@@ -79,6 +83,7 @@ pub fn Watch.trust(self) -> Trust {
 }
 
 pub fn Watch.tick(edit self) {
+  claim never panics
   claim if old @works.now < calendar.season {
     @works.has_ticked(old @works)
   } else {
@@ -152,6 +157,7 @@ pub fn Watch.run_until(edit self, tick: Tick) {
 }
 
 pub fn Watch.obey(edit self, order: Order) {
+  claim never panics
   claim @seed == old @seed and @ledger == old @ledger
 
   // An order is carried out and written down, unless the season is over.
@@ -192,6 +198,11 @@ pub spec fn Watch.has_obeyed(self, before: Watch, order: Order) -> Bool {
 pub fn Watch.diary(self) -> Diary { Diary { seed: @seed, now: @works.now, orders: @orders } }
 
 pub fn replay(diary: Diary) -> Watch {
+  // Any diary that can be read brings back a game, even one that was edited by hand.
+  claim never panics
+  claim terminates
+  claim result.seed == diary.seed and result.works.now >= diary.now
+
   var watch = Watch(diary.seed)
   for dated in diary.orders {
     watch.run_until(dated.at)
