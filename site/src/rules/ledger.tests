@@ -43,6 +43,47 @@ test "an alarm for cloudy water is found to be false when the gate opens again" 
   expect ledger.trust_at(60) == 36
 }
 
+// Four clams are fed at the start, which shuts the gate from tick 4 until just before tick 20. They
+// are mudlarks, so a flood makes no difference to that.
+fn is_called_false(flood_from: Tick, flood_to: Tick) -> Bool {
+  var works = works_of(:mudlark, surge_of(:muddy, flood_from, flood_to))
+  for berth in 0..4 { works.feed(berth) }
+  ledger_after(works, 60).entries
+    .has(Entry { at: 20, news: :false_alarm(Closure { from: 4, raised_by: [0, 1, 2, 3] }) })
+}
+
+// Water takes 12 ticks to get to the gate. Bad water that's only in the flume justifies nothing.
+test is_called_false {
+  0, 2   => false
+  7, 30  => false
+  8, 30  => true
+  19, 30 => true
+}
+
+test "an alarm names every clam that's counted, and none that's resting or open" {
+  var works = works_of(:wakeful, River {})
+  for berth in [0, 2, 3, 5, 6, 7] { works.feed(berth) }
+  works.set_rest(3, :night, true)
+  expect ledger_after(works, 5).entries == [Entry { at: 4, news: :alarm([0, 2, 5, 6, 7]) }]
+}
+
+test "trust above 100 isn't banked, and none is owed below 0" {
+  var ledger = Ledger()
+  for at in 0..20 { ledger.add(at, :kept_out(flood)) }
+  for at in 20..40 { ledger.add(at, :dry_taps) }
+  ledger.add(40, :kept_out(flood))
+  expect [13, 14, 19, 20, 39, 40].map(at => ledger.trust_at(at)) == [96, 100, 100, 90, 0, 4]
+}
+
+fn cost_of_leak(ticks: Size) -> Int { -News.let_through(flood, ticks).trust_change() }
+
+test cost_of_leak {
+  1 => 4
+  4 => 10
+  5 => 12
+  6 => 12
+}
+
 test "keeping the gate shut for good runs the taps dry, and trust stops at nothing" {
   var works = works_of(:jumpy, River { trucks: List.filled_by(80, i => i * 6) })
   ledger = ledger_after(works, 480)

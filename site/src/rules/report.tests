@@ -1,3 +1,5 @@
+import ./clam { Clam }
+import ./post { Reading }
 import ./watch { Diary, replay }
 
 fn verdict_for(warnings: Size, misses: Size, false_alarms: Size) -> Verdict {
@@ -11,6 +13,34 @@ test verdict_for {
   2, 1, 1 => :let_it_pass
   1, 0, 1 => :cried_wolf
   0, 2, 1 => :let_it_pass
+}
+
+// The water comes at tick 1, so its hour is all but the first and last marks. "." is open, "W" is
+// shut for the water, "Z" is asleep and "r" is resting.
+fn response_to(line: Str) -> Response {
+  trace = line.bytes.map(mark => Reading {
+    shell: match mark {
+      'W' => :shut(:water)
+      'Z' => :shut(:sleepy)
+      else => :open(50)
+    },
+    is_resting: mark == 'r',
+  })
+
+  response(Post { clam: Clam(:jumpy, 72, 500), trace }, 1)
+}
+
+test response_to {
+  ".W......" => :warned
+  "......W." => :warned
+  ".rrrr.W." => :warned
+  "..Wrrrrr" => :warned
+  "W......W" => :missed
+  "ZZZZZZZZ" => :missed
+  "r......r" => :missed
+  ".r......" => :excused
+  "......r." => :excused
+  "rrrrrrrr" => :excused
 }
 
 // With seed 1, floods come on Tuesday at 15:20 and Saturday at 15:50, and a spill on Thursday at

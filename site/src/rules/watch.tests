@@ -74,3 +74,29 @@ test "a keeper who knows the clams wins the town over, and one who does nothing 
   expect watch.trust() >= 75
   expect replay(Diary { seed, now: calendar.season }).trust() <= 10
 }
+
+test "caring for the clams leaves the dials where the keeper put them" {
+  dials = Dials { quorum: each(1, 8), wait: each(1, 9) }
+  var watch = Watch(1)
+  watch.obey(:set_dials(dials.quorum, dials.wait))
+  for order in [Order.feed(1), :rest(1, :night, true), :guess(1, Quirk.jumpy)] {
+    watch.obey(order)
+    watch.run_until(watch.works.now + day)
+    expect watch.works.dials == dials
+  }
+}
+
+test "a diary whose orders are early, out of turn or after its end still loads" {
+  watch = replay(Diary {
+    seed: -1,
+    now: 0,
+    orders: [
+      DatedOrder { at: 0, order: :set_dials(2, 2) },
+      DatedOrder { at: 500, order: :set_dials(3, 3) },
+      DatedOrder { at: 400, order: :set_dials(5, 6) },
+    ],
+  })
+
+  expect watch.works.now == 500 and watch.works.dials == Dials { quorum: 5, wait: 6 }
+  expect replay(watch.diary()) == watch
+}
