@@ -1,0 +1,147 @@
+// Whole seasons, played through Watch as the page plays them, beside a plain account of the game.
+// The account has its own figures and calls none of the rules, so that a slip in one isn't in both.
+import random { Rng }
+import ./calendar { Shift }
+import ./ledger { Closure, Entry, News }
+import ./report { Record }
+import ./river { Berth, River, Water }
+import ./watch { Order, Watch }
+
+// What someone would know who had heard the keeper's orders and watched the shells.
+data Account {
+  quorum: Int = 4,
+  wait: Int = 4,
+  rotas: List<List<Bool>> =
+    List.filled_by(8, berth => List.filled_by(4, shift => shift == berth % 4)),
+  // For each tick, the clams that were resting, and those that counted as it began.
+  resting: List<List<Berth>> = [],
+  counted: List<List<Berth>> = [],
+  alarms: List<Bool> = [],
+}
+
+const berths: List<Berth> = [0, 1, 2, 3, 4, 5, 6, 7]
+
+fn Account.hear(edit self, order: Order) {
+  match order {
+    :set_dials(quorum, wait) => {
+      @quorum = quorum
+      @wait = wait
+    }
+    :rest(berth, shift, is_resting) => @rotas[berth][Int(shift)] = is_resting
+    :feed(_) | :guess(_, _) => {}
+  }
+}
+
+// Takes down the next tick, from the shells of the ticks before it.
+fn Account.observe(edit self, watch: Watch) {
+  tick = @alarms.size
+  resting = berths.filter(berth => @rotas[berth][tick % 144 / 36])
+  counted = berths.filter(
+    berth => not resting.has(berth)
+      and tick >= @wait
+      and watch.works.posts[berth].trace[tick - @wait..tick].all(it => it.shell is not :open(_))
+  )
+  @alarms.push(counted.size >= @quorum)
+  @resting.push(resting)
+  @counted.push(counted)
+}
+
+fn ticks(from: Int, to: Int) -> List<Int> { List.filled_by(to - from, i => from + i) }
+
+fn Account.was_shut(self, tick: Int) -> Bool { @alarms[max(tick - 11, 0)..tick + 1].has(true) }
+
+fn is_bad_at_gate(river: River, tick: Int) -> Bool {
+  river.surges.any(surge => surge.water != :cloudy and surge.from <= tick - 12 < surge.to)
+}
+
+// The logbook of a finished season, but for the guesses. Of two entries at one time, the
+// laboratory's comes first.
+fn Account.logbook(self, river: River) -> List<Entry> {
+  var entries = List<Entry>()
+  for surge in river.surges {
+    if surge.water == :cloudy { continue }
+    leaked = ticks(surge.from + 12, surge.to + 12).count(tick => not @was_shut(tick))
+    news = if leaked == 0 { News.kept_out(surge) } else { :let_through(surge, leaked) }
+    entries.push(Entry { at: surge.to + 12, news })
+  }
+
+  for from in 192..4032 {
+    if not @was_shut(from) or (from > 192 and @was_shut(from - 1)) { continue }
+    to = ticks(from, 4032).first_where(tick => not @was_shut(tick)) else 4032
+    raised_by = @counted[from]
+    entries.push(Entry { at: from, news: :alarm(raised_by) })
+    for at in from + 72..to by 72 { entries.push(Entry { at, news: :dry_taps }) }
+    if to < 4032 and not ticks(from, to).any(tick => is_bad_at_gate(river, tick)) {
+      entries.push(Entry { at: to, news: :false_alarm(Closure { from, raised_by }) })
+    }
+  }
+
+  entries.sorted_by(entry => entry.at)
+}
+
+fn Account.record(self, watch: Watch, logbook: [Entry], week: Int, berth: Berth) -> Record {
+  var warnings = 0, misses = 0
+  for surge in watch.works.river.surges {
+    if surge.water == :cloudy or surge.from / 1008 != week { continue }
+    first_hour = ticks(surge.from + berth, surge.from + berth + 6)
+    if first_hour.any(tick => watch.works.posts[berth].trace[tick].shell == :shut(:water)) {
+      warnings += 1
+    } else if first_hour.all(tick => not @resting[tick].has(berth)) {
+      misses += 1
+    }
+  }
+
+  duty_ticks = @resting[week * 1008..week * 1008 + 1008].count(resting => not resting.has(berth))
+  false_alarms = logbook.count(
+    entry => entry.at / 1008 == week
+      and entry.news is :false_alarm(closure)
+      and closure.raised_by.has(berth)
+  )
+  Record { berth, duty_ticks, warnings, misses, false_alarms }
+}
+
+// This keeper feeds often enough to keep the clams alert, and meddles with everything else.
+fn whim(edit rng: Rng) -> Order? {
+  match rng.below(60) {
+    0..=2 => :feed(rng.below(8))
+    3..=4 => :rest(rng.below(8), Shift.all[rng.below(4)], rng.below(3) == 0)
+    5 => :set_dials(rng.between(1, 6), rng.between(1, 9))
+    else => none
+  }
+}
+
+fn play_and_compare(seed: Int) -> List<Entry> {
+  var watch = Watch(seed), account = Account {}, rng = random.new(seed)
+  for _ in 0..192 { account.observe(watch) }
+  for tick in 192..4032 {
+    if whim(edit rng) is some(order) {
+      watch.obey(order)
+      account.hear(order)
+    }
+
+    account.observe(watch)
+    expect watch.works.is_sounding() == account.alarms[tick]
+    expect watch.works.is_gate_shut() == account.was_shut(tick)
+    expect ledger.counting(watch.works) == account.counted[tick]
+    watch.tick()
+  }
+
+  logbook = account.logbook(watch.works.river)
+  expect watch.is_over() and watch.ledger.entries == logbook
+  for week in 0..4 {
+    expect report.of_week(watch, week).records
+      == berths.map(berth => account.record(watch, logbook, week, berth))
+  }
+
+  logbook
+}
+
+test "the alarm, the gate, the logbook and the reports agree with a plain account" (seed: u32) {
+  _ = play_and_compare(seed)
+}
+
+test "those seasons have every kind of news in them" {
+  news = ticks(0, 4).flat_map(play_and_compare).map(entry => entry.news)
+  expect news.any(it => it is :kept_out(_)) and news.any(it => it is :let_through(_, _))
+  expect news.any(it => it is :false_alarm(_)) and news.has(:dry_taps)
+}
