@@ -100,3 +100,32 @@ test "a diary whose orders are early, out of turn or after its end still loads" 
   expect watch.works.now == 500 and watch.works.dials == Dials { quorum: 5, wait: 6 }
   expect replay(watch.diary()) == watch
 }
+
+// A save is replayed, so a change to the weather, the deal or a clam's figures changes a season
+// that's already under way. These figures were recorded, and not worked out. If you mean to make
+// such a change, record them again.
+test "a season that was saved before still turns out the same" {
+  watch = replay(json.decode<Diary>("""
+    \{"seed":7,"now":4032,"orders":[
+      \{"at":192,"order":\{"set_dials":[3,5]}},
+      \{"at":200,"order":\{"feed":1}},
+      \{"at":200,"order":\{"rest":[2,"night",false]}},
+      \{"at":200,"order":\{"rest":[2,"evening",true]}},
+      \{"at":300,"order":\{"guess":[2,"jumpy"]}},
+      \{"at":300,"order":\{"guess":[3,null]}},
+      \{"at":420,"order":\{"feed":0}},
+      \{"at":430,"order":\{"feed":4}},
+      \{"at":440,"order":\{"feed":7}}
+    ]}
+    """))
+
+  posts = watch.works.posts
+  expect posts.map(post => post.trace.count(reading => reading.is_shut()))
+    == [1207, 731, 551, 1296, 388, 389, 572, 2200]
+  expect posts.map(post => post.clam.bedtime) == [3, 124, 16, 83, 12, 86, 45, 85]
+  expect watch.works.river.surges.sum(surge => surge.from + 2 * surge.to) == 158291
+  expect watch.works.river.trucks.sum() == 240819
+  expect watch.ledger.entries.size == 86
+  expect [1, 2, 3, 4, 5, 6, 7].map(days => watch.ledger.trust_at(days * day))
+    == [40, 44, 40, 24, 16, 16, 12]
+}
