@@ -1,0 +1,134 @@
+// No claim reaches game.stet or the views, so these check that the page passes on just what was
+// pressed, and shows the game that follows from it.
+import json
+import random { Rng }
+import test_tabs { BrowserTab, open_tab, wait }
+import ./playing { open_at, play, text_of }
+import ./rules/alarm { Quorum, Wait }
+import ./rules/calendar { Shift }
+import ./rules/colony { names }
+import ./rules/ledger
+import ./views/wording { named }
+
+with test_tabs
+
+type Press =
+  | feed(Berth)
+  | toggle(Berth, Shift)
+  | quorum(Quorum)
+  | wait(Wait)
+  | play(ticks: Int)
+  | reload
+
+fn any_press(edit rng: Rng) -> Press {
+  match rng.below(7) {
+    0 => :feed(rng.below(8))
+    1 => :toggle(rng.below(8), Shift.all[rng.below(4)])
+    2 => :quorum(rng.between(1, 8))
+    3 => :wait(rng.between(1, 9))
+    4 => :reload
+    else => :play(rng.between(1, 8))
+  }
+}
+
+fn press_on_both(tab: BrowserTab, edit game: Watch, press: Press) {
+  dials = game.works.dials
+  match press {
+    :feed(berth) => {
+      tab.press("{berth + 1}")
+      game.obey(:feed(berth))
+    }
+    :toggle(berth, shift) => {
+      tab.click("Rest {names[berth]} {shift.hours}")
+      game.obey(:rest(berth, shift, not game.works.posts[berth].rests_in(shift)))
+    }
+    :quorum(quorum) => {
+      tab.type("Clams that must agree", "{quorum}")
+      game.obey(:set_dials(quorum, dials.wait))
+    }
+    :wait(ticks) => {
+      tab.type("Time they must stay shut", "{ticks}")
+      game.obey(:set_dials(dials.quorum, ticks))
+    }
+    :play(ticks) => {
+      play(tab, ticks)
+      game.run_until(game.works.now + ticks)
+    }
+    :reload => tab.reload()
+  }
+}
+
+fn expect_to_show(tab: BrowserTab, game: Watch) {
+  expect tab.value("Clams that must agree") == "{game.works.dials.quorum}"
+  expect tab.value("Time they must stay shut") == "{game.works.dials.wait}"
+  expect text_of(tab, "#tally") == "Counting: {named(ledger.counting(game.works))}"
+  expect (text_of(tab, "#alarm-status") == "Sounding") == game.works.is_sounding()
+  expect (text_of(tab, "#gate") == "GATE SHUT") == game.works.is_gate_shut()
+  expect text_of(tab, "#trust") == "{game.trust()}"
+
+  diary = tab.stored(:local, "clam-watch") else panic("nothing is saved")
+  loaded = replay(json.decode<Diary>(diary))
+  expect loaded.works == game.works and loaded.ledger == game.ledger
+}
+
+// The first flood has just come in at tick 240, so a few presses can start or stop an alarm.
+fn check_presses(presses: [Press]) {
+  tab = open_at(240)
+  var game = replay(Diary { seed: 1, now: 240 })
+  for press in presses {
+    press_on_both(tab, edit game, press)
+    expect_to_show(tab, game)
+  }
+}
+
+test "the page shows and saves the game that the presses lead to" {
+  set_time_limit(120s)
+  var rng = random.new(each(0..4)), presses = List<Press>()
+  for _ in 0..20 { presses.push(any_press(edit rng)) }
+  check_presses(presses)
+}
+
+test "no control disturbs what another has set" {
+  check_presses([
+    :wait(1), :quorum(2), :feed(1), :toggle(0, :afternoon), :play(7), :reload, :wait(9), :quorum(8),
+    :feed(6), :toggle(0, :afternoon), :play(8), :play(8),
+  ])
+}
+
+test "orders from two tabs all count, and both tabs show the same game" {
+  first = open_at(240)
+  second = open_tab("/")
+  var game = replay(Diary { seed: 1, now: 240 })
+  for i, press in [
+    Press.quorum(2), :wait(1), :feed(1), :toggle(4, :afternoon), :play(3), :feed(6),
+  ] {
+    press_on_both(if i % 2 == 0 { first } else { second }, edit game, press)
+    wait(100ms)
+    expect_to_show(first, game)
+    expect_to_show(second, game)
+  }
+}
+
+test "an order in one tab stops the other's clock, and neither is left with a game of its own" {
+  first = open_at(240)
+  second = open_tab("/")
+  first.click("Play")
+  wait(3300ms)
+  second.type("Clams that must agree", "2")
+  wait(5s)
+
+  // The first tab had run on to tick 248, but it last saved on the hour, at 246.
+  var game = replay(Diary { seed: 1, now: 246 })
+  game.obey(:set_dials(2, 4))
+  expect first.is_visible("Play")
+  expect_to_show(first, game)
+  expect_to_show(second, game)
+}
+
+test "the game goes on when the browser has no room to save it" {
+  tab = open_at(240)
+  tab.set_storage_full(true)
+  tab.type("Clams that must agree", "2")
+  play(tab, 7)
+  expect text_of(tab, "#clock") == "Tuesday 17:10" and text_of(tab, "#alarm-status") == "Sounding"
+}
