@@ -1,5 +1,6 @@
 import widgets/dialog
 import widgets/tooltips
+import ./bell { Bell, BrowserBell }
 import ./commands
 import ./game
 import ./views/alarm_panel { AlarmPanel }
@@ -10,6 +11,8 @@ import ./views/recorder { Recorder }
 import ./views/report_sheet { ReportSheet }
 import ./views/scene { Scene }
 import ./views/top_bar { TopBar }
+
+with Bell = BrowserBell {}
 
 view Page() {
   <div

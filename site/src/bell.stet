@@ -6,6 +6,20 @@ import ./game
 // A bell's overtones aren't whole multiples of its note. These are their pitches and volumes.
 const partials = [(587.0, 0.07), (1174.0, 0.04), (1409.0, 0.025), (2348.0, 0.012)]
 
+// The bell is behind a port so that a test can listen to it.
+pub port Bell {
+  wake()
+  strike()
+}
+
+pub data BrowserBell {}
+
+pub BrowserBell is Bell {
+  fn wake(self) { open_audio() }
+
+  fn strike(self) { play_partials() }
+}
+
 live muting = storage.slot("clam-watch-muted", false)
 
 pub live is_muted = @muting.value
@@ -20,20 +34,23 @@ pub fn toggle() {
 
 // A browser allows sound only after a click or a key press, so call this from one.
 pub fn wake() {
-  if @is_muted or @audio is not none { return }
-  if window.supports("AudioContext") { @audio = AudioContext() }
+  if not @is_muted { Bell.wake() }
 }
 
 task ring {
   run while @is_ringing
 
   loop {
-    strike()
+    Bell.strike()
     await sleep(600ms)
   }
 }
 
-fn strike() {
+fn open_audio() {
+  if @audio is none and window.supports("AudioContext") { @audio = AudioContext() }
+}
+
+fn play_partials() {
   context = @audio else return
   now = context.current_time
   for (frequency, loudness) in partials {
