@@ -2,7 +2,7 @@
 // from the pens, the river and the alarm's history, and knows nothing of how the ledger is kept.
 import ./calendar { Tick, hour }
 import ./ledger { Closure, Entry, Ledger }
-import ./river { Berth, Surge, berth_count, gate_place }
+import ./river { Berth, Place, Surge, berth_count, gate_place }
 import ./works { Works, is_flushing }
 
 pub spec fn is_truthful(ledger: Ledger, works: Works) -> Bool {
@@ -10,7 +10,7 @@ pub spec fn is_truthful(ledger: Ledger, works: Works) -> Bool {
     and (if ledger.closure is some(closure) { has_lasted(closure, works, works.now) } else { true })
 }
 
-spec fn is_true(entry: Entry, works: Works) -> Bool {
+pub spec fn is_true(entry: Entry, works: Works) -> Bool {
   at = entry.at
   match entry.news {
     :alarm(raised_by) =>
@@ -58,6 +58,24 @@ spec fn got_in(surge: Surge, works: Works) -> Bool {
   any tick in surge.from + gate_place..min(surge.to + gate_place, works.now) {
     not is_flushing(works.alarms, tick) and works.river.water_at(gate_place, tick) == surge.water
   }
+}
+
+// The clams are never blamed for a true warning. If there was bad water anywhere from the first
+// clam to the gate in the tick before the alarm sounded, that alarm isn't called false.
+pub proof fn a_true_warning_is_never_false(
+  entry: Entry,
+  closure: Closure,
+  works: Works,
+  place: Place,
+) {
+  require is_true(entry, works) and entry.news == :false_alarm(closure)
+  require 0 < closure.from < works.now and works.alarms[closure.from] and place < gate_place
+
+  claim not works.river.water_at(place, closure.from - 1).is_bad
+
+  spec at_gate = closure.from - 1 + gate_place - place
+  prove closure.from <= at_gate < entry.at
+  prove works.river.water_at(gate_place, at_gate) == works.river.water_at(place, closure.from - 1)
 }
 
 // A tick leaves the old news true, and the news that it brings is true too.
