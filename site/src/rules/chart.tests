@@ -30,4 +30,24 @@ test "a closing is split where its reason changes" {
   expect pen_line(works, 0, 10, 12) == "11,86 12,86"
 }
 
+test "the alarm's band ends with the alarm, though the gate stays shut for longer" {
+  var works = works_of(:wakeful, surge_of(:muddy, 10, 30))
+  run_to(edit works, 60)
+  expect alarms(works, 0, 60) == [Span { from: 17, to: 35, value: true }]
+}
+
+test "spans cover just the ticks that have a value, and are as long as they can be" (
+  values: List<Bool?>,
+) {
+  found = spans(0, values.size, tick => values[tick])
+  for tick, value in values {
+    covering = found.filter(span => span.from <= tick < span.to).map(span => span.value)
+    expect covering.size <= 1 and covering.first() == value
+  }
+
+  for i in 1..found.size {
+    expect found[i - 1].to < found[i].from or found[i - 1].value != found[i].value
+  }
+}
+
 expect pen_depth(:open(100)) == 11 and pen_depth(:open(30)) == 64

@@ -100,3 +100,16 @@ test "a tired clam nods off, even one that never naps" {
   tired = Clam { ..clam_with(:wakeful), energy: 100 }
   expect trace(tired, 18, calm) == "ZZZZZZZZZZZZ......"
 }
+
+// Whether a clam with this much food and energy is hungry, is tired and would take a meal.
+fn needs_at(level: Level) -> (Bool, Bool, Bool) {
+  clam = Clam { ..clam_with(:jumpy), food: level, energy: level }
+  (clam.is_hungry(), clam.is_tired(), clam.fed() != clam)
+}
+
+test needs_at {
+  199 => (true, true, true)
+  200 => (false, false, true)
+  699 => (false, false, true)
+  700 => (false, false, false)
+}
