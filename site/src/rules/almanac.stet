@@ -44,13 +44,11 @@ pub fn plan(seed: Int) -> River {
   var rng = random.stream(seed, 0), river = River {}
   for week, outlook in outlooks {
     invariant is_orderly(river.surges)
-    invariant every surge in river.surges { surge.gone_at() <= week * calendar.week }
 
     // The first week keeps its order, which brings on one new thing at a time.
     var waters = copy outlook.waters
     if week > 0 { rng.shuffle(edit waters) }
     for weekday, water in waters {
-      invariant is_orderly(river.surges)
       invariant every surge in river.surges {
         surge.gone_at()
           <= min(week * calendar.week + weekday * day + 2 * hour, (week + 1) * calendar.week)

@@ -74,6 +74,8 @@ pub proof fn a_true_warning_is_never_false(
   claim not works.river.water_at(place, closure.from - 1).is_bad
 
   spec at_gate = closure.from - 1 + gate_place - place
+
+  // That water gets to the gate before the gate can open again.
   prove closure.from <= at_gate < entry.at
   prove works.river.water_at(gate_place, at_gate) == works.river.water_at(place, closure.from - 1)
 }
@@ -90,7 +92,7 @@ pub proof fn survives_a_tick(before: Ledger, after: Ledger, was: Works, works: W
   claim is_truthful(after, works)
 
   the_past_is_kept(was, works)
-  prove every entry in before.entries { is_true(entry, works) } by { stays_true(entry, was, works) }
+  prove every entry in before.entries { is_true(entry, works) }
   the_gate_is_reported_truly(before.closure, was, works)
   the_laboratory_reports_truly(works)
 }
@@ -115,22 +117,12 @@ proof fn the_past_is_kept(was: Works, works: Works) {
   claim is_flushing(works.alarms, was.now) == was.is_gate_shut()
 }
 
-proof fn stays_true(entry: Entry, was: Works, works: Works) {
-  require is_true(entry, was) and has_same_past(works, was)
-
-  claim is_true(entry, works)
-}
-
 proof fn the_gate_is_reported_truly(closure: Closure?, was: Works, works: Works) {
   require works.has_ticked(was)
   require if closure is some(spell) { has_lasted(spell, was, was.now) }
 
   claim if ledger.next_closure(closure, was) is some(spell) { has_lasted(spell, works, works.now) }
   claim every entry in ledger.gate_reports(closure, was) { is_true(entry, works) }
-
-  the_past_is_kept(was, works)
-  prove were_shut_on_duty(ledger.counting(was), works, was.now)
-  prove if closure is some(spell) { has_lasted(spell, works, was.now) }
 }
 
 proof fn the_laboratory_reports_truly(works: Works) {

@@ -120,9 +120,7 @@ pub fn Ledger.test_water(edit self, works: Works) {
   claim @closure == old @closure
     and @entries == old @entries + lab_reports(works, works.river.surges)
 
-  for at, surge in works.river.surges {
-    invariant @entries == old @entries + lab_reports(works, works.river.surges[..at])
-
+  for surge in works.river.surges {
     if not surge.water.is_bad or surge.gone_at() != works.now { continue }
     var ticks = 0
     for tick in surge.from + gate_place..works.now {
