@@ -27,27 +27,60 @@ stands still while its tab is hidden or a sheet is open. Only one tab runs the c
 
 ## The rules that it keeps
 
-These are proved, for every input, by claims in site/src/rules.
+These are proved, for every input, by claims in site/src/rules. They hold for `Watch.tick` and
+`Watch.obey`, which are how the page moves a game on.
 
 - **The alarm sounds exactly when** the chosen number of on-duty clams, or more, have been shut for
-  each of their pens' latest readings, as far back as the chosen wait. (alarm.stet, works.stet)
+  each of their pens' latest readings, as far back as the chosen wait. The list of clams that count
+  has just those clams. (alarm.stet, works.stet, ledger.stet)
+- **The dials and the rota are the ones that you last chose.** An order changes what it names and
+  nothing else, and each shift covers the hours on its label. (watch.stet, works.stet, calendar.stet)
 - **Resting clams never count.** Swap them for any other resting clams, and the alarm does the same.
-  (alarm.stet)
+  The logbook names a clam for an alarm only if it was shut and on duty. (alarm.stet, audit.stet)
 - **Each clam reacts to its own needs, and to what has reached it.** What it does in a tick follows
   from its own state and rota, the time, the water at its own berth and whether a truck is passing.
-  No water gets to a berth before the current has carried it there. A clam shuts for the water only
-  when it's on duty and that water is bad, or is cloudy and the clam is the fussy one. (works.stet,
-  river.stet, post.stet, clam.stet)
+  It's shut exactly when it's upset by the water, full, asleep or startled. It shuts for the water
+  only when it's on duty and that water is bad, or is cloudy and the clam is the fussy one.
+  (works.stet, post.stet, clam.stet)
+- **Clams do react.** A truck shuts all but the stoic. Any clam is shut after 2 h 10 min in a spill,
+  and any but the mudlark after that long in a flood. It takes at most 30 minutes if the clam isn't
+  hungry or the stoic. (post.stet, clam.stet, quirk.stet)
+- **Water comes with the current,** and no sooner. In any season, each flood, spill or cloud has left
+  the works before the next comes, and before its week ends. (river.stet, almanac.stet)
 - **An alarm protects the town.** None of the water that was between the first clam and the gate
-  just before it sounded is sent on to the town. (works.stet)
+  just before it sounded is sent on to the town. The gate is shut for two hours from each tick of an
+  alarm, and at no other time, and it does what `is_gate_shut` told the panel it would. (works.stet)
+- **The logbook is true, and leaves nothing out.** From your arrival on, it has an alarm each time
+  that the gate shuts, and calls it false exactly when the gate opens again without having turned
+  away bad water. It reports each flood and spill, as kept out exactly when none of it reached the
+  town. Trust is the running total of that news, held between 0 and 100. (watch.stet, ledger.stet,
+  audit.stet)
+- **Guesses are marked at midnight,** and the notebook never confirms a wrong quirk or rules out the
+  right one. (watch.stet, notebook.stet)
 - **A clam earns its keep exactly when** its warnings outnumber its misses and false alarms
-  together. Counting those is only tested. (report.stet)
+  together. It warns by shutting for the water within an hour of bad water reaching its own berth,
+  and misses if it's on duty for all of that hour and doesn't. Counting those is proved too.
+  (report.stet)
+- **The rules never panic** in starting a season, a tick, an order, the report on a finished week or
+  the replay of any save that can be read. (watch.stet, report.stet)
 
-All the rest is only tested. That includes which shift a time belongs to, the length of each nap,
-meal and fright, the weather, the town's trust, saving, and all that the page draws. The page's
-tests read back its traces, gauges, log and report. Others compare the alarm and the gate with a
-plain tally under random orders, and play whole seasons to see that care wins and neglect loses. No
-test listens to the bell.
+### Where the proofs stop
+
+- **At the page.** No claim covers game.stet, the bell or the views. Tests press the controls, in
+  one tab and in two, and compare the panel and the save with the rules' own game. They also read
+  back the traces, gauges, log and report, and count the bell's strikes. None hears its tone.
+- **At the game's figures.** The claims take these as given, and tests check them: which waters are
+  bad, when a clam is hungry, tired or sated, how fast it gets so, the length of an ordinary meal or
+  fright, a nap's drift of up to 20 minutes, and what a leak costs, up to 12.
+- **At what a seed deals.** How much weather and traffic a season has, that each quirk is dealt once,
+  and that you never inherit a shut gate are only tested.
+- **At saving.** That a save brings back the very same game is only tested, under random orders. One
+  recorded season also has to turn out as it always has.
+
+Other tests play whole seasons under random orders, and compare the alarm, the gate, the logbook and
+the reports with a plain account that shares none of their code (season.tests). One more sees that
+care wins and neglect loses. No rule rests on a check at run time, except that a save is refused if
+its numbers are out of range.
 
 ## Where the brief was silent
 
@@ -59,13 +92,18 @@ test listens to the bell.
   the time that it has been shut counts at once.
 - The alarm follows the dials and the rota at once, even while the game is paused, but the town only
   hears it once the clock moves. The gate stays shut for two hours from the alarm's last tick.
-- An alarm is false if the gate turned away no bad water before it opened again.
+- An alarm is false if the gate turned away no bad water before it opened again. It counts in
+  the week in which the gate opens, and isn't judged if the season ends first.
+- A clam that rests for any of the hour after bad water reaches it isn't charged with a miss.
+- The stoic takes 70 minutes to shut for bad water, so it never warns in time to earn its keep.
+- A running game is saved every hour of its time. An order in another tab takes over from that save.
 
 ## The code
 
 - **site/src/rules** has the whole game as plain values, with no vars or views. Start at watch.stet.
   A game depends only on its seed and your orders, so those are what's saved, and loading replays
-  them. A change to the rules therefore changes how a saved season turns out.
+  them. A change to the rules therefore changes how a saved season turns out. audit.stet has only
+  proofs, of what must have happened for the logbook to say what it does.
 - **site/src/game.stet** holds the game that's being played, and runs its clock.
 - **site/src/views** draws it. Each view's styles and tests are beside it.
 
