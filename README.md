@@ -34,7 +34,8 @@ These are proved, for every input, by claims in site/src/rules. They hold for `W
   each of their pens' latest readings, as far back as the chosen wait. The list of clams that count
   has just those clams. (alarm.stet, works.stet, ledger.stet)
 - **The dials and the rota are the ones that you last chose.** An order changes what it names and
-  nothing else, and each shift covers the hours on its label. (watch.stet, works.stet, calendar.stet)
+  nothing else, and each shift covers the hours on its label. (watch.stet, works.stet,
+  calendar.stet)
 - **Resting clams never count.** Swap them for any other resting clams, and the alarm does the same.
   The logbook names a clam for an alarm only if it was shut and on duty. (alarm.stet, audit.stet)
 - **Each clam reacts to its own needs, and to what has reached it.** What it does in a tick follows
@@ -45,8 +46,8 @@ These are proved, for every input, by claims in site/src/rules. They hold for `W
 - **Clams do react.** A truck shuts all but the stoic. Any clam is shut after 2 h 10 min in a spill,
   and any but the mudlark after that long in a flood. It takes at most 30 minutes if the clam isn't
   hungry or the stoic. (post.stet, clam.stet, quirk.stet)
-- **Water comes with the current,** and no sooner. In any season, each flood, spill or cloud has left
-  the works before the next comes, and before its week ends. (river.stet, almanac.stet)
+- **Water comes with the current,** and no sooner. In any season, each flood, spill or cloud has
+  left the works before the next comes, and before its week ends. (river.stet, almanac.stet)
 - **An alarm protects the town.** None of the water that was between the first clam and the gate
   just before it sounded is sent on to the town. The gate is shut for two hours from each tick of an
   alarm, and at no other time, and it does what `is_gate_shut` told the panel it would. (works.stet)
@@ -72,8 +73,8 @@ These are proved, for every input, by claims in site/src/rules. They hold for `W
 - **At the game's figures.** The claims take these as given, and tests check them: which waters are
   bad, when a clam is hungry, tired or sated, how fast it gets so, the length of an ordinary meal or
   fright, a nap's drift of up to 20 minutes, and what a leak costs, up to 12.
-- **At what a seed deals.** How much weather and traffic a season has, that each quirk is dealt once,
-  and that you never inherit a shut gate are only tested.
+- **At what a seed deals.** How much weather and traffic a season has, that each quirk is dealt
+  once, and that you never inherit a shut gate are only tested.
 - **At saving.** That a save brings back the very same game is only tested, under random orders. One
   recorded season also has to turn out as it always has.
 

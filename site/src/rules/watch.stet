@@ -68,6 +68,7 @@ pub fn Watch.new(seed: Int) -> Watch {
   claim result.seed == seed and result.works.now == arrival
   claim result.works.river == almanac.plan(seed)
   claim result.orders.is_empty() and result.ledger.entries.is_empty()
+  claim result.ledger.closure is none
 
   var works = Works(almanac.plan(seed), colony.deal(seed))
   while works.now < arrival { works.tick() }
