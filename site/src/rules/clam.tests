@@ -51,6 +51,10 @@ test "a hungry clam is an hour late to notice a flood" {
   expect in_water(Clam(:jumpy, noon, 199), :muddy) == ".......WW."
 }
 
+test "a clam that grows hungry after it has shut for a flood stays shut" {
+  expect in_water(Clam(:jumpy, noon, 204), :muddy) == ".WWWWWWWW."
+}
+
 fn after_a_truck(quirk: Quirk) -> Text {
   trace(clam_with(quirk), 14, tick => Surroundings { ..calm(tick), is_shaking: tick == 1 })
 }

@@ -28,6 +28,16 @@ test "guesses are marked at midnight, and a known quirk stays known" {
   expect watch.notes[0].known == truth and watch.notes[0].guess is none
 }
 
+// Saturday's flood is at Mabel's berth from tick 815, and Thursday's meal runs low at tick 818.
+test "a clam that grows hungry in a flood goes on counting toward the alarm" {
+  var watch = replay(Diary { seed: 1, now: 819, orders: [DatedOrder { at: 417, order: :feed(0) }] })
+  expect watch.works.posts[0].clam.is_hungry()
+  for _ in 0..6 {
+    expect watch.works.counts(0)
+    watch.tick()
+  }
+}
+
 test "the keeper never inherits a shut gate" (seed: u32) {
   expect not Watch(seed).works.is_gate_shut()
 }
