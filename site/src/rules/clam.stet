@@ -200,6 +200,15 @@ pub proof fn bad_water_shuts_it(clam: Clam, spell: [Surroundings], next: Surroun
   remembers_the_water(clam, spell, next.water)
 }
 
+// A clam never takes back a warning. Once it has shut for the water, it stays shut for as long as
+// that water is on it, whatever else befalls it and whether or not it's fed.
+pub proof fn stays_shut(clam: Clam, first: Surroundings, next: Surroundings) {
+  require clam.live(first).1 == :shut(:water) and next.water == first.water
+
+  spec shut = clam.live(first).0
+  claim shut.live(next).1 == :shut(:water) and shut.fed().live(next).1 == :shut(:water)
+}
+
 proof fn remembers_the_water(clam: Clam, spell: [Surroundings], water: Water) {
   require quirk.minds(clam.quirk, water) and every around in spell { around.water == water }
 
