@@ -45,7 +45,8 @@ These are proved, for every input, by claims in site/src/rules. They hold for `W
   (works.stet, post.stet, clam.stet)
 - **Clams do react.** A truck shuts all but the stoic. Any clam is shut after 2 h 10 min in a spill,
   and any but the mudlark after that long in a flood. It takes at most 30 minutes if the clam isn't
-  hungry or the stoic. (post.stet, clam.stet, quirk.stet)
+  hungry or the stoic. One that has shut for the water stays shut while that water is on it.
+  (post.stet, clam.stet, quirk.stet)
 - **Water comes with the current,** and no sooner. In any season, each flood, spill or cloud has
   left the works before the next comes, and before its week ends. (river.stet, almanac.stet)
 - **An alarm protects the town.** None of the water that was between the first clam and the gate

@@ -40,6 +40,8 @@ pub type Clam {
   pub readonly startled_for: Size = 0,
   // How long it has been in water that it dislikes.
   pub readonly bothered_for: Tick = 0,
+  // Whether it has shut for that water.
+  pub readonly is_upset: Bool = false,
 }
 
 pub fn Clam.new(quirk: Quirk, bedtime: Tick, food: Level) -> Clam { Clam { quirk, bedtime, food } }
@@ -99,6 +101,7 @@ pub fn Clam.live(self, around: Surroundings) -> (Clam, Shell) {
   claim after.full_for == max(@full_for - 1, 0) and after.startled_for == max(fright - 1, 0)
   claim after.bothered_for
     == (if quirk.minds(@quirk, around.water) { min(@bothered_for + 1, calendar.season) } else { 0 })
+  claim after.is_upset == is_upset
 
   // It grows hungry all the time, and tired only on duty.
   claim after.food == max(@food - quirk.appetite(@quirk), 0)
@@ -115,10 +118,11 @@ pub fn Clam.live(self, around: Surroundings) -> (Clam, Shell) {
   (clam, shell)
 }
 
-// Whether one more tick in this water uses up its patience. A hungry clam has an hour more of that.
+// Whether this water has already upset it, or one more tick of it uses up its patience. A hungry
+// clam has an hour more of that.
 pub spec fn Clam.is_upset_by(self, water: Water) -> Bool {
   quirk.patience(@quirk, water) is some(patience)
-    and @bothered_for + 1 >= patience + (if @food < low_level { hour } else { 0 })
+    and (@is_upset or @bothered_for + 1 >= patience + (if @food < low_level { hour } else { 0 }))
 }
 
 // Whether it would sleep now if it were tired, as it then does for two hours in every three.
@@ -128,10 +132,11 @@ fn Clam.sense(edit self, around: Surroundings) {
   if around.is_shaking { @startled_for = quirk.fright_length(@quirk) }
   is_bothered = quirk.patience(@quirk, around.water) is not none
   @bothered_for = if is_bothered { min(@bothered_for + 1, calendar.season) } else { 0 }
+  @is_upset = is_bothered and (@is_upset or @has_had_enough_of(around.water))
 }
 
 fn Clam.shell(self, around: Surroundings) -> Shell {
-  if @has_had_enough_of(around.water) { return :shut(:water) }
+  if @is_upset { return :shut(:water) }
   if @full_for > 0 { return :shut(:full) }
   if @is_napping(around.tick) or @is_nodding_off(around.tick) { return :shut(:sleepy) }
   if @startled_for > 0 { return :shut(:startled) }
