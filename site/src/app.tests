@@ -45,6 +45,18 @@ test "when two tabs are told to play, the later one keeps the watch" {
     and text_of(second, "#clock") == "Tuesday 09:30"
 }
 
+test "Play in a second tab stops the first at once, and goes on past the hour" {
+  first = open_at()
+  second = open_tab("/")
+  first.click("Play")
+  wait(900ms)
+  second.click("Play")
+  wait(100ms)
+  expect first.is_visible("Play")
+  wait(3200ms)
+  expect second.is_visible("Pause") and text_of(second, "#clock") == "Tuesday 09:20"
+}
+
 test "a saved game that can't be read gives way to a new one" {
   tab = open_tab("/")
   tab.store(:local, "clam-watch", `{"seed":1,"now":99999}`)
