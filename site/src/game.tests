@@ -125,6 +125,29 @@ test "an order in one tab stops the other's clock, and neither is left with a ga
   expect_to_show(second, game)
 }
 
+test "of three tabs, only the one that was last told to play runs, and no order is lost" {
+  set_time_limit(120s)
+  tabs = [open_at(240), open_tab("/"), open_tab("/")]
+  var rng = random.new(each(0..4)), running: Int? = none, quorum = 4
+  for _ in 0..12 {
+    chosen = rng.below(3)
+    if rng.below(3) == 0 {
+      quorum = quorum % 8 + 1
+      tabs[chosen].type("Clams that must agree", "{quorum}")
+      if running != chosen { running = none }
+    } else {
+      tabs[chosen].press("p")
+      running = if running == chosen { none } else { chosen }
+    }
+
+    wait(100ms + 400ms * rng.below(4))
+    for i, tab in tabs {
+      expect tab.is_visible("Pause") == (running == i)
+      expect tab.value("Clams that must agree") == "{quorum}"
+    }
+  }
+}
+
 test "the game goes on when the browser has no room to save it" {
   tab = open_at(240)
   tab.set_storage_full(true)
