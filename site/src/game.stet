@@ -15,6 +15,9 @@ pub type Sheet = notebook(Berth) | report(Week) | help
 
 live saved = storage.slot("clam-watch", Diary { seed: 0 }, on.outside_change: follow_other_tab())
 
+// Starting the clock doesn't change the save, so the other tabs hear of it by this count.
+live starts = storage.slot("clam-watch-starts", 0, on.outside_change: follow_other_tab())
+
 pub var watch = replay(@saved.found else Diary { seed: new_seed() })
 pub var pace = Pace.slow
 pub var is_running = false
@@ -55,6 +58,7 @@ pub fn give(order: Order) {
 pub fn play_or_pause() {
   @is_running = not @is_running and not @watch.is_over()
   save()
+  if @is_running { @starts.change(it => it = it +% 1) }
 }
 
 fn pause() {
