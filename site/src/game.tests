@@ -148,6 +148,17 @@ test "of three tabs, only the one that was last told to play runs, and no order 
   }
 }
 
+test "a tab that slept through another's play doesn't put its old game back" {
+  tab = open_at(240)
+  later = json.encode(Diary { seed: 1, now: 2500 })
+  tab.hide()
+  tab.store(:local, "clam-watch", later, is_heard: false)
+  tab.show()
+  tab.click("Play")
+  expect tab.stored(:local, "clam-watch") == later
+  expect text_of(tab, "#week") == "Week 3 of 4: The long rain"
+}
+
 test "the game goes on when the browser has no room to save it" {
   tab = open_at(240)
   tab.set_storage_full(true)
