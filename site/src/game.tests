@@ -159,6 +159,41 @@ test "a tab that slept through another's play doesn't put its old game back" {
   expect text_of(tab, "#week") == "Week 3 of 4: The long rain"
 }
 
+// The ways in which the page comes to save the game.
+type Saving = feeding | resting | dialing | guessing | pausing | hiding | the_hour | starting_over
+
+test "nothing is ever saved over a game that the tab hasn't shown" {
+  tab = open_at(240)
+  saving = Saving.all[each(0..Saving.all.size)]
+  match saving {
+    :feeding | :resting | :dialing => {}
+    :guessing => tab.click("Study Otto")
+    :pausing | :hiding | :the_hour => tab.click("Play")
+    :starting_over => {
+      tab.click("How to play")
+      tab.click("New season…")
+    }
+  }
+
+  unseen = json.encode(Diary { seed: 2, now: 480 })
+  tab.store(:local, "clam-watch", unseen, is_heard: false)
+  match saving {
+    :feeding => tab.click("Feed Otto")
+    :resting => tab.click("Rest Otto 00–06")
+    :dialing => tab.type("Clams that must agree", "2")
+    :guessing => tab.click("Jumpy")
+    :pausing => tab.click("Pause")
+    :hiding => tab.hide()
+    :the_hour => wait(3s)
+    :starting_over => tab.click("Start over")
+  }
+
+  tab.show()
+  wait(1s)
+  expect tab.stored(:local, "clam-watch") == unseen
+  expect text_of(tab, "#clock") == "Thursday 08:00" and text_of(tab, ".play") == "Play"
+}
+
 test "the game goes on when the browser has no room to save it" {
   tab = open_at(240)
   tab.set_storage_full(true)
