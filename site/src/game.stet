@@ -28,7 +28,11 @@ pub live is_ticking = @is_running and @sheet is none
 
 fn new_seed() -> Int { Random.below(1_000_000_000) }
 
-fn save() { @saved.set(@watch.diary()) }
+fn save() {
+  // If the tab has missed a save, this runs follow_other_tab, and the newer game is kept.
+  @saved.read_again()
+  @saved.set(@watch.diary())
+}
 
 // The report on the week that has just ended, if one has.
 fn report_due(watch: Watch) -> Sheet? {

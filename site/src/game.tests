@@ -200,4 +200,10 @@ test "the game goes on when the browser has no room to save it" {
   tab.type("Clams that must agree", "2")
   play(tab, 7)
   expect text_of(tab, "#clock") == "Tuesday 17:10" and text_of(tab, "#alarm-status") == "Sounding"
+
+  // What it couldn't save isn't given up for the older save, and is saved once there's room.
+  tab.set_storage_full(false)
+  play(tab, 1)
+  tab.reload()
+  expect text_of(tab, "#clock") == "Tuesday 17:20" and tab.value("Clams that must agree") == "2"
 }
