@@ -57,6 +57,14 @@ test "Play in a second tab stops the first at once, and goes on past the hour" {
   expect second.is_visible("Pause") and text_of(second, "#clock") == "Tuesday 09:20"
 }
 
+test "a reload on the first visit keeps the clams that were being studied" {
+  tab = open_tab("/")
+  line = tab.attribute(css("#clam-0 polyline"), "points")
+  tab.click("Study Mabel")
+  tab.reload()
+  expect tab.attribute(css("#clam-0 polyline"), "points") == line
+}
+
 test "a saved game that can't be read gives way to a new one" {
   tab = open_tab("/")
   tab.store(:local, "clam-watch", `{"seed":1,"now":99999}`)
