@@ -2,7 +2,7 @@
 // pressed, and shows the game that follows from it.
 import json
 import random { Rng }
-import test_tabs { BrowserTab, open_tab, wait }
+import test_tabs { BrowserTab, css, open_tab, wait }
 import ./playing { open_at, play, text_of }
 import ./rules/alarm { Quorum, Wait }
 import ./rules/calendar { Shift }
@@ -192,6 +192,32 @@ test "nothing is ever saved over a game that the tab hasn't shown" {
   wait(1s)
   expect tab.stored(:local, "clam-watch") == unseen
   expect text_of(tab, "#clock") == "Thursday 08:00" and text_of(tab, ".play") == "Play"
+}
+
+// The ways in which a season comes to be on the page.
+type Beginning = first_visit | return_visit | starting_over | next_season
+
+fn pen_lines(tab: BrowserTab) -> List<Text?> {
+  List.filled_by(8, berth => tab.attribute(css("#clam-{berth} polyline"), "points"))
+}
+
+test "however a season began, another tab or a reload has the same one, with nothing pressed" {
+  beginning = Beginning.all[each(0..Beginning.all.size)]
+  tab = match beginning {
+    :first_visit => open_tab("/")
+    :return_visit | :starting_over => open_at(240)
+    :next_season => open_at(calendar.season)
+  }
+
+  if beginning == :next_season { tab.click("Meet eight new clams") }
+  if beginning == :starting_over {
+    for label in ["How to play", "New season…", "Start over"] { tab.click(label) }
+  }
+
+  lines = pen_lines(tab)
+  expect pen_lines(open_tab("/")) == lines
+  tab.reload()
+  expect pen_lines(tab) == lines
 }
 
 test "the game goes on when the browser has no room to save it" {
