@@ -70,6 +70,7 @@ test "a saved game that can't be read gives way to a new one" {
   tab.store(:local, "clam-watch", `{"seed":1,"now":99999}`)
   tab.reload()
   expect text_of(tab, "#clock") == "Tuesday 08:00"
+  expect tab.stored(:local, "clam-watch") == `{"seed":1,"now":99999}`
 }
 
 test "an alarm can be played with the bell on, and the choice outlasts a reload" {

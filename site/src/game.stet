@@ -77,6 +77,12 @@ pub fn open(sheet: Sheet) { @sheet = sheet }
 
 pub fn close() { @sheet = none }
 
+// The first clams can be studied before anything is pressed. A save that can't be read is left
+// until the keeper does something, since a newer version of the page may be using it.
+task save_first_season {
+  if @saved.found is none and not @saved.is_unreadable { save() }
+}
+
 task keep_time {
   run while @is_ticking
 
