@@ -31,6 +31,16 @@ test "the keys play, feed and open the help, but not from behind a sheet" {
   expect tab.is_disabled("Feed Otto") and not tab.is_disabled("Feed Pearl")
 }
 
+test "a long press of P pauses the game, and it stays paused" {
+  tab = open_at()
+  tab.click("Play")
+  tab.key_down("p")
+  tab.key_repeat("p")
+  tab.key_up("p")
+  wait(5s)
+  expect text_of(tab, "#clock") == "Tuesday 08:00"
+}
+
 test "the keys still work after a meal has disabled the button that had the focus" {
   tab = open_at()
   tab.click("Feed Otto")
