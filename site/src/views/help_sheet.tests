@@ -1,4 +1,5 @@
 import test_tabs { css, wait }
+import ../commands { commands }
 import ../playing { open_at, text_of }
 
 with test_tabs
@@ -39,6 +40,15 @@ test "a long press of P pauses the game, and it stays paused" {
   tab.key_up("p")
   wait(5s)
   expect text_of(tab, "#clock") == "Tuesday 08:00"
+}
+
+test "no shortcut does any more for being held down" {
+  key = commands[each(0..commands.size)].keys
+  tab = open_at()
+  tab.key_down(key)
+  (screen, saved) = (tab.screen(), tab.stored(:local, "clam-watch"))
+  tab.key_repeat(key)
+  expect tab.screen() == screen and tab.stored(:local, "clam-watch") == saved
 }
 
 test "the keys still work after a meal has disabled the button that had the focus" {
