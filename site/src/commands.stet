@@ -25,7 +25,9 @@ pub fn play_or_pause() {
 }
 
 pub fn press(event: KeyEvent) {
-  match (@listener.press(event, commands) else return) {
+  pressed = @listener.press(event, commands) else return
+  if event.repeat { return }
+  match pressed {
     :play_or_pause => play_or_pause()
     :help => game.open(:help)
     :feed(berth) => game.give(:feed(berth))
