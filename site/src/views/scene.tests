@@ -1,5 +1,6 @@
-import test_tabs { css }
-import ../playing { open_at, play, style_of, text_of }
+import test_tabs { BrowserTab, css }
+import ../playing { open_at, open_diary, play, style_of, text_of }
+import ../rules/watch { DatedOrder, Diary }
 
 with test_tabs
 
@@ -30,6 +31,21 @@ test "the bell rings and the gate shuts once four lamps are lit" {
   expect text_of(tab, ".station.counting") == "Mabel | Ida | Basil | Cosmo"
   expect tab.count(css(".ringing")) == 1 and text_of(tab, "#gate") == "GATE SHUT"
   expect tab.attribute(css("#outflow"), "d") == "M1060 238V290"
+}
+
+fn dialed(quorum: Int, wait: Int, now: Int) -> Diary {
+  Diary { seed: 1, now, orders: [DatedOrder { at: 230, order: :set_dials(quorum, wait) }] }
+}
+
+// The pipe beyond the gate has the color of the gradient's last stop.
+fn draws_mud_to_town(tab: BrowserTab) -> Bool {
+  text_of(tab, "#gate") == "GATE OPEN" and tab.count(css("stop:last-child.water-muddy")) == 1
+}
+
+test "a flood that was only just kept out isn't drawn running to the town" {
+  tab = open_diary(dialed(4, 5, 268))
+  expect tab.is_visible("A flood went by, and not a drop reached the town.")
+  expect not draws_mud_to_town(tab)
 }
 
 test "a shut clam's lid is down, and an open one's is up" {
