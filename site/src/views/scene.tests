@@ -1,6 +1,6 @@
 import test_tabs { BrowserTab, css }
 import ../playing { open_at, open_diary, play, style_of, text_of }
-import ../rules/watch { DatedOrder, Diary }
+import ../rules/watch { DatedOrder, Diary, replay }
 
 with test_tabs
 
@@ -46,6 +46,19 @@ test "a flood that was only just kept out isn't drawn running to the town" {
   tab = open_diary(dialed(4, 5, 268))
   expect tab.is_visible("A flood went by, and not a drop reached the town.")
   expect not draws_mud_to_town(tab)
+}
+
+// The flood is at the gate from tick 248 until just before 268. These dials keep out all, some or
+// none of it.
+test "mud is drawn running to the town in just those ticks in which the town gets it" {
+  set_time_limit(120s)
+  (quorum, wait) = each((4, 5), (4, 8), (5, 9), (8, 9))
+  afterward = replay(dialed(quorum, wait, 270)).works
+  tab = open_diary(dialed(quorum, wait, 246))
+  for tick in 246..270 {
+    expect draws_mud_to_town(tab) == (afterward.delivered(tick) == :muddy)
+    play(tab, 1)
+  }
 }
 
 test "a shut clam's lid is down, and an open one's is up" {
