@@ -71,8 +71,10 @@ view Waterway() {
     <linearGradient id="water" gradientUnits="userSpaceOnUse" x1="0" x2="1200">
       <stop class="water-{looks_of(@river.water_at(0, game.works.now)).name}" offset="0.11"/>
       for place in 0..=gate_place {
+        // The gate is drawn as it's set for the coming tick, so it has that tick's water too.
+        when = if place == gate_place { game.works.now } else { @tick }
         <stop
-          class="place water-{looks_of(@river.water_at(place, @tick)).name}"
+          class="place water-{looks_of(@river.water_at(place, when)).name}"
           offset={F64(place_x(place)) / 1200.0}
         />
       }
