@@ -12,6 +12,26 @@ which is which, and to keep floods and spills out of the taps without crying wol
 It's written in Stet, and drawn in HTML and SVG. Stet's pages are experimental, and this one has
 only been tried in Chromium.
 
+## Questions for the owner
+
+The brief doesn't settle these. Each says what the game does today, and then the alternative.
+
+1. **Should time spent shut at rest count once a clam comes on duty?** It does, at once. Feed four
+   resting clams at 11:00, and a false alarm sounds at noon as their shift begins, though the help
+   says to feed them while they rest. The wait could start when a clam comes on duty, which would
+   also delay a true alarm at a change of shift.
+2. **Should the stoic be able to earn its keep?** It takes 70 minutes to shut for bad water, and a
+   warning has to come within 60, so it never can, however well it's kept. It could shut in 60.
+3. **Which week does a false alarm belong to?** The one in which the gate opens again. So a clam
+   that rests all week can be told that it cried wolf, for the Sunday night before, and an alarm
+   that the season's end cuts short costs nothing. It could be judged in the week that it sounded.
+4. **May a second window take the game back a little?** A running game is saved every hour of its
+   time, and an order or Play in another window takes over from that save, up to 50 game minutes
+   earlier. No order is lost by that. Saving each tick would end it, but two saves within a few
+   milliseconds can lose an order, and that would happen more often.
+5. **Should the keeper be told of a save that can't be read?** A new season starts without a word,
+   and the old text is kept in the browser. It takes an edit by hand, or another version's save.
+
 ## How to play
 
 - **Press Play,** and watch the pens. A line that drops is a shell that has shut.
@@ -23,7 +43,8 @@ only been tried in Chromium.
 - **Read the weekly report,** to see which clams earned their keep.
 
 P plays and pauses, 1 to 8 feed, and ? opens the help. The game saves itself in the browser, and
-stands still while its tab is hidden or a sheet is open. Only one tab runs the clock at a time.
+stands still while its tab is hidden or a sheet is open. Only the tab that was last told to play
+runs the clock.
 
 ## The rules that it keeps
 
@@ -69,8 +90,9 @@ These are proved, for every input, by claims in site/src/rules. They hold for `W
 ### Where the proofs stop
 
 - **At the page.** No claim covers game.stet, the bell or the views. Tests press the controls, in
-  one tab and in two, and compare the panel and the save with the rules' own game. They also read
-  back the traces, gauges, log and report, and count the bell's strikes. None hears its tone.
+  up to three tabs, and compare the panel and the save with the rules' own game. They also read back
+  the traces, gauges, town's pipe, log and report, and count the bell's strikes. None hears its
+  tone.
 - **At the game's figures.** The claims take these as given, and tests check them: which waters are
   bad, when a clam is hungry, tired or sated, how fast it gets so, the length of an ordinary meal or
   fright, a nap's drift of up to 20 minutes, and what a leak costs, up to 12.
@@ -90,15 +112,14 @@ its numbers are out of range.
   hours from the first clam to the gate.
 - Muddy floods are bad water, and so are spills, which can't be seen. Cloudy water is harmless.
 - A clam is either on duty or resting, so the rota is how you choose whose closing counts.
-- A resting clam sits in spring water, and its pen keeps drawing. If it comes on duty already shut,
-  the time that it has been shut counts at once.
+- A resting clam sits in spring water, and its pen keeps drawing.
+- Hunger delays a clam that hasn't yet shut for the water, but never opens one that has.
 - The alarm follows the dials and the rota at once, even while the game is paused, but the town only
   hears it once the clock moves. The gate stays shut for two hours from the alarm's last tick.
-- An alarm is false if the gate turned away no bad water before it opened again. It counts in
-  the week in which the gate opens, and isn't judged if the season ends first.
+- An alarm is false if the gate turned away no bad water before it opened again.
 - A clam that rests for any of the hour after bad water reaches it isn't charged with a miss.
-- The stoic takes 70 minutes to shut for bad water, so it never warns in time to earn its keep.
-- A running game is saved every hour of its time. An order in another tab takes over from that save.
+- When another tab saves or starts the game, this one stops, closes its sheet and shows that game.
+  If it only finds that out as it goes to save, the press that it was saving is dropped.
 
 ## The code
 
