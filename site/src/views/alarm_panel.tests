@@ -1,4 +1,4 @@
-import test_tabs { css }
+import test_tabs { BrowserTab, css }
 import ../playing { open_at, play, text_of }
 
 with test_tabs
@@ -29,6 +29,65 @@ test "a shut clam stops counting when it's rested" {
   tab.click("Rest Ida 12–18")
   expect text_of(tab, "#alarm-status") == "Quiet"
   expect text_of(tab, "#tally") == "Counting: Mabel, Basil and Cosmo"
+}
+
+test "a rest that's undone before the clock moves loses nothing" {
+  tab = open_at(245)
+  tab.click("Rest Ida 12–18")
+  tab.click("Rest Ida 12–18")
+  expect text_of(tab, "#tally") == "Counting: Mabel, Ida, Basil and Cosmo"
+}
+
+// Otto is the glutton, so his meal keeps him shut throughout.
+test "one reading at rest starts a clam's wait afresh" {
+  tab = open_at(216)
+  tab.click("Feed Otto")
+  play(tab, 4)
+  expect text_of(tab, "#tally").contains("Otto")
+  tab.click("Rest Otto 12–18")
+  play(tab, 1)
+  tab.click("Rest Otto 12–18")
+  for _ in 0..4 {
+    expect not text_of(tab, "#tally").contains("Otto")
+    play(tab, 1)
+  }
+
+  expect text_of(tab, "#tally").contains("Otto")
+}
+
+// It's 11:00 on the first day, and four clams that rest until noon have just been fed.
+fn fed_at_rest() -> BrowserTab {
+  tab = open_at()
+  for name in ["Mabel", "Gus"] { tab.click("Rest {name} 06–12") }
+  play(tab, 18)
+  for name in ["Mabel", "Otto", "Gus", "Basil"] { tab.click("Feed {name}") }
+  tab
+}
+
+test "a meal at rest doesn't sound the alarm when the shift begins" {
+  tab = fed_at_rest()
+  play(tab, 6)
+  expect text_of(tab, "#clock") == "Tuesday 12:00" and text_of(tab, "#tally") == "Counting: none"
+  expect tab.count(css(".lamps .lit")) == 0 and tab.count(css(".station.counting")) == 0
+
+  // The pen still shows the whole closing.
+  expect tab.attribute(css("#clam-0 .strip"), "aria-label") == "Mabel's trace, now shut for 1 h"
+  play(tab, 12)
+  expect text_of(tab, "#clock") == "Tuesday 14:00" and tab.count(css(".entry")) == 0
+}
+
+test "a meal that outlasts the rest counts from the start of the shift" {
+  tab = fed_at_rest()
+  tab.type("Time they must stay shut", "2")
+  play(tab, 21)
+  expect tab.texts(css(".entry > *")) == [
+    "Tue 14:20",
+    "That alarm was false. There was nothing wrong with the water.",
+    "−4",
+    "Tue 12:20",
+    "Alarm! Mabel, Otto, Gus and Basil stayed shut.",
+  ]
+  expect text_of(tab, "#trust") == "36"
 }
 
 test "the gate stays shut for two hours after the alarm's last tick" {
