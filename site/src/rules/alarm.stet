@@ -52,3 +52,21 @@ pub proof fn ignores_resting_clams(posts: [Post], others: [Post], dials: Dials, 
 
   claim is_sounding(posts, dials, shift) == is_sounding(others, dials, shift)
 }
+
+// Nothing that a pen drew at rest ever helps to sound the alarm. Redraw any of those readings, as
+// open or as shut, and the alarm does the same.
+pub proof fn ignores_readings_at_rest(posts: [Post], redrawn: [Post], dials: Dials, shift: Shift) {
+  require posts.size == redrawn.size
+  require every i, post in posts { differ_only_at_rest(post, redrawn[i]) }
+
+  claim is_sounding(posts, dials, shift) == is_sounding(redrawn, dials, shift)
+  claim every i, post in posts {
+    counts(post, dials.wait, shift) == counts(redrawn[i], dials.wait, shift)
+  }
+}
+
+spec fn differ_only_at_rest(post: Post, other: Post) -> Bool {
+  post.rota == other.rota and post.trace.size == other.trace.size and every i, reading in post.trace {
+    reading == other.trace[i] or (reading.is_resting and other.trace[i].is_resting)
+  }
+}

@@ -40,6 +40,7 @@ fn Account.observe(edit self, watch: Watch) {
     berth => not resting.has(berth)
       and tick >= @wait
       and watch.works.posts[berth].trace[tick - @wait..tick].all(it => it.shell is not :open(_))
+      and @resting[tick - @wait..tick].all(it => not it.has(berth))
   )
   @alarms.push(counted.size >= @quorum)
   @resting.push(resting)

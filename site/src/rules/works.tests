@@ -66,7 +66,8 @@ test "the alarm and the gate agree with a plain tally" (seed: u32, steps: List<S
         works.tick()
         expect works.was_gate_shut(works.now - 1) == (since_alarm < 12)
         for berth, post in works.posts {
-          shut_for[berth] = if post.trace[works.now - 1].shell is :open(_) {
+          was_resting = post.rota[(works.now - 1) % 144 / 36]
+          shut_for[berth] = if was_resting or post.trace[works.now - 1].shell is :open(_) {
             0
           } else {
             shut_for[berth] + 1
