@@ -16,10 +16,6 @@ only been tried in Chromium.
 
 The brief doesn't settle these. Each says what the game does today, and then the alternative.
 
-1. **Should time spent shut at rest count once a clam comes on duty?** It does, at once. Feed four
-   resting clams at 11:00, and a false alarm sounds at noon as their shift begins, though the help
-   says to feed them while they rest. The wait could start when a clam comes on duty, which would
-   also delay a true alarm at a change of shift.
 2. **Should the stoic be able to earn its keep?** It takes 70 minutes to shut for bad water, and a
    warning has to come within 60, so it never can, however well it's kept. It could shut in 60.
 3. **Which week does a false alarm belong to?** The one in which the gate opens again. So a clam
@@ -51,14 +47,15 @@ runs the clock.
 These are proved, for every input, by claims in site/src/rules. They hold for `Watch.tick` and
 `Watch.obey`, which are how the page moves a game on.
 
-- **The alarm sounds exactly when** the chosen number of on-duty clams, or more, have been shut for
-  each of their pens' latest readings, as far back as the chosen wait. The list of clams that count
-  has just those clams. (alarm.stet, works.stet, ledger.stet)
+- **The alarm sounds exactly when** the chosen number of on-duty clams, or more, have been shut and
+  on duty for each of their pens' latest readings, as far back as the chosen wait. The list of clams
+  that count has just those clams. (alarm.stet, works.stet, ledger.stet)
 - **The dials and the rota are the ones that you last chose.** An order changes what it names and
   nothing else, and each shift covers the hours on its label. (watch.stet, works.stet,
   calendar.stet)
-- **Resting clams never count.** Swap them for any other resting clams, and the alarm does the same.
-  The logbook names a clam for an alarm only if it was shut and on duty. (alarm.stet, audit.stet)
+- **Resting clams never count.** Swap them for any other resting clams, or redraw anything that a
+  pen drew at rest, and the alarm does the same. The logbook names a clam for an alarm only if it
+  was shut and on duty. (alarm.stet, audit.stet)
 - **Each clam reacts to its own needs, and to what has reached it.** What it does in a tick follows
   from its own state and rota, the time, the water at its own berth and whether a truck is passing.
   It's shut exactly when it's upset by the water, full, asleep or startled. It shuts for the water
@@ -113,6 +110,8 @@ its numbers are out of range.
 - Muddy floods are bad water, and so are spills, which can't be seen. Cloudy water is harmless.
 - A clam is either on duty or resting, so the rota is how you choose whose closing counts.
 - A resting clam sits in spring water, and its pen keeps drawing.
+- The wait runs only on duty. One reading at rest starts it afresh, whether a change of shift or an
+  edit of the rota brings the clam back. A rest that's undone before the clock moves loses nothing.
 - Hunger delays a clam that hasn't yet shut for the water, but never opens one that has.
 - The alarm follows the dials and the rota at once, even while the game is paused, but the town only
   hears it once the clock moves. The gate stays shut for two hours from the alarm's last tick.

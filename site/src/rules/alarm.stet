@@ -13,17 +13,20 @@ pub type Wait = Int where 1 <= it <= longest_wait
 
 pub data Dials { quorum: Quorum, wait: Wait }
 
-// The rule in the words of the pen: each of its last `wait` readings shows a shut shell.
+// The rule in the words of the pen: each of its last `wait` readings shows a shut shell, and was
+// taken on duty.
 pub spec fn has_stayed_shut(post: Post, wait: Wait) -> Bool {
   size = post.trace.size
-  size >= wait and every i in size - wait..size { post.trace[i].shell is :shut(_) }
+  size >= wait and every i in size - wait..size {
+    post.trace[i].shell is :shut(_) and not post.trace[i].is_resting
+  }
 }
 
 // Whether this clam is one of those that the alarm is counting now.
 pub fn counts(post: Post, wait: Wait, shift: Shift) -> Bool {
   claim result == (not post.rests_in(shift) and has_stayed_shut(post, wait))
 
-  not post.rests_in(shift) and post.shut_for() >= wait
+  not post.rests_in(shift) and post.shut_on_duty_for() >= wait
 }
 
 pub fn is_sounding(posts: [Post], dials: Dials, shift: Shift) -> Bool {
@@ -66,7 +69,9 @@ pub proof fn ignores_readings_at_rest(posts: [Post], redrawn: [Post], dials: Dia
 }
 
 spec fn differ_only_at_rest(post: Post, other: Post) -> Bool {
-  post.rota == other.rota and post.trace.size == other.trace.size and every i, reading in post.trace {
-    reading == other.trace[i] or (reading.is_resting and other.trace[i].is_resting)
-  }
+  post.rota == other.rota
+    and post.trace.size == other.trace.size
+    and every i, reading in post.trace {
+      reading == other.trace[i] or (reading.is_resting and other.trace[i].is_resting)
+    }
 }

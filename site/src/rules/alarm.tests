@@ -1,11 +1,11 @@
 import ./clam { Clam }
 import ./post { Reading }
 
-// In a trace, "#" is a tick spent shut, and "." is one spent open.
+// In a trace, "#" is a tick spent shut, "." is one spent open, and "r" is one spent shut at rest.
 fn traced(line: Str, rests_at_night: Bool = false) -> Post {
   trace = line.bytes.map(mark => Reading {
-    shell: if mark == '#' { :shut(:sleepy) } else { :open(50) },
-    is_resting: false,
+    shell: if mark == '.' { :open(50) } else { :shut(:sleepy) },
+    is_resting: mark == 'r',
   })
 
   Post { clam: Clam(:fussy, 72, 500), rota: [rests_at_night, false, false, false], trace }
@@ -24,6 +24,10 @@ test sounds_for {
   "####", "##.#" => false
   "####", "###." => false
   "####", "...." => false
+  "####", "r###" => true
+  "####", "rr##" => false
+  "####", "##r#" => false
+  "####", "###r" => false
   "##", "##"     => false
   "", ""         => false
 }

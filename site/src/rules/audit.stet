@@ -40,7 +40,8 @@ spec fn was_shut_throughout(works: Works, from: Int, until: Int) -> Bool {
   every tick in from..until { is_flushing(works.alarms, tick) }
 }
 
-// The pens show that each of these clams was shut on duty as this tick began, and on duty during it.
+// The pens show that each of these clams was shut on duty as this tick began, and on duty during
+// it.
 spec fn were_shut_on_duty(berths: [Berth], works: Works, tick: Tick) -> Bool {
   every berth in berths {
     0 < tick < works.now

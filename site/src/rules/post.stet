@@ -29,6 +29,13 @@ pub fn Post.shut_for(self) -> Size {
   @trace.size - last_open - 1
 }
 
+// How many of those ticks have come since its last reading at rest.
+pub fn Post.shut_on_duty_for(self) -> Size {
+  last_break = @trace.find_last_where(reading => reading.is_resting or not reading.is_shut())
+    else return @trace.size
+  @trace.size - last_break - 1
+}
+
 // Lives through one tick. A resting clam is lifted out of the flume into a dish of spring water, so
 // the river doesn't reach it, though a truck still does.
 pub fn Post.live(edit self, tick: Tick, flume_water: Water, is_shaking: Bool) {

@@ -31,7 +31,7 @@ pub fn Works.shift(self) -> Shift { calendar.shift_at(@now) }
 
 pub fn Works.is_resting(self, berth: Berth) -> Bool { @posts[berth].rests_in(@shift()) }
 
-// The alarm's rule for one clam: it's on duty now, and has stayed shut for the chosen wait.
+// The alarm's rule for one clam: it's on duty now, and has stayed shut on duty for the chosen wait.
 pub spec fn Works.is_counted(self, berth: Berth) -> Bool {
   post = @posts[berth]
   not post.rests_in(calendar.shift_at(@now)) and alarm.has_stayed_shut(post, @dials.wait)

@@ -30,6 +30,7 @@ pub view HelpSheet() {
       </Topic>
       <Topic title="Set the alarm" berth={1} shell={:shut(:water)}>
         "It sounds when enough clams on duty have stayed shut long enough, and then the town's gate shuts. "
+        "The wait runs only on duty, and starts afresh after any rest. "
         "Water takes two hours to get from Mabel to the gate, so don't ask for too many, or wait too long."
       </Topic>
       <Topic title="Rest them" berth={4} shell={:open(30)} is_tired={true}>

@@ -16,6 +16,12 @@ test "starting over asks first" {
   expect text_of(tab, "#clock") == "Tuesday 08:00" and tab.count(css(".entry")) == 0
 }
 
+test "the help says that the wait runs only on duty" {
+  tab = open_at()
+  tab.click("How to play")
+  expect tab.has_text(css("dialog"), "The wait runs only on duty")
+}
+
 test "the keys play, feed and open the help, but not from behind a sheet" {
   tab = open_at()
   tab.press("p")
