@@ -1,6 +1,6 @@
 import test_tabs { css, open_tab, role, wait }
 import ../playing { open_at, open_diary, play, text_of }
-import ../rules/watch { DatedOrder, Diary }
+import ../rules/watch { DatedOrder, Diary, replay }
 
 with test_tabs
 
@@ -40,6 +40,33 @@ test "the table has each clam's own record" {
   expect text_of(tab, "tbody tr:nth-child(1) td") == "Mabel | 126 | 2 | 0 | 0 | Earned its keep"
   expect text_of(tab, "tbody tr:nth-child(4) td") == "Gus | 90 | 0 | 1 | 0 | Let it pass"
   expect text_of(tab, "#summary b:first-child") == "1 of 8 clams"
+}
+
+// Pearl is the stoic. She's put on duty for Tuesday's flood, which reaches her at 15:40.
+fn with_pearl_kept(now: Int) -> Diary {
+  orders = [
+    DatedOrder { at: 192, order: :rest(2, :night, true) },
+    DatedOrder { at: 192, order: :rest(2, :afternoon, false) },
+    DatedOrder { at: 432, order: :feed(2) },
+    DatedOrder { at: 720, order: :feed(2) },
+  ]
+  Diary { seed: 1, now, orders: orders.filter(dated => dated.at <= now) }
+}
+
+test "the stoic shuts as its hour in a flood ends" {
+  tab = open_diary(with_pearl_kept(243))
+  expect text_of(tab, "#clock") == "Tuesday 16:30"
+  expect tab.attribute(css("#clam-2 .strip"), "aria-label") == "Pearl's trace, now open"
+  play(tab, 1)
+  expect tab.attribute(css("#clam-2 .strip"), "aria-label") == "Pearl's trace, now shut for 10 min"
+  expect replay(with_pearl_kept(244)).works.posts[2].trace[243].shell == :shut(:water)
+}
+
+test "a stoic that's well kept earns its keep" {
+  tab = open_diary(with_pearl_kept(1008))
+
+  // The change of rota leaves her no rest on Tuesday.
+  expect text_of(tab, "tbody tr:nth-child(3) td") == "Pearl | 132 | 2 | 0 | 0 | Earned its keep"
 }
 
 test "an earlier report can be read again" {
