@@ -3,7 +3,8 @@ import fields
 import ./calendar { Tick, Week, hour }
 import ./ledger { Entry, Trust }
 import ./post { Post }
-import ./river { Berth, Surge, berth_count }
+import ./quirk
+import ./river { Berth, Surge, Water, berth_count }
 import ./watch { Watch }
 
 // A warning is only of use if it comes this soon after the water.
@@ -137,6 +138,30 @@ spec fn misses(post: Post, reached_at: Int) -> Bool {
   not warns(post, reached_at) and every tick, reading in post.trace {
     not (0 <= tick - reached_at < hour and reading.is_resting)
   }
+}
+
+// One tick at a post, with the post as it was before and after.
+pub spec data Turn { before: Post, after: Post, is_shaking: Bool }
+
+// Every clam can earn its keep. Whatever its quirk, one that stays on duty and isn't hungry is
+// credited with a warning of any water that it minds, even if it's fed or startled in that hour.
+pub proof fn a_kept_clam_warns(turns: [Turn], reached_at: Tick, water: Water) {
+  require turns.size == hour and reached_at + hour <= calendar.season
+  require turns[0].before.trace.size == reached_at
+    and quirk.minds(turns[0].before.clam.quirk, water)
+  require every i, turn in turns {
+    turn.after.has_lived(turn.before, reached_at + i, water, turn.is_shaking)
+      and not turn.before.rests_in(calendar.shift_at(reached_at + i))
+      and not turn.before.clam.is_hungry()
+  }
+
+  require every i in 1..hour {
+    (earlier, later) = (turns[i - 1].after, turns[i].before)
+    later.trace == earlier.trace
+      and (later.clam == earlier.clam or later.clam == earlier.clam.fed())
+  }
+
+  claim warns(turns[hour - 1].after, reached_at)
 }
 
 type Response = warned | missed | excused

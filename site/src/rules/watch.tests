@@ -1,4 +1,5 @@
 import ./calendar { day }
+import ./report
 
 type Step = wait(u8) | give(Order)
 
@@ -83,6 +84,26 @@ test "a keeper who knows the clams wins the town over, and one who does nothing 
 
   expect watch.trust() >= 75
   expect replay(Diary { seed, now: calendar.season }).trust() <= 10
+}
+
+// Nobody rests, and each clam is fed as soon as it will eat.
+test "a clam that's fed and on duty misses nothing that it minds, whatever its quirk" (seed: u32) {
+  var watch = Watch(seed)
+  for berth in 0..berth_count { watch.obey(:rest(berth, Shift.all[berth % 4], false)) }
+  while not watch.is_over() {
+    for berth in 0..berth_count {
+      if watch.works.posts[berth].clam.has_appetite() { watch.obey(:feed(berth)) }
+    }
+
+    watch.tick()
+  }
+
+  for week, (floods, spills) in [(2, 1), (2, 1), (4, 0), (1, 4)] {
+    for record in report.of_week(watch, week).records {
+      is_mudlark = watch.works.posts[record.berth].clam.quirk == :mudlark
+      expect record.warnings == spills + (if is_mudlark { 0 } else { floods })
+    }
+  }
 }
 
 test "caring for the clams leaves the dials where the keeper put them" {
