@@ -16,8 +16,6 @@ only been tried in Chromium.
 
 The brief doesn't settle these. Each says what the game does today, and then the alternative.
 
-2. **Should the stoic be able to earn its keep?** It takes 70 minutes to shut for bad water, and a
-   warning has to come within 60, so it never can, however well it's kept. It could shut in 60.
 3. **Which week does a false alarm belong to?** The one in which the gate opens again. So a clam
    that rests all week can be told that it cried wolf, for the Sunday night before, and an alarm
    that the season's end cuts short costs nothing. It could be judged in the week that it sounded.
@@ -61,10 +59,13 @@ These are proved, for every input, by claims in site/src/rules. They hold for `W
   It's shut exactly when it's upset by the water, full, asleep or startled. It shuts for the water
   only when it's on duty and that water is bad, or is cloudy and the clam is the fussy one.
   (works.stet, post.stet, clam.stet)
-- **Clams do react.** A truck shuts all but the stoic. Any clam is shut after 2 h 10 min in a spill,
+- **Clams do react.** A truck shuts all but the stoic. Any clam is shut after two hours in a spill,
   and any but the mudlark after that long in a flood. It takes at most 30 minutes if the clam isn't
   hungry or the stoic. One that has shut for the water stays shut while that water is on it.
   (post.stet, clam.stet, quirk.stet)
+- **Every clam can warn in time.** Whatever its quirk, one that stays on duty and isn't hungry
+  through an hour of bad water that it minds has what the report counts as a warning. That each
+  flood and spill lasts that long is only tested. (report.stet)
 - **Water comes with the current,** and no sooner. In any season, each flood, spill or cloud has
   left the works before the next comes, and before its week ends. (river.stet, almanac.stet)
 - **An alarm protects the town.** None of the water that was between the first clam and the gate
@@ -112,7 +113,9 @@ its numbers are out of range.
 - A resting clam sits in spring water, and its pen keeps drawing.
 - The wait runs only on duty. One reading at rest starts it afresh, whether a change of shift or an
   edit of the rota brings the clam back. A rest that's undone before the clock moves loses nothing.
-- Hunger delays a clam that hasn't yet shut for the water, but never opens one that has.
+- The stoic is the slowest clam. It shuts on its sixth reading in a flood or a spill, which is just
+  within the report's hour.
+- Hunger adds an hour for a clam that hasn't yet shut for the water, but never opens one that has.
 - The alarm follows the dials and the rota at once, even while the game is paused, but the town only
   hears it once the clock moves. The gate stays shut for two hours from the alarm's last tick.
 - An alarm is false if the gate turned away no bad water before it opened again.

@@ -79,8 +79,8 @@ pub fn Clam.live(self, around: Surroundings) -> (Clam, Shell) {
     :open(_) => @full_for == 0 and not @is_napping(around.tick)
   }
 
-  // Even a hungry stoic shuts after a little over two hours in a spill.
-  claim if around.water == :tainted and @bothered_for >= 2 * hour { result.1 == :shut(:water) }
+  // Even a hungry stoic shuts after two hours in a spill.
+  claim if around.water == :tainted and @bothered_for + 1 >= 2 * hour { result.1 == :shut(:water) }
 
   // And it's never open when it has a cause. If it has several, the first of these is its reason.
   spec is_upset = @is_upset_by(around.water)
@@ -191,14 +191,14 @@ pub spec fn after_living(clam: Clam, spell: [Surroundings]) -> Clam {
 }
 
 // Whatever state it's in, a clam doesn't sit open in a flood or a spill. It's shut for the water
-// after 2 h 10 min, or 30 minutes if it's fed and isn't the stoic. Only the mudlark ignores floods.
+// after two hours, or 30 minutes if it's fed and isn't the stoic. Only the mudlark ignores floods.
 pub proof fn bad_water_shuts_it(clam: Clam, spell: [Surroundings], next: Surroundings) {
   require every around in spell { around.water == next.water }
   require next.water == :tainted or (next.water == :muddy and clam.quirk != :mudlark)
 
   spec soaked = after_living(clam, spell)
   spec is_alert = clam.quirk != :stoic and soaked.food >= low_level
-  claim if spell.size + 1 >= (if is_alert { hour / 2 } else { 2 * hour + 1 }) {
+  claim if spell.size + 1 >= (if is_alert { hour / 2 } else { 2 * hour }) {
     soaked.live(next).1 == :shut(:water)
   }
 

@@ -42,13 +42,19 @@ test reaction {
   :fussy, :cloudy    => "WWWWWWWWW."
   :wakeful, :cloudy  => ".........."
   :wakeful, :tainted => "WWWWWWWWW."
-  :stoic, :muddy     => "......WWW."
+  :stoic, :muddy     => ".....WWWW."
+  :stoic, :tainted   => ".....WWWW."
   :mudlark, :muddy   => ".........."
   :mudlark, :tainted => "..WWWWWWW."
 }
 
 test "a hungry clam is an hour late to notice a flood" {
   expect in_water(Clam(:jumpy, noon, 199), :muddy) == ".......WW."
+}
+
+test "a hungry stoic is an hour later still" {
+  flood = trace(Clam(:stoic, noon, 199), 13, tick => Surroundings { ..calm(tick), water: :muddy })
+  expect flood == "...........WW"
 }
 
 test "a clam that grows hungry after it has shut for a flood stays shut" {

@@ -52,7 +52,7 @@ pub table patience(quirk: Quirk, water: Water) -> Size? {
   _        | :cloudy  => none
   :mudlark | :muddy   => none
   :wakeful | _        => 1
-  :stoic   | _        => 7
+  :stoic   | _        => 6
   _        | :muddy   => 2
   _        | :tainted => 3
 }
@@ -73,7 +73,7 @@ pub proof fn habits_are_true(quirk: Quirk, water: Water) {
   claim if patience(quirk, water) is some(ticks) {
     match quirk {
       :fussy | :wakeful => ticks == 1
-      :stoic => ticks == hour + 1
+      :stoic => ticks == hour
       else => 1 < ticks <= hour / 2
     }
   }

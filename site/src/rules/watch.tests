@@ -152,7 +152,7 @@ test "a season that was saved before still turns out the same" {
 
   posts = watch.works.posts
   expect posts.map(post => post.trace.count(reading => reading.is_shut()))
-    == [1207, 731, 551, 1296, 388, 389, 572, 2200]
+    == [1207, 731, 551, 1296, 388, 396, 572, 2200]
   expect posts.map(post => post.clam.bedtime) == [3, 124, 16, 83, 12, 86, 45, 85]
   expect watch.works.river.surges.sum(surge => surge.from + 2 * surge.to) == 158291
   expect watch.works.river.trucks.sum() == 240819
