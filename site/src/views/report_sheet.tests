@@ -1,4 +1,5 @@
-import test_tabs { css, open_tab, role, wait }
+import json
+import test_tabs { BrowserTab, css, open_tab, role, wait }
 import ../playing { open_at, open_diary, play, text_of }
 import ../rules/watch { DatedOrder, Diary, replay }
 
@@ -67,6 +68,82 @@ test "a stoic that's well kept earns its keep" {
 
   // The change of rota leaves her no rest on Tuesday.
   expect text_of(tab, "tbody tr:nth-child(3) td") == "Pearl | 132 | 2 | 0 | 0 | Earned its keep"
+}
+
+// At 23:00 on a Sunday, the keeper sets the dials and feeds all eight.
+fn sunday_supper(week: Int, quorum: Int, wait: Int) -> BrowserTab {
+  tab = open_at(week * 1008 - 6)
+  tab.type("Clams that must agree", "{quorum}")
+  tab.type("Time they must stay shut", "{wait}")
+  for key in 1..=8 { tab.press("{key}") }
+  tab
+}
+
+fn play_to_report(tab: BrowserTab) {
+  tab.click("Play")
+  wait(5s)
+}
+
+// Opens the tab's game at a later tick, with no more orders.
+fn run_on(tab: BrowserTab, now: Int) -> BrowserTab {
+  saved = tab.stored(:local, "clam-watch") else panic("nothing is saved")
+  open_diary(Diary { ..json.decode<Diary>(saved), now })
+}
+
+// The logbook's latest entries, newest first.
+fn latest(tab: BrowserTab, count: Int) -> List<Text> {
+  (times, news) = (tab.texts(css(".entry time")), tab.texts(css(".entry span")))
+  List.filled_by(count, i => "{times[i]} {news[i]}")
+}
+
+test "a false alarm late on Sunday is in that week's report, and not in the next" {
+  tab = sunday_supper(1, 3, 2)
+  expect text_of(tab, "#trust") == "22"
+  play(tab, 4)
+  tab.type("Clams that must agree", "8")
+  tab.type("Time they must stay shut", "9")
+  play_to_report(tab)
+  expect text_of(tab, ".days li:last-child > *") == "Sun | False alarm | False alarm"
+  expect text_of(tab, "#summary b:last-child") == "18"
+  expect text_of(tab, "tbody td:nth-child(5)") == "1 | 1 | 1 | 1 | 2 | 2 | 1 | 1"
+
+  tab.click("Back to the clams")
+  play(tab, 8)
+  expect text_of(tab, "#gate") == "GATE SHUT"
+  play(tab, 1)
+  expect text_of(tab, "#clock") == "Monday 01:30" and text_of(tab, "#gate") == "GATE OPEN"
+  play(tab, 1)
+  expect latest(tab, 2) == [
+    "Sun 23:50 That alarm was false. There was nothing wrong with the water.",
+    "Sun 23:20 Alarm! Mabel, Otto, Pearl, Ida, Basil and Nell stayed shut.",
+  ]
+
+  later = run_on(tab, 2016)
+  expect later.is_visible("Week 2 report: Roadworks")
+  expect text_of(later, "tbody td:nth-child(5)") == "0 | 0 | 0 | 0 | 0 | 0 | 0 | 0"
+}
+
+test "a false alarm isn't forgiven when the gate goes on to keep out Monday's flood" {
+  tab = sunday_supper(1, 1, 1)
+  expect text_of(tab, "#gate") == "GATE SHUT"
+  later = run_on(tab, 1111)
+  expect latest(later, 4) == [
+    "Mon 17:10 A flood went by, and not a drop reached the town.",
+    "Mon 11:00 The gate has been shut so long that the taps are dry.",
+    "Sun 23:50 That alarm was false. There was nothing wrong with the water.",
+    "Sun 23:00 Alarm! Nell stayed shut.",
+  ]
+  expect text_of(later, "#trust") == "12"
+}
+
+test "a false alarm on the last Sunday isn't free" {
+  tab = sunday_supper(4, 3, 2)
+  expect text_of(tab, "#trust") == "4"
+  play_to_report(tab)
+  expect tab.is_visible("Week 4 report: The old dye works")
+  expect tab.texts(css(".days li:last-child > *")).last() == "False alarm"
+  expect text_of(tab, "#summary b:last-child") == "0" and text_of(tab, "#trust") == "0"
+  expect tab.texts(css(".entry time"))[..2] == ["Sun 23:50", "Sun 23:20"]
 }
 
 test "an earlier report can be read again" {
