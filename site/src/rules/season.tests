@@ -72,8 +72,12 @@ fn Account.logbook(self, river: River) -> List<Entry> {
     raised_by = @counted[from]
     entries.push(Entry { at: from, news: :alarm(raised_by) })
     for at in from + 72..to by 72 { entries.push(Entry { at, news: :dry_taps }) }
-    if to < 4032 and not ticks(from, to).any(tick => is_bad_at_gate(river, tick)) {
-      entries.push(Entry { at: to, news: :false_alarm(Closure { from, raised_by }) })
+    monday = from / 1008 * 1008 + 1008
+    if not ticks(from, min(to, monday)).any(tick => is_bad_at_gate(river, tick)) {
+      entries.push(Entry {
+        at: min(to, monday - 1),
+        news: :false_alarm(Closure { from, raised_by }),
+      })
     }
   }
 
@@ -94,8 +98,8 @@ fn Account.record(self, watch: Watch, logbook: [Entry], week: Int, berth: Berth)
 
   duty_ticks = @resting[week * 1008..week * 1008 + 1008].count(resting => not resting.has(berth))
   false_alarms = logbook.count(
-    entry => entry.at / 1008 == week
-      and entry.news is :false_alarm(closure)
+    entry => entry.news is :false_alarm(closure)
+      and closure.from / 1008 == week
       and closure.raised_by.has(berth)
   )
   Record { berth, duty_ticks, warnings, misses, false_alarms }
@@ -142,7 +146,9 @@ test "the alarm, the gate, the logbook and the reports agree with a plain accoun
 }
 
 test "those seasons have every kind of news in them" {
-  news = ticks(0, 4).flat_map(play_and_compare).map(entry => entry.news)
+  entries = ticks(0, 4).flat_map(play_and_compare)
+  news = entries.map(entry => entry.news)
   expect news.any(it => it is :kept_out(_)) and news.any(it => it is :let_through(_, _))
   expect news.any(it => it is :false_alarm(_)) and news.has(:dry_taps)
+  expect entries.any(entry => entry.news is :false_alarm(_) and entry.at % 1008 == 1007)
 }

@@ -43,6 +43,9 @@ pub type Watch {
   claim every berth, note in @notes { note.is_true_of(@works.posts[berth].clam.quirk) }
   // Nor does the logbook ever report what didn't happen, or blame a clam that was resting or open.
   claim audit.is_truthful(@ledger, @works)
+  // A false alarm is charged exactly once, and the claim above puts that in the week that it
+  // sounded.
+  claim audit.charges_once(@ledger, @works)
   // The laboratory and the weekly report rely on this.
   claim almanac.is_orderly(@works.river.surges)
 
