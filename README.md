@@ -16,9 +16,6 @@ only been tried in Chromium.
 
 The brief doesn't settle these. Each says what the game does today, and then the alternative.
 
-3. **Which week does a false alarm belong to?** The one in which the gate opens again. So a clam
-   that rests all week can be told that it cried wolf, for the Sunday night before, and an alarm
-   that the season's end cuts short costs nothing. It could be judged in the week that it sounded.
 4. **May a second window take the game back a little?** A running game is saved every hour of its
    time, and an order or Play in another window takes over from that save, up to 50 game minutes
    earlier. No order is lost by that. Saving each tick would end it, but two saves within a few
@@ -72,10 +69,13 @@ These are proved, for every input, by claims in site/src/rules. They hold for `W
   just before it sounded is sent on to the town. The gate is shut for two hours from each tick of an
   alarm, and at no other time, and it does what `is_gate_shut` told the panel it would. (works.stet)
 - **The logbook is true, and leaves nothing out.** From your arrival on, it has an alarm each time
-  that the gate shuts, and calls it false exactly when the gate opens again without having turned
-  away bad water. It reports each flood and spill, as kept out exactly when none of it reached the
-  town. Trust is the running total of that news, held between 0 and 100. (watch.stet, ledger.stet,
-  audit.stet)
+  that the gate shuts, and calls it false exactly when the gate opens again, or its week ends,
+  before it has turned away bad water. It reports each flood and spill, as kept out exactly when
+  none of it reached the town. Trust is the running total of that news, held between 0 and 100.
+  (watch.stet, ledger.stet, audit.stet)
+- **A false alarm is charged exactly once, in the week that it sounded.** That week's report counts
+  it against the clams that raised it, and has it in the closing trust. (watch.stet, audit.stet,
+  report.stet)
 - **Guesses are marked at midnight,** and the notebook never confirms a wrong quirk or rules out the
   right one. (watch.stet, notebook.stet)
 - **A clam earns its keep exactly when** its warnings outnumber its misses and false alarms
@@ -118,7 +118,12 @@ its numbers are out of range.
 - Hunger adds an hour for a clam that hasn't yet shut for the water, but never opens one that has.
 - The alarm follows the dials and the rota at once, even while the game is paused, but the town only
   hears it once the clock moves. The gate stays shut for two hours from the alarm's last tick.
-- An alarm is false if the gate turned away no bad water before it opened again.
+- An alarm is judged once, when the gate opens again or its week's last tick passes, whichever is
+  first. It's false if the gate has turned away no bad water by then. At a week's end, even the
+  season's last, that entry is dated Sunday 23:50.
+- A gate that stays shut into the next week is still shut for the same alarm, even if the bell stops
+  and starts. That alarm isn't charged again, or forgiven if the gate then turns away a flood. The
+  flood still counts as kept out, and the taps still run dry 12 hours after the gate shut.
 - A clam that rests for any of the hour after bad water reaches it isn't charged with a miss.
 - When another tab saves or starts the game, this one stops, closes its sheet and shows that game.
   If it only finds that out as it goes to save, the press that it was saving is dropped.

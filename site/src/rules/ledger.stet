@@ -1,5 +1,5 @@
 // The town's side of the story: what it hears from the works, and how far it trusts the clams.
-import ./calendar { Tick, hour }
+import ./calendar { Tick, hour, week }
 import ./quirk { Quirk }
 import ./river { Berth, Surge, berth_count, gate_place }
 import ./works { Works }
@@ -76,8 +76,7 @@ pub fn Ledger.watch_gate(edit self, works: Works) {
 
   if not works.is_gate_shut() {
     closure = @closure.take() else return
-    if not closure.is_justified { @add(works.now, :false_alarm(closure)) }
-
+    @judge(closure, works.now)
     return
   }
 
@@ -92,6 +91,16 @@ pub fn Ledger.watch_gate(edit self, works: Works) {
     shut_for = works.now - closure.from
     if shut_for > 0 and shut_for % tower_lasts == 0 { @add(works.now, :dry_taps) }
   }
+
+  if (works.now + 1) % week == 0 and @closure is some(closure) { @judge(closure, works.now) }
+}
+
+// An alarm is judged when the gate opens or its week ends, whichever is first. So one from an
+// earlier week has been judged already.
+fn Ledger.judge(edit self, take closure: Closure, now: Tick) {
+  if closure.from / week == now / week and not closure.is_justified {
+    @add(now, :false_alarm(closure))
+  }
 }
 
 // The spell that the gate is in once the coming tick has begun, given the one that it was in.
@@ -102,17 +111,26 @@ pub spec fn next_closure(closure: Closure?, works: Works) -> Closure? {
   Closure { ..spell, is_justified: spell.is_justified or turns_away_bad_water }
 }
 
-// What the town hears of the gate as the coming tick begins.
+// What the town hears of the gate in the coming tick.
 pub spec fn gate_reports(closure: Closure?, works: Works) -> [Entry] {
   at = works.now
-  match (closure, works.is_gate_shut()) {
+  news: [Entry] = match (closure, works.is_gate_shut()) {
     (none, true) => [Entry { at, news: :alarm(counting(works)) }]
     (some(spell), true) if at > spell.from and (at - spell.from) % (12 * hour) == 0 => [
       Entry { at, news: :dry_taps },
     ]
-    (some(spell), false) if not spell.is_justified => [Entry { at, news: :false_alarm(spell) }]
     else => []
   }
+
+  spell = spell_to_judge(closure, works) else return news
+  if spell.is_justified { news } else { news + [Entry { at, news: :false_alarm(spell) }] }
+}
+
+// The spell of this week's, if any, that the coming tick ends or that outlasts the week.
+pub spec fn spell_to_judge(closure: Closure?, works: Works) -> Closure? {
+  if works.is_gate_shut() and works.now % week != week - 1 { return none }
+  spell = try (if works.is_gate_shut() { next_closure(closure, works) } else { closure })
+  if spell.from / week == works.now / week { spell } else { none }
 }
 
 // Call this just after each tick. The laboratory reports on bad water once all of it has gone by.

@@ -60,6 +60,42 @@ test is_called_false {
   19, 30 => true
 }
 
+// Trucks keep these clams shut all the time, and the first is on duty for just long enough that the
+// alarm sounds from the tick `from` until just before `to`. The gate opens 11 ticks after that.
+fn false_alarm_times(from: Tick, to: Tick, flood_at_gate: Tick? = none) -> List<Tick> {
+  var river = River { trucks: List.filled_by(400, i => i * 6) }
+  if flood_at_gate is some(at) {
+    river.surges.push(Surge { ..flood, from: at - 12, to: at - 6 })
+  }
+
+  var works = works_of(:jumpy, river), ledger = Ledger()
+  works.set_dials(Dials { quorum: 1, wait: 1 })
+  for tick in 0..2100 {
+    for berth in 0..8 {
+      works.set_rest(berth, works.shift(), not (berth == 0 and from - 1 <= tick < to))
+    }
+
+    ledger.watch_gate(works)
+    works.tick()
+  }
+
+  ledger.entries.filter(entry => entry.news is :false_alarm(_)).map(entry => entry.at)
+}
+
+// The first week's last tick is 1007.
+test false_alarm_times {
+  990, 995, none   => [1006]
+  990, 996, none   => [1007]
+  990, 997, none   => [1007]
+  990, 998, none   => [1007]
+  1007, 1008, none => [1007]
+  1008, 1009, none => [1020]
+  990, 2050, none  => [1007]
+  990, 1020, 1007  => []
+  990, 1020, 1008  => [1007]
+  990, 2050, 1000  => []
+}
+
 test "an alarm names every clam that's counted, and none that's resting or open" {
   var works = works_of(:wakeful, River {})
   for berth in [0, 2, 3, 5, 6, 7] { works.feed(berth) }
