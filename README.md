@@ -12,17 +12,6 @@ which is which, and to keep floods and spills out of the taps without crying wol
 It's written in Stet, and drawn in HTML and SVG. Stet's pages are experimental, and this one has
 only been tried in Chromium.
 
-## Questions for the owner
-
-The brief doesn't settle these. Each says what the game does today, and then the alternative.
-
-4. **May a second window take the game back a little?** A running game is saved every hour of its
-   time, and an order or Play in another window takes over from that save, up to 50 game minutes
-   earlier. No order is lost by that. Saving each tick would end it, but two saves within a few
-   milliseconds can lose an order, and that would happen more often.
-5. **Should the keeper be told of a save that can't be read?** A new season starts without a word,
-   and the old text is kept in the browser. It takes an edit by hand, or another version's save.
-
 ## How to play
 
 - **Press Play,** and watch the pens. A line that drops is a shell that has shut.
@@ -127,6 +116,16 @@ its numbers are out of range.
 - A clam that rests for any of the hour after bad water reaches it isn't charged with a miss.
 - When another tab saves or starts the game, this one stops, closes its sheet and shows that game.
   If it only finds that out as it goes to save, the press that it was saving is dropped.
+- If the save can't be read, a new season opens, and a notice under the clock says so. It goes at
+  the keeper's first order or Play, or once the page shows another season. The old text stays where
+  it is until the next save, which copies it to the key clam-watch.unread.
+
+## A limit
+
+A second window can take the game back a little. A running game is saved every hour of its time, and
+an order or Play in another window takes over from that save, up to 50 game minutes earlier. No
+order is lost by that. Saving each tick would end it, but two saves within a few milliseconds can
+lose an order, and that would happen more often.
 
 ## The code
 
