@@ -78,8 +78,8 @@ These are proved, for every input, by claims in site/src/rules. They hold for `W
 
 - **At the page.** No claim covers game.stet, the bell or the views. Tests press the controls, in
   up to three tabs, and compare the panel and the save with the rules' own game. They also read back
-  the traces, gauges, town's pipe, log and report, and count the bell's strikes. None hears its
-  tone.
+  the traces, gauges, town's pipe, log, report and notice, and count the bell's strikes. None hears
+  its tone.
 - **At the game's figures.** The claims take these as given, and tests check them: which waters are
   bad, when a clam is hungry, tired or sated, how fast it gets so, the length of an ordinary meal or
   fright, a nap's drift of up to 20 minutes, and what a leak costs, up to 12.
@@ -139,3 +139,5 @@ lose an order, and that would happen more often.
 It uses Stet's look, icons, dialogs, tabs, tooltips, shortcuts and data table. The recorder isn't a
 data table, since its rows are strips of one chart, which have to stay in the order of the flow.
 There are no toasts, since news goes in the logbook, where it lasts and doesn't cover the controls.
+Nor is the notice of an unreadable save a toast, since the page can't take one down at the first
+order. It's the look's alert.

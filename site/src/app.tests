@@ -1,4 +1,4 @@
-import test_tabs { css, open_tab, wait }
+import test_tabs { BrowserTab, css, open_tab, wait }
 import ./playing { open_at, play, text_of }
 
 with test_tabs
@@ -65,12 +65,69 @@ test "a reload on the first visit keeps the clams that were being studied" {
   expect tab.attribute(css("#clam-0 polyline"), "points") == line
 }
 
-test "a saved game that can't be read gives way to a new one" {
-  tab = open_tab("/")
-  tab.store(:local, "clam-watch", `{"seed":1,"now":99999}`)
+const bad_save = `{"seed":1,"now":99999}`
+const notice = "Your saved game couldn't be read, so this is a new season."
+
+fn open_saved(text: Str) -> BrowserTab {
+  tab = open_at()
+  tab.store(:local, "clam-watch", text)
   tab.reload()
-  expect text_of(tab, "#clock") == "Tuesday 08:00"
-  expect tab.stored(:local, "clam-watch") == `{"seed":1,"now":99999}`
+  tab
+}
+
+test "a saved game that can't be read gives way to a new one" {
+  text = each(bad_save, `{"seed":1,"now":2`)
+  tab = open_saved(text)
+  expect text_of(tab, "#clock") == "Tuesday 08:00" and tab.is_visible(notice)
+  expect tab.stored(:local, "clam-watch") == text
+}
+
+test "the notice stays until the first order or Play, and the old text outlasts it" {
+  tab = open_saved(bad_save)
+  for label in ["Fast", "How to play", "Close", "Study Otto", "Close"] { tab.click(label) }
+  tab.hide()
+  wait(1m)
+  tab.show()
+  expect tab.is_visible(notice) and tab.stored(:local, "clam-watch") == bad_save
+
+  tab.click(each("Play", "Rest Otto 00–06"))
+  expect not tab.is_visible(notice) and tab.stored(:local, "clam-watch.unread") == bad_save
+  tab.reload()
+  expect not tab.is_visible(notice)
+}
+
+test "the notice goes even if there's no room to save" {
+  tab = open_saved(bad_save)
+  tab.set_storage_full(true)
+  tab.click("Play")
+  expect not tab.is_visible(notice)
+}
+
+test "the notice goes when another tab's season takes this one's place" {
+  first = open_saved(bad_save)
+  second = open_tab("/")
+  expect first.is_visible(notice) and second.is_visible(notice)
+  second.click("Rest Otto 00–06")
+  wait(100ms)
+  expect not first.is_visible(notice)
+}
+
+test "a first visit has no notice, and nor has a good save, even if it's spoiled later" {
+  expect not open_tab("/").is_visible(notice)
+  tab = open_at(480)
+  expect not tab.is_visible(notice)
+  tab.store(:local, "clam-watch", bad_save)
+  wait(100ms)
+  expect text_of(tab, "#clock") == "Thursday 08:00" and not tab.is_visible(notice)
+}
+
+test "the notice is in view on a phone, however far the page has scrolled" {
+  tab = open_saved(bad_save)
+  tab.resize(360, 740)
+  tab.focus(each("Play", "Rest Cosmo 18–24"))
+  box = tab.bounding_box(css("#notice"))
+  expect 0.0 <= box.x and box.x + box.width <= 360.0
+  expect 0.0 <= box.y and box.y + box.height <= 740.0
 }
 
 test "an alarm can be played with the bell on, and the choice outlasts a reload" {

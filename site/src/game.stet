@@ -23,6 +23,9 @@ pub var pace = Pace.slow
 pub var is_running = false
 pub var sheet: Sheet? = report_due(@watch)
 
+// Whether this season was dealt in place of a save that couldn't be read, and is still untouched.
+pub var is_save_lost = @saved.is_unreadable
+
 pub live works = @watch.works
 pub live is_ticking = @is_running and @sheet is none
 
@@ -32,6 +35,7 @@ fn save() {
   // If the tab has missed a save, this runs follow_other_tab, and the newer game is kept.
   @saved.read_again()
   @saved.set(@watch.diary())
+  @is_save_lost = false
 }
 
 // The report on the week that has just ended, if one has.
@@ -50,6 +54,7 @@ pub fn start_season() {
 fn follow_other_tab() {
   diary = @saved.found else return
   @is_running = false
+  @is_save_lost = false
   @watch = replay(diary)
   @sheet = report_due(@watch)
 }

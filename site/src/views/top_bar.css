@@ -39,6 +39,9 @@ h1 { font-size: 1.6rem; line-height: 1.1; }
 .bar { height: 6px; border-radius: 3px; background: #ffffff24; }
 .bar span { display: block; height: 100%; border-radius: inherit; background: #7fd6b4; transition: width 0.6s; }
 
+/* The notice has a row of its own in the bar, so that it stays in view as a phone scrolls. */
+#notice { flex-basis: 100%; grid-column: 1 / -1; margin: 0; }
+
 button:focus-visible { outline-color: white; }
 
 /* On a narrow screen the page scrolls, so the clock and its controls stay at the top. */

@@ -28,6 +28,11 @@ pub view TopBar() {
       <span class="bar"><span style.width="{game.watch.trust()}%"></span></span>
     </div>
     <Tools/>
+    if game.is_save_lost {
+      <p id="notice" class="alert warning" role="alert">
+        "Your saved game couldn't be read, so this is a new season."
+      </p>
+    }
   </header>
 }
 
