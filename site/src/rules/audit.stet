@@ -184,7 +184,6 @@ proof fn no_alarm_escapes(from: Tick, closure: Closure?, was: Works, works: Work
   }
 
   the_past_is_kept(was, works)
-  the_gate_is_reported_truly(closure, was, works)
 }
 
 proof fn the_laboratory_reports_truly(works: Works) {
