@@ -86,7 +86,7 @@ These are proved, for every input, by claims in site/src/rules. They hold for `W
 - **At what a seed deals.** How much weather and traffic a season has, that each quirk is dealt
   once, and that you never inherit a shut gate are only tested.
 - **At saving.** That a save brings back the very same game is only tested, under random orders. One
-  recorded season also has to turn out as it always has.
+  recorded season also has to turn out as it did when it was recorded.
 
 Other tests play whole seasons under random orders, and compare the alarm, the gate, the logbook and
 the reports with a plain account that shares none of their code (season.tests). One more sees that
