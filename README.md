@@ -120,6 +120,35 @@ its numbers are out of range.
   the keeper's first order or Play, or once the page shows another season. The old text stays where
   it is until the next save, which copies it to the key clam-watch.unread.
 
+## The porter
+
+**Meals.** Each clam's switch leaves its meals to the porter, and the one above them sets all eight.
+They start off in every season, and are saved with it.
+
+- Each time that the clock is about to move, the porter feeds each such clam that would accept Feed,
+  if its rota has it resting for all of the next four hours. That's the longest that any clam is
+  full, so a porter's meal never leaves one full on duty, unless you change its rota afterward.
+- The meal is like one of yours. Nothing is served while the clock stands still.
+- A clam that's left to the porter and has no rest in its rota isn't fed, and its row says so.
+- The switch for all eight is on only while all eight are.
+
+**Calls.** Three switches say what the porter calls you for. They start on, and belong to the
+browser, not to a season. A call pauses and saves the game, and changes nothing else in it.
+
+- *An alarm:* a tick with the gate open has just passed, and the alarm is now sounding. If you quiet
+  it by the dials or the rota before Play, it's never logged and costs nothing.
+- *Trouble in town:* the logbook has just learned of bad water in the taps, or of dry taps.
+- *A clam in need:* one has just turned hungry or tired. It doesn't call again for that need until
+  it has recovered, which is when its gauge stops saying so.
+- Only a passing tick brings a call, and the season's last brings none. At a week's end, the notice
+  waits until the report is closed.
+- One notice gives every reason, and never reveals an untested spill or an unconfirmed quirk. For an
+  alarm, it names the clams that count now.
+- A reason goes when it's no longer true, and doesn't come back if a later order makes it true
+  again. Trouble in town has already happened, so it stays. So does a reason whose switch is then
+  turned off.
+- All the reasons go at Play, a reload or a new season, or when another tab's game takes over.
+
 ## A limit
 
 A second window can take the game back a little. A running game is saved every hour of its time, and
