@@ -12,6 +12,7 @@ pub data Post {
   clam: Clam,
   // Whether the clam rests in each shift of the day.
   rota: [Bool; 4] = [false; 4],
+  is_left_to_porter: Bool = false,
   // There's a reading for each tick that has passed.
   trace: List<Reading> = [],
   meals: List<Tick> = [],
@@ -70,6 +71,7 @@ pub spec fn Post.has_lived(
   @clam == clam
     and @trace == before.trace + [Reading { shell, is_resting }]
     and @rota == before.rota
+    and @is_left_to_porter == before.is_left_to_porter
     and @meals == before.meals
 }
 
@@ -88,6 +90,7 @@ pub spec fn Post.was_fed(self, before: Post, now: Tick) -> Bool {
     and @meals == (if @clam == before.clam { before.meals } else { before.meals + [now] })
     and @trace == before.trace
     and @rota == before.rota
+    and @is_left_to_porter == before.is_left_to_porter
 }
 
 // Whether this is `before` with that one shift of its rota set, and nothing else changed.

@@ -1,7 +1,7 @@
 // Whole seasons, played through Watch as the page plays them, beside a plain account of the game.
 // The account has its own figures and calls none of the rules, so that a slip in one isn't in both.
 import random { Rng }
-import ./calendar { Shift }
+import ./calendar { Shift, Tick }
 import ./ledger { Closure, Entry, News }
 import ./report { Record }
 import ./river { Berth, River, Water }
@@ -13,6 +13,8 @@ data Account {
   wait: Int = 4,
   rotas: List<List<Bool>> =
     List.filled_by(8, berth => List.filled_by(4, shift => shift == berth % 4)),
+  is_left: List<Bool> = List.filled(8, false),
+  meals: List<List<Tick>> = List.filled(8, []),
   // For each tick, the clams that were resting, and those that counted as it began.
   resting: List<List<Berth>> = [],
   counted: List<List<Berth>> = [],
@@ -21,14 +23,30 @@ data Account {
 
 const berths: List<Berth> = [0, 1, 2, 3, 4, 5, 6, 7]
 
-fn Account.hear(edit self, order: Order) {
+fn Account.hear(edit self, order: Order, watch: Watch) {
   match order {
     :set_dials(quorum, wait) => {
       @quorum = quorum
       @wait = wait
     }
     :rest(berth, shift, is_resting) => @rotas[berth][Int(shift)] = is_resting
-    :feed(_) | :guess(_, _) => {}
+    :leave_to_porter(berth, is_left) => @is_left[berth] = is_left
+    :feed(berth) => @offer_meal(berth, watch)
+    :guess(_, _) => {}
+  }
+}
+
+fn Account.offer_meal(edit self, berth: Berth, watch: Watch) {
+  if watch.works.posts[berth].clam.food < 700 { @meals[berth].push(watch.works.now) }
+}
+
+// Takes down the porter's meals, as the clock is about to move.
+fn Account.follow_porter(edit self, watch: Watch) {
+  now = watch.works.now
+  for berth in berths {
+    if @is_left[berth] and ticks(now, now + 24).all(tick => @rotas[berth][tick % 144 / 36]) {
+      @offer_meal(berth, watch)
+    }
   }
 }
 
@@ -111,6 +129,7 @@ fn whim(edit rng: Rng) -> Order? {
     0..=2 => :feed(rng.below(8))
     3..=4 => :rest(rng.below(8), Shift.all[rng.below(4)], rng.below(3) == 0)
     5 => :set_dials(rng.between(1, 6), rng.between(1, 9))
+    6 => :leave_to_porter(rng.below(8), rng.below(2) == 0)
     else => none
   }
 }
@@ -120,17 +139,19 @@ fn play_and_compare(seed: Int) -> List<Entry> {
   for _ in 0..192 { account.observe(watch) }
   for tick in 192..4032 {
     if whim(edit rng) is some(order) {
+      account.hear(order, watch)
       watch.obey(order)
-      account.hear(order)
     }
 
     account.observe(watch)
     expect watch.works.is_sounding() == account.alarms[tick]
     expect watch.works.is_gate_shut() == account.was_shut(tick)
     expect ledger.counting(watch.works) == account.counted[tick]
+    account.follow_porter(watch)
     watch.tick()
   }
 
+  expect watch.works.posts.map(post => post.meals) == account.meals
   logbook = account.logbook(watch.works.river)
   expect watch.is_over() and watch.ledger.entries == logbook
   for week in 0..4 {
@@ -141,7 +162,7 @@ fn play_and_compare(seed: Int) -> List<Entry> {
   logbook
 }
 
-test "the alarm, the gate, the logbook and the reports agree with a plain account" (seed: u32) {
+test "the alarm, gate, meals, logbook and reports agree with a plain account" (seed: u32) {
   _ = play_and_compare(seed)
 }
 

@@ -7,6 +7,7 @@ import ./calendar { Shift, Tick, arrival }
 import ./colony
 import ./ledger { Entry, Ledger, Trust }
 import ./notebook { Note }
+import ./post { Post }
 import ./quirk { Quirk }
 import ./river { Berth, berth_count }
 import ./works { Works, first_dials }
@@ -16,6 +17,7 @@ pub type Order =
   | rest(Berth, Shift, is_resting: Bool)
   | set_dials(Quorum, Wait)
   | guess(Berth, Quirk?)
+  | leave_to_porter(Berth, is_left: Bool)
 
 pub data DatedOrder { at: Tick, order: Order }
 pub data Diary { seed: Int, now: Tick = arrival, orders: List<DatedOrder> = [] }
@@ -177,6 +179,7 @@ pub fn Watch.obey(edit self, order: Order) {
     :rest(berth, shift, is_resting) => @works.set_rest(berth, shift, is_resting)
     :set_dials(quorum, wait) => @works.set_dials(Dials { quorum, wait })
     :guess(berth, guess) => @notes[berth].pencil_in(guess)
+    :leave_to_porter(berth, is_left) => @works.leave_to_porter(berth, is_left)
   }
 
   @orders.push(DatedOrder { at: @works.now, order })
@@ -196,6 +199,9 @@ pub spec fn Watch.has_obeyed(self, before: Watch, order: Order) -> Bool {
     :guess(berth, guess) => @works == before.works
       and @notes[berth].was_penciled(before.notes[berth], guess)
       and every other in 0..berth_count { other == berth or @notes[other] == before.notes[other] }
+    :leave_to_porter(berth, is_left) => @works.differs_only_at(before.works, berth)
+      and @works.posts[berth] == Post { ..before.works.posts[berth], is_left_to_porter: is_left }
+      and @notes == before.notes
   }
 }
 

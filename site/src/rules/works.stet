@@ -1,6 +1,7 @@
 // The waterworks as a whole: the river, the eight posts, the alarm and the town's gate.
 import ./alarm { Dials }
 import ./calendar { Shift, Tick }
+import ./porter
 import ./post { Post }
 import ./river { Berth, Place, River, Water, berth_count, gate_place }
 
@@ -64,6 +65,7 @@ pub fn Works.tick(edit self) {
   is_sounding = @is_sounding()
   is_shaking = @river.trucks.has(@now)
   for berth in 0..berth_count {
+    porter.serve(edit @posts[berth], @now)
     @posts[berth].live(@now, @river.water_at(berth, @now), is_shaking)
   }
 
@@ -113,6 +115,13 @@ pub fn Works.set_rest(edit self, berth: Berth, shift: Shift, is_resting: Bool) {
   claim @posts[berth].was_rostered((old @posts)[berth], shift, is_resting)
 
   @posts[berth].rota[Int(shift)] = is_resting
+}
+
+pub fn Works.leave_to_porter(edit self, berth: Berth, is_left: Bool) {
+  claim @differs_only_at(old self, berth)
+  claim @posts[berth] == Post { ..(old @posts)[berth], is_left_to_porter: is_left }
+
+  @posts[berth].is_left_to_porter = is_left
 }
 
 pub fn Works.set_dials(edit self, dials: Dials) {
