@@ -2,7 +2,7 @@
 import storage
 import ./rules/calendar { Week }
 import ./rules/report
-import ./rules/river { Berth }
+import ./rules/river { Berth, berth_count }
 import ./rules/watch { Diary, Order, Watch, replay }
 
 pub table Pace | label: Str | tick_time: Duration {
@@ -61,6 +61,12 @@ fn follow_other_tab() {
 
 pub fn give(order: Order) {
   @watch.obey(order)
+  save()
+}
+
+// The eight orders are saved together, so that no tab ever has just some of them.
+pub fn leave_all_to_porter(is_left: Bool) {
+  for berth in 0..berth_count { @watch.obey(:leave_to_porter(berth, is_left)) }
   save()
 }
 

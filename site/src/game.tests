@@ -15,18 +15,20 @@ with test_tabs
 type Press =
   | feed(Berth)
   | toggle(Berth, Shift)
+  | hand_over(Berth)
   | quorum(Quorum)
   | wait(Wait)
   | play(ticks: Int)
   | reload
 
 fn any_press(edit rng: Rng) -> Press {
-  match rng.below(7) {
+  match rng.below(8) {
     0 => :feed(rng.below(8))
     1 => :toggle(rng.below(8), Shift.all[rng.below(4)])
     2 => :quorum(rng.between(1, 8))
     3 => :wait(rng.between(1, 9))
     4 => :reload
+    5 => :hand_over(rng.below(8))
     else => :play(rng.between(1, 8))
   }
 }
@@ -41,6 +43,10 @@ fn press_on_both(tab: BrowserTab, edit game: Watch, press: Press) {
     :toggle(berth, shift) => {
       tab.click("Rest {names[berth]} {shift.hours}")
       game.obey(:rest(berth, shift, not game.works.posts[berth].rests_in(shift)))
+    }
+    :hand_over(berth) => {
+      tab.click("Leave {names[berth]}'s meals to the porter")
+      game.obey(:leave_to_porter(berth, not game.works.posts[berth].is_left_to_porter))
     }
     :quorum(quorum) => {
       tab.type("Clams that must agree", "{quorum}")
@@ -160,13 +166,22 @@ test "a tab that slept through another's play doesn't put its old game back" {
 }
 
 // The ways in which the page comes to save the game.
-type Saving = feeding | resting | dialing | guessing | pausing | hiding | the_hour | starting_over
+type Saving =
+  | feeding
+  | resting
+  | handing_over
+  | dialing
+  | guessing
+  | pausing
+  | hiding
+  | the_hour
+  | starting_over
 
 test "nothing is ever saved over a game that the tab hasn't shown" {
   tab = open_at(240)
   saving = Saving.all[each(0..Saving.all.size)]
   match saving {
-    :feeding | :resting | :dialing => {}
+    :feeding | :resting | :handing_over | :dialing => {}
     :guessing => tab.click("Study Otto")
     :pausing | :hiding | :the_hour => tab.click("Play")
     :starting_over => {
@@ -180,6 +195,7 @@ test "nothing is ever saved over a game that the tab hasn't shown" {
   match saving {
     :feeding => tab.click("Feed Otto")
     :resting => tab.click("Rest Otto 00–06")
+    :handing_over => tab.click("Leave all meals to the porter")
     :dialing => tab.type("Clams that must agree", "2")
     :guessing => tab.click("Jumpy")
     :pausing => tab.click("Pause")
@@ -192,6 +208,7 @@ test "nothing is ever saved over a game that the tab hasn't shown" {
   wait(1s)
   expect tab.stored(:local, "clam-watch") == unseen
   expect text_of(tab, "#clock") == "Thursday 08:00" and text_of(tab, ".play") == "Play"
+  expect not tab.is_checked("Leave all meals to the porter")
 }
 
 // The ways in which a season comes to be on the page.

@@ -16,6 +16,12 @@
 .feed { grid-area: feed; width: 100%; padding-inline: 0; }
 .feed.urgent { border-color: #b98620; background: var(--brass); font-weight: 700; }
 
+.meals { display: grid; grid-area: meals; grid-template-columns: auto; place-content: center; justify-items: center; align-self: stretch; gap: 0; }
+.meals input { margin: 0; }
+.all-meals b { color: var(--faint-ink); font-size: 0.68rem; line-height: 1.2; }
+
+.unfed { grid-area: unfed; color: var(--alarm); font-size: 0.7rem; font-weight: 700; line-height: 1.1; text-align: right; }
+
 .rota { display: grid; grid-area: rota; grid-template-columns: repeat(4, 1fr); gap: 2px; }
 .rota button {
   display: grid;
@@ -37,7 +43,12 @@
 .rota-heads b { grid-column: 1 / -1; }
 .rota-heads .now { border-radius: 4px; background: var(--brass); color: var(--deep); }
 
-@container (max-width: 420px) {
+/* The controls make room for the porter's warning, so that the row is no taller for it. */
+@container (width > 640px) {
+  .feed:has(~ .unfed), .unfed ~ .rota button { height: 22px; min-height: 0; }
+}
+
+@container (max-width: 640px) {
   .gauge { grid-template-columns: 1fr; font-size: 0.65rem; }
   .track { height: 4px; }
   .rota-heads { font-size: 0.62rem; }

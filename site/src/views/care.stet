@@ -3,6 +3,7 @@ import ../game
 import ../rules/calendar { Shift }
 import ../rules/clam { Level, full_level }
 import ../rules/colony { names }
+import ../rules/porter
 import ../rules/river { Berth }
 
 pub view Needs(berth: Berth) {
@@ -53,6 +54,41 @@ pub view FeedButton(berth: Berth) {
   >
     if @clam.has_appetite() { "Feed" } else { "Fed" }
   </button>
+}
+
+pub view MealsSwitch(berth: Berth) {
+  live post = game.works.posts[berth]
+
+  <label class="meals">
+    <input
+      type="checkbox"
+      role="switch"
+      aria-label="Leave {names[berth]}'s meals to the porter"
+      checked={@post.is_left_to_porter}
+      disabled={game.watch.is_over()}
+      on.change={game.give(:leave_to_porter(berth, checked))}
+    />
+  </label>
+  if porter.is_passed_over(@post) {
+    <small class="unfed">"No rest, so the porter won't feed {names[berth]}."</small>
+  }
+}
+
+pub view AllMealsSwitch() {
+  <label
+    class="meals all-meals"
+    data-tip="The porter feeds a clam that has four hours of rest ahead."
+  >
+    <b>"Porter"</b>
+    <input
+      type="checkbox"
+      role="switch"
+      aria-label="Leave all meals to the porter"
+      checked={game.works.posts.all(post => post.is_left_to_porter)}
+      disabled={game.watch.is_over()}
+      on.change={game.leave_all_to_porter(checked)}
+    />
+  </label>
 }
 
 pub view Rota(berth: Berth) {

@@ -1,5 +1,6 @@
-import test_tabs { BrowserTab, css }
+import test_tabs { BrowserTab, css, wait }
 import ../playing { open_at, play, text_of }
+import ../rules/colony { names }
 
 with test_tabs
 
@@ -46,4 +47,64 @@ test "a rest in another shift waits for that shift, and outlasts a reload" {
     and text_of(tab, ".rota-heads .now") == "06–12"
   play(tab, 1)
   expect text_of(tab, ".station.resting") == "Pearl | Gus | Nell"
+}
+
+const all_meals = "Leave all meals to the porter"
+const ottos_meals = "Leave Otto's meals to the porter"
+
+fn left_to_porter(tab: BrowserTab) -> List<Text> {
+  names.filter(name => tab.is_checked("Leave {name}'s meals to the porter"))
+}
+
+test "one switch sets all eight, and is on only while they all are" {
+  tab = open_at()
+  expect left_to_porter(tab).is_empty() and not tab.is_checked(all_meals)
+  tab.click(ottos_meals)
+  tab.reload()
+  expect left_to_porter(tab) == ["Otto"] and not tab.is_checked(all_meals)
+  tab.click(all_meals)
+  tab.reload()
+  expect left_to_porter(tab) == names and tab.is_checked(all_meals)
+  tab.click(ottos_meals)
+  expect left_to_porter(tab).size == 7 and not tab.is_checked(all_meals)
+  tab.click(ottos_meals)
+  tab.click(all_meals)
+  expect left_to_porter(tab).is_empty()
+}
+
+test "the porter serves nothing until Play, and then each meal has its dot" {
+  tab = open_at()
+  tab.click(all_meals)
+  wait(1m)
+  expect tab.count(css(".strip .meal")) == 0 and tab.is_enabled("Feed Otto")
+  play(tab, 1)
+  expect tab.count(css(".strip .meal")) == 2 and tab.is_disabled("Feed Otto")
+  expect tab.count(css("#clam-1 .meal")) == 1 and tab.count(css("#clam-5 .meal")) == 1
+}
+
+test "meals that are switched on and then off before Play aren't served" {
+  tab = open_at()
+  tab.click(ottos_meals)
+  tab.click(ottos_meals)
+  play(tab, 1)
+  expect tab.count(css(".strip .meal")) == 0
+}
+
+test "a row says when its clam is left to the porter and has no rest" {
+  tab = open_at()
+  tab.click(ottos_meals)
+  play(tab, 1)
+  tab.click("Rest Basil 06–12")
+  expect tab.count(css(".unfed")) == 0
+  tab.click("Rest Otto 06–12")
+  expect text_of(tab, "#clam-1 .unfed") == "No rest, so the porter won't feed Otto."
+  tab.click(each(ottos_meals, "Rest Otto 18–24"))
+  expect tab.count(css(".unfed")) == 0
+}
+
+test "the keys still work while a switch has the focus" {
+  tab = open_at()
+  tab.click(ottos_meals)
+  tab.press("p")
+  expect tab.is_visible("Pause")
 }

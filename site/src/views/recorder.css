@@ -2,9 +2,12 @@ section { --slide: var(--tick); container-type: inline-size; padding-block: 8px;
 
 .line {
   display: grid;
-  grid-template: "who trace needs feed rota" / 8rem minmax(0, 1fr) 5.75rem 3.25rem 9.5rem;
+  grid-template:
+    "who trace needs feed  meals rota" 1fr
+    "who trace needs unfed unfed unfed" auto
+    / 7.5rem minmax(0, 1fr) 5.75rem 3.25rem 2.25rem 9.5rem;
   align-items: center;
-  column-gap: 10px;
+  column-gap: 8px;
   border-bottom: 1px solid var(--rule);
 }
 
@@ -16,7 +19,7 @@ section { --slide: var(--tick); container-type: inline-size; padding-block: 8px;
 .who:hover b { text-decoration: underline; }
 .who .known { color: var(--good); font-weight: 700; text-decoration: none; }
 
-.trace { position: relative; grid-area: trace; margin-right: 10px; }
+.trace { position: relative; grid-area: trace; margin-right: 12px; }
 .nib {
   position: absolute;
   left: 100%;
@@ -33,9 +36,13 @@ footer { padding-top: 7px; }
 /* On a phone, each trace gets a line of its own, under the clam's controls. */
 @container (max-width: 640px) {
   .line {
-    grid-template: "who needs feed rota" "trace trace trace trace" / 6.25rem minmax(0, 1fr) 2.75rem 8.25rem;
-    gap: 4px 6px;
-    padding-block: 6px;
+    grid-template:
+      "who   feed  meals rota  rota"
+      "unfed unfed unfed unfed unfed"
+      "trace trace trace trace needs"
+      / minmax(0, 1fr) 2.75rem 2.25rem 5rem 2.75rem;
+    gap: 2px 5px;
+    padding-block: 4px;
   }
   .who { grid-template-columns: 28px 1fr; column-gap: 4px; }
   .who svg { width: 28px; }

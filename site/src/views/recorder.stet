@@ -5,7 +5,7 @@ import ../rules/chart
 import ../rules/clam { Shell }
 import ../rules/colony { names }
 import ../rules/river { Berth, berth_count }
-import ./care { FeedButton, Needs, Rota, RotaHeads }
+import ./care { AllMealsSwitch, FeedButton, MealsSwitch, Needs, Rota, RotaHeads }
 import ./shell { ClamFigure }
 import ./strip { Legend, Ruler, Strip }
 
@@ -16,6 +16,7 @@ pub view Recorder() {
     <div class="line heads">
       <h2 id="recorder-title">"The pens"</h2>
       <div class="trace"><Ruler from={@yesterday}/></div>
+      <AllMealsSwitch/>
       <RotaHeads/>
     </div>
     for berth in 0..berth_count { <ClamRow berth={berth}/> }
@@ -40,6 +41,7 @@ view ClamRow(berth: Berth) {
     </div>
     <Needs berth={berth}/>
     <FeedButton berth={berth}/>
+    <MealsSwitch berth={berth}/>
     <Rota berth={berth}/>
   </div>
 }
