@@ -1,0 +1,154 @@
+import random
+import ./calendar { Shift, Tick, hour, week }
+import ./watch { Diary, Order, replay }
+
+const no_calls = Wanted { alarm: false, trouble: false, need: false }
+const just_alarms = Wanted { ..no_calls, alarm: true }
+
+fn at(now: Tick) -> Watch { replay(Diary { seed: 1, now }) }
+
+fn time(tick: Tick) -> Text {
+  "{calendar.short_weekday(tick)} {calendar.time_of_day(tick)}"
+}
+
+// Plays until the porter calls, or the week ends.
+fn next_stop(edit watch: Watch, wanted: Wanted) -> (Text, List<Reason>) {
+  loop {
+    reasons = tick(edit watch, wanted)
+    if not reasons.is_empty() or watch.works.now % week == 0 {
+      return (time(watch.works.now), reasons)
+    }
+  }
+}
+
+fn alarms_logged(watch: Watch) -> List<Text> {
+  watch.ledger.entries.filter(entry => entry.news is :alarm(_)).map(entry => time(entry.at))
+}
+
+fn feed_all(edit watch: Watch) {
+  for berth in 0..8 { watch.obey(:feed(berth)) }
+}
+
+test "the first calls are for Nell, the flood, Nell again and two hungry clams" {
+  var watch = Watch(1)
+  expect watch.works.posts[1].clam.is_hungry()
+  expect next_stop(edit watch, Wanted {}) == ("Tue 09:40", [:tired(6)])
+  expect next_stop(edit watch, Wanted {}) == ("Tue 16:50", [:alarm])
+  expect alarms_logged(watch).is_empty()
+  expect next_stop(edit watch, Wanted {}) == ("Wed 00:20", [:tired(6)])
+  expect alarms_logged(watch) == ["Tue 16:50"]
+  expect next_stop(edit watch, Wanted {}) == ("Wed 01:00", [:hungry(6), :hungry(7)])
+  watch.obey(:feed(6))
+  expect still_true([:hungry(6), :hungry(7)], watch.works) == [:hungry(7)]
+}
+
+// With all eight left to the porter, the week's last alarm is a false one.
+fn at_sundays_alarm() -> Watch {
+  var watch = Watch(1)
+  for berth in 0..8 { watch.obey(:leave_to_porter(berth, true)) }
+  for expected in ["Tue 16:20", "Thu 05:10", "Sat 17:20", "Sun 14:20"] {
+    expect next_stop(edit watch, just_alarms) == (expected, [:alarm])
+  }
+
+  expect ledger.counting(watch.works) == [3, 4, 5, 7]
+  watch
+}
+
+test "an alarm that's quieted by the dials or the rota before Play is never logged" {
+  var watch = at_sundays_alarm()
+  watch.obey(each(Order.set_dials(5, 4), Order.rest(4, :afternoon, true)))
+  expect still_true([:alarm], watch.works).is_empty()
+  expect next_stop(edit watch, just_alarms) == ("Mon 00:00", [])
+  expect alarms_logged(watch) == ["Tue 16:20", "Thu 05:10", "Sat 17:20"] and watch.trust() == 52
+}
+
+test "an alarm that's only put off calls again" {
+  var watch = at_sundays_alarm()
+  watch.obey(:set_dials(4, 5))
+  expect next_stop(edit watch, just_alarms) == ("Sun 14:30", [:alarm])
+  expect next_stop(edit watch, just_alarms) == ("Mon 00:00", [])
+  [.., sounded, judged] = watch.ledger.entries else panic("the log is too short")
+  expect sounded.news is :alarm(_) and time(sounded.at) == "Sun 14:30"
+  expect judged.news is :false_alarm(_) and time(judged.at) == "Sun 17:40"
+  expect watch.trust() == 48
+}
+
+test "trouble in town calls as it's logged, and an alarm that an order sounded doesn't" {
+  just_trouble = Wanted { ..no_calls, trouble: true }
+  var watch = Watch(1)
+  expect next_stop(edit watch, just_trouble) == ("Thu 07:30", [:bad_taps(:tainted)])
+  expect next_stop(edit watch, just_trouble) == ("Sat 21:50", [:bad_taps(:muddy)])
+  while watch.works.now < week - hour { expect tick(edit watch, just_trouble).is_empty() }
+
+  both = Wanted { ..just_trouble, alarm: true }
+  watch.obey(:set_dials(1, 1))
+  feed_all(edit watch)
+  expect next_stop(edit watch, both) == ("Mon 00:00", [])
+  expect next_stop(edit watch, both) == ("Mon 11:10", [:dry_taps])
+  expect watch.ledger.entries.last().map(entry => time(entry.at)) == "Mon 11:00"
+}
+
+test "a week's last tick can bring a call, but the season's can't" {
+  weeks = each(1, 4)
+  var watch = at(weeks * week - 2)
+  watch.obey(:set_dials(3, 2))
+  feed_all(edit watch)
+  expect next_stop(edit watch, just_alarms) == ("Mon 00:00", if weeks == 1 { [:alarm] } else { [] })
+  expect watch.works.is_sounding() and not watch.works.was_gate_shut(weeks * week - 1)
+}
+
+// The ticket's words, read from the game as it was before and after a tick.
+fn plain_reasons(before: Watch, after: Watch, wanted: Wanted) -> List<Reason> {
+  var reasons = List<Reason>()
+  now = after.works.now
+  if now == 4032 { return reasons }
+  if wanted.alarm and after.works.delivered(now - 1) is not none and after.works.is_sounding() {
+    reasons.push(:alarm)
+  }
+
+  for entry in after.ledger.entries {
+    if not wanted.trouble { continue }
+    if entry.news == :dry_taps and entry.at == now - 1 { reasons.push(:dry_taps) }
+    if entry.news is :let_through(surge, _) and entry.at == now {
+      reasons.push(:bad_taps(surge.water))
+    }
+  }
+
+  for berth in 0..8 {
+    if not wanted.need { continue }
+    (was, clam) = (before.works.posts[berth].clam, after.works.posts[berth].clam)
+    if clam.food < 200 <= was.food { reasons.push(:hungry(berth)) }
+    if clam.energy < 200 <= was.energy { reasons.push(:tired(berth)) }
+  }
+
+  reasons
+}
+
+test "a season has the calls that it should, and is the same without them" (
+  seed: u32,
+  wanted: Wanted,
+) {
+  set_time_limit(120s)
+  var called = Watch(seed), uncalled = Watch(seed), rng = random.new(seed)
+  while not called.is_over() {
+    order: Order? = match rng.below(80) {
+      0 => :feed(rng.below(8))
+      1 => :rest(rng.below(8), Shift.all[rng.below(4)], rng.below(3) == 0)
+      2 => :set_dials(rng.between(1, 6), rng.between(1, 9))
+      3 => :leave_to_porter(rng.below(8), rng.below(2) == 0)
+      else => none
+    }
+
+    if order is some(given) {
+      called.obey(given)
+      uncalled.obey(given)
+    }
+
+    reasons = tick(edit called, wanted)
+    expect reasons == plain_reasons(uncalled, called, wanted)
+    expect still_true(reasons, called.works) == reasons
+    uncalled.tick()
+  }
+
+  expect called == uncalled and replay(called.diary()) == called
+}
