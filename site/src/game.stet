@@ -1,6 +1,7 @@
 // The game that's being played: its clock, and its copy in the browser's storage.
 import storage
 import ./rules/calendar { Week }
+import ./rules/calls { Reason, Wanted }
 import ./rules/report
 import ./rules/river { Berth, berth_count }
 import ./rules/watch { Diary, Order, Watch, replay }
@@ -18,6 +19,9 @@ live saved = storage.slot("clam-watch", Diary { seed: 0 }, on.outside_change: fo
 // Starting the clock doesn't change the save, so the other tabs hear of it by this count.
 live starts = storage.slot("clam-watch-starts", 0, on.outside_change: follow_other_tab())
 
+// The switches for the porter's calls belong to the browser, so they outlast a season.
+live switches = storage.slot("clam-watch-calls", Wanted {})
+
 pub var watch = replay(@saved.found else Diary { seed: new_seed() })
 pub var pace = Pace.slow
 pub var is_running = false
@@ -26,6 +30,10 @@ pub var sheet: Sheet? = report_due(@watch)
 // Whether this season was dealt in place of a save that couldn't be read, and is still untouched.
 pub var is_save_lost = @saved.is_unreadable
 
+// Why the porter has stopped the clock. This is empty unless it has.
+pub var reasons: List<Reason> = []
+
+pub live wanted = @switches.value
 pub live works = @watch.works
 pub live is_ticking = @is_running and @sheet is none
 
@@ -46,6 +54,7 @@ fn report_due(watch: Watch) -> Sheet? {
 pub fn start_season() {
   @watch = Watch(new_seed())
   @is_running = false
+  @reasons = []
   @sheet = none
   save()
 }
@@ -54,6 +63,7 @@ pub fn start_season() {
 fn follow_other_tab() {
   diary = @saved.found else return
   @is_running = false
+  @reasons = []
   @is_save_lost = false
   @watch = replay(diary)
   @sheet = report_due(@watch)
@@ -61,6 +71,7 @@ fn follow_other_tab() {
 
 pub fn give(order: Order) {
   @watch.obey(order)
+  @reasons = calls.still_true(@reasons, @watch.works)
   save()
 }
 
@@ -72,6 +83,7 @@ pub fn leave_all_to_porter(is_left: Bool) {
 
 pub fn play_or_pause() {
   @is_running = not @is_running and not @watch.is_over()
+  @reasons = []
   save()
   if @is_running { @starts.change(it => it = it +% 1) }
 }
@@ -81,6 +93,8 @@ fn pause() {
   @is_running = false
   save()
 }
+
+pub fn want(wanted: Wanted) { @switches.set(wanted) }
 
 pub fn set_pace(pace: Pace) { @pace = pace }
 
@@ -99,7 +113,8 @@ task keep_time {
 
   loop {
     await sleep(@pace.tick_time)
-    @watch.tick()
+    @reasons = calls.tick(edit @watch, @wanted)
+    if not @reasons.is_empty() { pause() }
     if @watch.works.now % calendar.hour == 0 { save() }
     if report_due(@watch) is some(due) {
       pause()

@@ -2,12 +2,17 @@
 import json
 import test_tabs { BrowserTab, css, open_blank_tab, wait }
 import ./rules/calendar { day, hour }
+import ./rules/calls { Wanted }
 import ./rules/watch { Diary }
 
-pub fn open_diary(diary: Diary) -> BrowserTab {
+pub const no_calls = Wanted { alarm: false, trouble: false, need: false }
+
+// Calls are off unless a test asks for them. With none, the browser has never set them.
+pub fn open_diary(diary: Diary, calls: Wanted? = no_calls) -> BrowserTab {
   tab = open_blank_tab()
   tab.visit("/")
   tab.store(:local, "clam-watch", json.encode(diary))
+  tab.store(:local, "clam-watch-calls", calls.map(wanted => json.encode(wanted)))
 
   // The simulated browser has no sound, and a test that needs it is much slower.
   tab.store(:local, "clam-watch-muted", "true")
@@ -16,7 +21,9 @@ pub fn open_diary(diary: Diary) -> BrowserTab {
 }
 
 // Opens the season of seed 1 at this tick.
-pub fn open_at(now: Int = calendar.arrival) -> BrowserTab { open_diary(Diary { seed: 1, now }) }
+pub fn open_at(now: Int = calendar.arrival, calls: Wanted? = no_calls) -> BrowserTab {
+  open_diary(Diary { seed: 1, now }, calls: calls)
+}
 
 // Plays at the slow pace for this many ticks, and pauses.
 pub fn play(tab: BrowserTab, ticks: Int) {

@@ -31,7 +31,7 @@ section { --slide: var(--tick); container-type: inline-size; padding-block: 8px;
   transition: top var(--tick) linear;
 }
 
-footer { padding-top: 7px; }
+footer { display: flex; flex-wrap: wrap; justify-content: space-between; gap: 8px; padding-top: 6px; }
 
 /* On a phone, each trace gets a line of its own, under the clam's controls. */
 @container (max-width: 640px) {

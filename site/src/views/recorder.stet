@@ -6,6 +6,7 @@ import ../rules/clam { Shell }
 import ../rules/colony { names }
 import ../rules/river { Berth, berth_count }
 import ./care { AllMealsSwitch, FeedButton, MealsSwitch, Needs, Rota, RotaHeads }
+import ./porter_calls { CallSwitches }
 import ./shell { ClamFigure }
 import ./strip { Legend, Ruler, Strip }
 
@@ -20,7 +21,7 @@ pub view Recorder() {
       <RotaHeads/>
     </div>
     for berth in 0..berth_count { <ClamRow berth={berth}/> }
-    <footer><Legend/></footer>
+    <footer><Legend/><CallSwitches/></footer>
   </section>
 }
 

@@ -39,8 +39,21 @@ h1 { font-size: 1.6rem; line-height: 1.1; }
 .bar { height: 6px; border-radius: 3px; background: #ffffff24; }
 .bar span { display: block; height: 100%; border-radius: inherit; background: #7fd6b4; transition: width 0.6s; }
 
-/* The notice has a row of its own in the bar, so that it stays in view as a phone scrolls. */
-#notice { flex-basis: 100%; grid-column: 1 / -1; margin: 0; }
+/* A notice has a row of its own in the bar, so that it stays in view as a phone scrolls. */
+.notice { flex-basis: 100%; grid-column: 1 / -1; margin: 0; padding: 6px 12px; font-size: 0.85rem; line-height: 1.3; }
+
+/* On a wide screen it lies over the sky instead, between the rain and the bell, so nothing moves. */
+@media (width > 1050px) {
+  .notice {
+    position: fixed;
+    inset: 74px 4vw auto 0;
+    z-index: 1;
+    width: fit-content;
+    max-width: min(55vw, 48rem);
+    margin-inline: auto;
+    box-shadow: 0 2px 10px #06171b66;
+  }
+}
 
 button:focus-visible { outline-color: white; }
 

@@ -5,6 +5,7 @@ import ../commands
 import ../game { Pace }
 import ../rules/almanac
 import ../rules/calendar
+import ./porter_calls { CallNotice }
 
 pub view TopBar() {
   live now = game.works.now
@@ -29,10 +30,11 @@ pub view TopBar() {
     </div>
     <Tools/>
     if game.is_save_lost {
-      <p id="notice" class="alert warning" role="alert">
+      <p id="notice" class="notice alert warning" role="alert">
         "Your saved game couldn't be read, so this is a new season."
       </p>
     }
+    <CallNotice class="notice alert warning"/>
   </header>
 }
 

@@ -1,0 +1,67 @@
+// The switches for the porter's calls, and the notice that says why the clock has stopped.
+import ../game
+import ../rules/calls { Reason, Wanted }
+import ../rules/ledger
+import ../rules/river { Berth }
+import ./wording { named }
+
+pub view CallSwitches() {
+  <div class="switches" role="group" aria-labelledby="calls-title">
+    <b id="calls-title">"The porter calls me for"</b>
+    <Switch is_on={game.wanted.alarm} on.flip={game.want(Wanted { ..game.wanted, alarm: value })}>
+      "An alarm"
+    </Switch>
+    <Switch
+      is_on={game.wanted.trouble}
+      on.flip={game.want(Wanted { ..game.wanted, trouble: value })}
+    >
+      "Trouble in town"
+    </Switch>
+    <Switch is_on={game.wanted.need} on.flip={game.want(Wanted { ..game.wanted, need: value })}>
+      "A clam in need"
+    </Switch>
+  </div>
+}
+
+view Switch(is_on: Bool, on.flip: Bool, children: view()) {
+  <label>
+    <input type="checkbox" role="switch" checked={is_on} on.change={on.flip(checked)}/>
+    children()
+  </label>
+}
+
+// The notice's lines, with the most pressing first.
+fn lines(reasons: [Reason], counting: [Berth]) -> List<Text> {
+  var said = List<Text>(), hungry = List<Berth>(), tired = List<Berth>()
+  for reason in reasons {
+    match reason {
+      :alarm => said.push(
+        "The alarm is sounding for {named(counting)}. The town hears it when you press Play. "
+          + "To call it off, quiet it first with the dials or the rota."
+      )
+      :bad_taps(water) => said.push("A {water.title.lower_ascii()} got into the town's taps.")
+      :dry_taps => said.push("The gate was shut so long that the town's taps ran dry.")
+      :hungry(berth) => hungry.push(berth)
+      :tired(berth) => tired.push(berth)
+    }
+  }
+
+  for (berths, need) in [(hungry, "hungry"), (tired, "tired")] {
+    if berths.is_empty() { continue }
+    said.push("{named(berths)} {if berths.size == 1 { "is" } else { "are" }} {need}.")
+  }
+
+  said
+}
+
+pub view CallNotice(...div) {
+  // It's drawn only once the report has closed, or a screen reader wouldn't announce it.
+  if not game.reasons.is_empty() and game.sheet is not some(:report(_)) {
+    <div id="call" role="alert" ...>
+      <b>"The porter calls"</b>
+      <ul>
+        for line in lines(game.reasons, ledger.counting(game.works)) { <li>{line}</li> }
+      </ul>
+    </div>
+  }
+}

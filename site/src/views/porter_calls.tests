@@ -1,0 +1,201 @@
+import json
+import test_tabs { BrowserTab, css, open_tab, wait }
+import ../playing { no_calls, open_at, open_diary, play, text_of }
+import ../rules/calendar
+import ../rules/watch { DatedOrder, Diary }
+
+with test_tabs
+
+const just_alarms = Wanted { ..no_calls, alarm: true }
+const all_meals = "Leave all meals to the porter"
+
+fn notice(tab: BrowserTab) -> Text { text_of(tab, "#call li") }
+
+fn alarm_for(names: Str) -> Text {
+  "The alarm is sounding for {names}. The town hears it when you press Play. "
+    + "To call it off, quiet it first with the dials or the rota."
+}
+
+// Presses Play, and returns the time at which the clock stopped by itself.
+fn next_stop(tab: BrowserTab) -> Text {
+  tab.click("Play")
+  wait(2m)
+  expect text_of(tab, ".play") == "Play"
+  text_of(tab, "#clock")
+}
+
+fn switches(tab: BrowserTab) -> List<Bool> {
+  ["An alarm", "Trouble in town", "A clam in need"].map(label => tab.is_checked(label))
+}
+
+fn feed_all(tab: BrowserTab) {
+  for key in 1..=8 { tab.press("{key}") }
+}
+
+fn set_dials(tab: BrowserTab, quorum: Int, ticks: Int) {
+  tab.type("Clams that must agree", "{quorum}")
+  tab.type("Time they must stay shut", "{ticks}")
+}
+
+test "a new browser is called for everything, at the same times at any pace" {
+  set_time_limit(120s)
+  tab = open_at(calls: none)
+  tab.click(each("Fast", "Slow"))
+  expect switches(tab) == [true, true, true] and notice(tab) == ""
+  expect next_stop(tab) == "Tuesday 09:40" and notice(tab) == "Nell is tired."
+  expect next_stop(tab) == "Tuesday 16:50"
+  expect notice(tab) == alarm_for("Mabel, Ida, Basil and Cosmo") and tab.count(css(".entry")) == 0
+  expect next_stop(tab) == "Wednesday 00:20" and notice(tab) == "Nell is tired."
+  expect tab.texts(css(".entry time")).last() == "Tue 16:50"
+  expect next_stop(tab) == "Wednesday 01:00" and notice(tab) == "Nell and Cosmo are hungry."
+  tab.click("Feed Nell")
+  expect notice(tab) == "Cosmo is hungry."
+  tab.reload()
+  expect text_of(tab, "#clock") == "Wednesday 01:00" and tab.is_visible("Play")
+  expect tab.count(css("#call")) == 0
+}
+
+test "a call saves the game between the hours, and Play clears it and moves on" {
+  tab = open_at(200, calls: none)
+  expect next_stop(tab) == "Tuesday 09:40"
+  expect tab.stored(:local, "clam-watch") == json.encode(Diary { seed: 1, now: 202 })
+  tab.click("Play")
+  expect tab.count(css("#call")) == 0
+  wait(500ms)
+  expect text_of(tab, "#clock") == "Tuesday 09:50" and tab.is_visible("Pause")
+}
+
+// All eight were left to the porter on arrival.
+fn open_with_porter(now: Int) -> BrowserTab {
+  orders = List.filled_by(8, berth => DatedOrder { at: 192, order: :leave_to_porter(berth, true) })
+  open_diary(Diary { seed: 1, now, orders }, calls: just_alarms)
+}
+
+test "the call for Thursday's alarm says nothing of the spill" {
+  tab = open_with_porter(460)
+  expect next_stop(tab) == "Thursday 05:10"
+  expect notice(tab) == alarm_for("Otto, Gus, Basil and Nell")
+}
+
+test "an alarm can be called off, or put off, before the town hears it" {
+  set_time_limit(120s)
+  tab = open_with_porter(948)
+  tab.click("Fast")
+  expect next_stop(tab) == "Sunday 14:20" and notice(tab) == alarm_for("Gus, Ida, Basil and Cosmo")
+  is_called_off = each(true, false)
+  if is_called_off { set_dials(tab, 5, 4) } else { set_dials(tab, 4, 5) }
+  expect tab.count(css("#call")) == 0
+  if not is_called_off { expect next_stop(tab) == "Sunday 14:30" }
+  expect next_stop(tab) == "Monday 00:00"
+  expect tab.texts(css(".entry time")).filter(time => time.starts_with("Sun"))
+    == (if is_called_off { [] } else { ["Sun 17:40", "Sun 14:30"] })
+  expect text_of(tab, "#trust") == (if is_called_off { "52" } else { "48" })
+}
+
+test "the notice names the clams that count now, and no order brings it back" {
+  tab = open_at(244, calls: just_alarms)
+  expect next_stop(tab) == "Tuesday 16:50"
+  tab.type("Clams that must agree", "3")
+  tab.click("Rest Ida 12–18")
+  expect notice(tab) == alarm_for("Mabel, Basil and Cosmo")
+  tab.click("Rest Basil 12–18")
+  expect tab.count(css("#call")) == 0
+  tab.click("Rest Basil 12–18")
+  expect text_of(tab, "#alarm-status") == "Sounding" and tab.count(css("#call")) == 0
+}
+
+test "the notice tells of bad water in the taps" {
+  (now, time, news) = each(
+    (475, "Thursday 07:30", "A spill got into the town's taps."),
+    (849, "Saturday 21:50", "A flood got into the town's taps."),
+  )
+  tab = open_at(now, calls: Wanted { ..no_calls, trouble: true })
+  expect next_stop(tab) == time and notice(tab) == news
+  tab.click("Feed Otto")
+  expect notice(tab) == news
+}
+
+test "the keeper's own alarm brings no call, but the dry taps that follow do" {
+  tab = open_at(1002, calls: Wanted { ..no_calls, trouble: true })
+  tab.click("An alarm")
+  set_dials(tab, 1, 1)
+  feed_all(tab)
+  tab.click("Fast")
+  expect text_of(tab, "#alarm-status") == "Sounding" and next_stop(tab) == "Monday 00:00"
+  tab.click("Close")
+  expect notice(tab) == "" and next_stop(tab) == "Monday 11:10"
+  expect notice(tab) == "The gate was shut so long that the town's taps ran dry."
+}
+
+test "a call waits behind the week's report, and there's none at the season's end" {
+  weeks = each(1, 4)
+  tab = open_at(weeks * calendar.week - 2)
+  tab.click("An alarm")
+  set_dials(tab, 3, 2)
+  feed_all(tab)
+  expect next_stop(tab) == "Monday 00:00" and tab.has_text(css("dialog"), "Week {weeks} report")
+  tab.click("Close")
+  wait(5s)
+  expect text_of(tab, "#clock") == "Monday 00:00" and text_of(tab, ".play") == "Play"
+  if weeks == 1 {
+    expect notice(tab) == alarm_for("Otto, Pearl, Basil and Nell")
+  } else {
+    expect tab.count(css("#call")) == 0 and text_of(tab, "#trust") == "4"
+  }
+}
+
+test "the calls outlast a season and a reload, but the meals and the notice don't" {
+  tab = open_at(200, calls: none)
+  expect next_stop(tab) == "Tuesday 09:40"
+  tab.click("A clam in need")
+  tab.click(all_meals)
+  expect notice(tab) == "Nell is tired."
+  for label in ["How to play", "New season…", "Start over"] { tab.click(label) }
+  expect switches(tab) == [true, true, false] and tab.count(css("#call")) == 0
+  expect tab.count(css(".meals input:checked")) == 0
+  tab.click("An alarm")
+  tab.reload()
+  expect switches(tab) == [false, true, false]
+  tab.click("Trouble in town")
+  expect switches(tab) == [false, false, false]
+}
+
+test "another tab shares the switches, but its game brings no call, and ends this one's" {
+  first = open_at(200)
+  second = open_tab("/")
+  first.click("Play")
+  second.click("A clam in need")
+  wait(5s)
+  expect text_of(first, "#clock") == "Tuesday 09:40" and notice(first) == "Nell is tired."
+  expect text_of(second, "#clock") == "Tuesday 09:40" and notice(second) == ""
+  second.click("Play")
+  wait(100ms)
+  expect notice(first) == ""
+}
+
+test "a call isn't shown, or saved, over a game that the tab had missed" {
+  tab = open_at(200, calls: none)
+  tab.click("Play")
+  unseen = json.encode(Diary { seed: 2, now: 480 })
+  tab.store(:local, "clam-watch", unseen, is_heard: false)
+  wait(5s)
+  expect tab.stored(:local, "clam-watch") == unseen and tab.count(css("#call")) == 0
+}
+
+test "the notice is in view on a phone, however far the page has scrolled" {
+  tab = open_at(244, calls: none)
+  tab.resize(360, 740)
+  tab.focus(each("Play", "A clam in need"))
+  tab.press("p")
+  wait(1s)
+  box = tab.bounding_box(css("#call"))
+  expect 0.0 <= box.x and box.x + box.width <= 360.0
+  expect 0.0 <= box.y and box.y + box.height <= 370.0
+}
+
+expect lines([:alarm, :bad_taps(:muddy), :tired(0), :hungry(1), :tired(1)], [2]) == [
+  alarm_for("Pearl"),
+  "A flood got into the town's taps.",
+  "Otto is hungry.",
+  "Mabel and Otto are tired.",
+]
