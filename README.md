@@ -17,7 +17,10 @@ only been tried in Chromium.
 - **Press Play,** and watch the pens. A line that drops is a shell that has shut.
 - **Set the alarm:** how many clams must agree, and for how long. It shuts the town's gate.
 - **Set the rota,** which repeats daily. Rest each clam through its nap, and before it tires.
-- **Feed them,** a few at a time. A hungry clam is slow to warn, and a full one shuts.
+- **Feed them,** a few at a time, and early in a rest. A hungry clam is slow to warn, and a full one
+  shuts. Or leave their meals to the porter.
+- **Answer the porter's calls.** The clock stops for an alarm, trouble in town or a clam in need, so
+  you have time to tell a nap from a warning.
 - **Press a clam's name** to compare its days and guess its quirk. Once a guess is confirmed, the
   chart says why that clam shuts. The quirks are dealt afresh each season.
 - **Read the weekly report,** to see which clams earned their keep.

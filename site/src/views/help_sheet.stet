@@ -38,7 +38,16 @@ pub view HelpSheet() {
         "A clam that goes without rest starts nodding off on duty."
       </Topic>
       <Topic title="Feed them" berth={3} shell={:open(100)}>
-        "A hungry clam is an hour late to notice bad water. But a full one shuts for a while, so feed them a few at a time, or while they rest."
+        "A hungry clam is an hour late to notice bad water. But a full one shuts for a while, so feed them a few at a time, or while they rest. "
+        "If you feed by hand, do it early in a rest, so that the meal wears off before duty."
+      </Topic>
+      <Topic title="Leave meals to the porter" berth={2} shell={:shut(:full)}>
+        "Turn on a clam's Porter switch, or the top one for all eight. As the clock runs, the porter feeds it whenever it will eat and has four hours of rest ahead. "
+        "A clam that never rests isn't fed."
+      </Topic>
+      <Topic title="Answer the porter's calls" berth={7} shell={:open(70)}>
+        "The porter stops the clock for an alarm, trouble in town or a clam in need. The switches are under the pens. "
+        "Quiet an alarm with the dials or the rota before you press Play, and the town never hears it."
       </Topic>
       <Topic title="Learn their quirks" berth={5} shell={:open(60)}>
         "Press a clam's name to compare its days and guess its quirk. Guesses are marked at midnight. Once you're right, you'll see why it shuts."

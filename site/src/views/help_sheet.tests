@@ -22,6 +22,13 @@ test "the help says that the wait runs only on duty" {
   expect tab.has_text(css("dialog"), "The wait runs only on duty")
 }
 
+test "the help introduces the porter, and says when to feed by hand" {
+  tab = open_at()
+  tab.click("How to play")
+  expect tab.is_visible("Leave meals to the porter") and tab.is_visible("Answer the porter's calls")
+  expect tab.has_text(css("dialog"), "If you feed by hand, do it early in a rest")
+}
+
 test "the keys play, feed and open the help, but not from behind a sheet" {
   tab = open_at()
   tab.press("p")

@@ -6,6 +6,7 @@ with test_tabs
 test "a new log has just the last keeper's note" {
   tab = open_at()
   expect tab.count(css(".entry")) == 0 and tab.is_visible("— the last keeper")
+  expect tab.has_text(css(".handover"), "leave meals to the porter, who also calls you")
 }
 
 test "the log lists the news, newest first, and its changes add up to the trust" {
