@@ -1,6 +1,6 @@
-.strip, .ruler { display: block; width: 100%; overflow: hidden; }
+.strip, .ruler { display: block; width: 100%; overflow: hidden; container-type: inline-size; }
 .strip { height: var(--strip-height, 40px); background: #fffdf7; }
-.ruler { height: 30px; }
+.ruler { height: 30px; font-size: 11px; }
 .paper { transition: translate var(--slide, 0s) linear; }
 .stretched, .truck-mark { overflow: visible; }
 
@@ -14,7 +14,7 @@ polyline {
 
 .ruling { stroke: var(--rule); }
 line.tremor { stroke: #7d7668; stroke-dasharray: 2 3; }
-.ruler text { fill: var(--faint-ink); font-size: 11px; }
+.ruler text { --reach-left: -3px; --reach-right: calc(3px + 4.6ch); fill: var(--faint-ink); }
 .truck-mark { fill: #5d584d; stroke: var(--paper); stroke-width: 0.6; }
 
 .rest { --mark: #dbe9f1; }
@@ -27,8 +27,15 @@ line.tremor { stroke: #7d7668; stroke-dasharray: 2 3; }
 .why-startled { --mark: #8a5a00; }
 .why-full { --mark: #2b7539; }
 .why-sleepy { --mark: #4a55a8; }
-.closing text { fill: var(--mark); font-size: 10px; font-weight: 700; text-anchor: middle; }
+.closing { font-size: 10px; font-weight: 700; }
+.closing text { --reach-left: calc(var(--letters) * 0.5ch); --reach-right: var(--reach-left); fill: var(--mark); text-anchor: middle; }
 rect, .meal { fill: var(--mark); }
+
+/* A word has its full size if it reaches neither end of the strip, and otherwise none at all. */
+text {
+  --spare: min(var(--room-left) - var(--reach-left), var(--room-right) - var(--reach-right));
+  font-size: clamp(0px, var(--spare) * 1000000, 1em);
+}
 
 .legend {
   display: flex;

@@ -33,6 +33,21 @@ view Band(from: Int, to: Int, ...rect) {
 
 view Upright(tick: Int, ...line) {<line x1="{percent(tick)}%" x2="{percent(tick)}%" y2="100%" .../>}
 
+// A word that's written at this tick. Its style sheet hides it unless there's room for all of it.
+// The paper can be a tick behind as it slides, so the right end has that much less.
+view Word(from: Tick, tick: F64, children: view(), ...text) {
+  live along = (tick - F64(from)) * 100.0 / F64(day)
+
+  <text
+    x="{tick * 100.0 / F64(day)}%"
+    style.--room-left="{@along}cqw"
+    style.--room-right="{percent(day - 1) - @along}cqw"
+    ...
+  >
+    children()
+  </text>
+}
+
 // One clam's trace.
 pub view Strip(berth: Berth, from: Tick, label: Str) {
   live start = drawn_from(from)
@@ -52,7 +67,7 @@ pub view Strip(berth: Berth, from: Tick, label: Str) {
     </svg>
     if game.watch.notes[berth].known is not none {
       for span in chart.closings(game.works, berth, @start, @end) key span.from {
-        <Closing span={span}/>
+        <Closing from={from} span={span}/>
       }
     }
     for tick in game.works.posts[berth].meals if @start <= tick <= @end {
@@ -62,11 +77,11 @@ pub view Strip(berth: Berth, from: Tick, label: Str) {
 }
 
 // Says why a clam was shut. A short closing has room for its color, but not for the word.
-view Closing(span: Span<Reason>) {
+view Closing(from: Tick, span: Span<Reason>) {
   <g class="closing why-{span.value.name}">
     <rect x="{percent(span.from)}%" width="{percent(span.to - span.from)}%" y="91%" height="9%"/>
     if span.to - span.from >= 8 {
-      <text x="{percent(span.from + span.to + 1) / 2.0}%" y="70%">{span.value.label}</text>
+      <Word from={from} tick={F64(span.from + span.to + 1) / 2.0} y="70%" style.--letters={span.value.label.size}>{span.value.label}</Word>
     }
   </g>
 }
@@ -78,9 +93,9 @@ pub view Ruler(from: Tick) {
       <Band class="alarm" from={span.from} to={span.to}/>
     }
     for tick in shift_changes(from) if tick <= calendar.season {
-      <text x="{percent(tick)}%" dx="3" y="12">
+      <Word from={from} tick={F64(tick)} dx="3" y="12">
         if tick % day == 0 { {calendar.short_weekday(tick)} } else { {calendar.time_of_day(tick)} }
-      </text>
+      </Word>
       <Upright class="ruling" tick={tick}/>
     }
     for tick in within(game.works.river.trucks, from) {
