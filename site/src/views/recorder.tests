@@ -90,3 +90,15 @@ test "a word on a strip is whole, or isn't shown" {
   tab.click("Study Nell")
   expect expect_whole_words(tab, ".day .strip") > 0
 }
+
+test "the key has each color that's drawn under a closing, here and in the notebook" {
+  tab = open_at()
+  tab.click("Study Ida")
+  for place in ["footer", "dialog"] {
+    for (why, word) in [
+      ("water", "water!"), ("startled", "startled"), ("full", "full"), ("sleepy", "asleep"),
+    ] {
+      expect text_of(tab, "{place} .legend span:has(.why-{why})") == word
+    }
+  }
+}

@@ -26,6 +26,7 @@ stop { transition: stop-color var(--tick) linear; }
 @keyframes flow { to { stroke-dashoffset: -60; } }
 
 .sign { fill: #dccbaa; font-size: 11px; font-weight: 700; letter-spacing: 0.12em; text-anchor: middle; }
+.signboard { fill: var(--paper); }
 .on-water { fill: #12343b; }
 .wheel { fill: #27211d; stroke: #7fd6b4; stroke-width: 5; transition: rotate 0.6s, stroke 0.3s; }
 .shut .wheel { rotate: 135deg; stroke: #ff6b52; }
@@ -49,5 +50,5 @@ stop { transition: stop-color var(--tick) linear; }
 /* A phone gives up the scene's two ends, to keep the clams large enough to see. */
 @media (max-width: 640px) {
   svg { aspect-ratio: 1010 / 290; }
-  .sign:not(#gate) { display: none; }
+  .sign:not(#gate), .signboard { display: none; }
 }

@@ -100,6 +100,7 @@ view Waterway() {
     class="current"
     d="M0 238H{gate_x}M20 180H140M50 208H140M{flume_left + 10} 216H{flume_right}"
   />
+  <rect class="signboard" x="41" y="247" width="57" height="18" rx="4"/>
   <text class="sign on-water" x="70" y="260">"RIVER"</text>
 }
 

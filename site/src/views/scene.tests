@@ -79,3 +79,10 @@ test "the works shake just as a truck goes over" {
   play(tab, 1)
   expect tab.count(css(".shaking")) == 1
 }
+
+test "the river's name is on a board, so mud never lies behind it" {
+  tab = open_at(240)
+  (board, name) = (tab.bounding_box(css(".signboard")), tab.bounding_box(css(".on-water")))
+  expect board.x <= name.x and name.x + name.width <= board.x + board.width
+  expect board.y <= name.y and name.y + name.height <= board.y + board.height
+}

@@ -47,7 +47,9 @@ text {
   color: var(--faint-ink);
   font-size: 0.75rem;
 }
-.legend li { display: flex; align-items: center; gap: 5px; margin: 0; }
+.legend li, .reasons span { display: flex; align-items: center; gap: 5px; margin: 0; }
 .legend i { width: 14px; height: 11px; border-radius: 2px; background: var(--mark); }
 .legend .meal { width: 8px; height: 8px; border-radius: 50%; }
 .legend .tremor { width: 0; border-left: 1.5px dashed #7d7668; }
+.legend .reasons { flex-wrap: wrap; gap: 0 10px; }
+.reasons i { height: 4px; border-radius: 0; }

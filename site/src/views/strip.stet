@@ -117,5 +117,9 @@ pub view Legend(has_alarm: Bool = true) {
     <li><i class="water-muddy"></i>"Flood"</li>
     <li><i class="water-tainted"></i>"Spill, once tested"</li>
     if has_alarm { <li><i class="alarm"></i>"Alarm"</li> }
+    <li class="reasons">
+      "Why a known clam shut:"
+      for reason in Reason.all { <span><i class="why-{reason.name}"></i>{reason.label}</span> }
+    </li>
   </ul>
 }
