@@ -32,10 +32,10 @@ html, body { background: var(--deep); }
 
   display: grid;
   grid-template-columns: minmax(0, 1fr);
-  gap: 12px;
+  gap: 8px;
   max-width: 1400px;
   margin: 0 auto;
-  padding: 12px 16px 24px;
+  padding: 8px 16px;
   background: none;
   color: var(--ink);
 }
@@ -61,9 +61,9 @@ html, body { background: var(--deep); }
 
 h1, h2, h3 { font-family: var(--font-heading); letter-spacing: 0; }
 
-.desk { display: grid; grid-template-columns: minmax(0, 1fr) 18.5rem; gap: 12px; }
-.side-panels { display: grid; grid-template-rows: auto 1fr; gap: 12px; }
-.panel { padding: 12px 14px; border-radius: 12px; background: var(--paper); }
+.desk { display: grid; grid-template-columns: minmax(0, 1fr) 18.5rem; gap: 8px; }
+.side-panels { display: grid; grid-template-rows: auto 1fr; gap: 8px; }
+.panel { padding: 10px 14px; border-radius: 12px; background: var(--paper); }
 .panel h2 { margin: 0; font-size: 1.1rem; }
 
 @media (max-width: 1050px) {
@@ -74,7 +74,7 @@ h1, h2, h3 { font-family: var(--font-heading); letter-spacing: 0; }
 @media (max-width: 640px) {
   .side-panels { grid-template: auto / minmax(0, 1fr); }
   .panel { padding-inline: 10px; }
-  .watch { gap: 8px; padding: 0 8px 20px; }
+  .watch { padding: 0 8px 20px; }
 }
 
 @media (prefers-reduced-motion: reduce) {

@@ -149,7 +149,31 @@ test "the page and its sheets fit a phone" {
   }
 }
 
+fn page_height(tab: BrowserTab) -> F64 { tab.bounding_box(css(".watch")).height }
+
+test "at 1280 by 800 the page fits, with all of the last keeper's note" {
+  tab = open_saved(bad_save)
+  expect tab.is_visible(notice) and page_height(tab) <= 800.0
+  (note, log) = (tab.bounding_box(css(".handover")), tab.bounding_box(css(".pages")))
+  expect note.y + note.height <= log.y + log.height
+}
+
+test "it still fits with a call and every warning, and the call covers no clam" {
+  tab = open_at(244, calls: none)
+  tab.click("Leave all meals to the porter")
+  for name in ["Mabel", "Ida"] { tab.click("Rest {name} 00–06") }
+  tab.click("Play")
+  wait(1s)
+  expect tab.count(css(".unfed")) == 2 and page_height(tab) <= 800.0
+  call = tab.bounding_box(css("#call"))
+  expect not tab.bounding_boxes(css(".station, .bell, .cloud")).any(box => box.overlaps(call))
+
+  tab.type("Clams that must agree", "8")
+  expect tab.is_visible(css("#shortfall")) and page_height(tab) <= 800.0
+  expect not tab.overflows_horizontally(css("html"))
+}
+
 test "nothing that can be pressed breaks the page" {
   set_time_limit(120s)
-  open_at(each(192, 1005, 4029)).run_random_steps(40)
+  open_at(each(192, 1005, 4029), calls: none).run_random_steps(40)
 }

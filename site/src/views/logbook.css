@@ -2,7 +2,7 @@ section { display: grid; grid-template-rows: auto 1fr; gap: 4px; }
 header { display: flex; align-items: baseline; justify-content: space-between; }
 
 /* The log takes the height that's left, and never stretches the page. */
-.pages { contain: size; min-height: 9.5rem; overflow-y: auto; font-size: 0.82rem; line-height: 1.3; scrollbar-width: thin; }
+.pages { contain: size; min-height: 5rem; overflow-y: auto; font-size: 0.82rem; line-height: 1.3; scrollbar-width: thin; }
 p { margin: 0; }
 
 .entry {
@@ -19,6 +19,10 @@ time { color: var(--faint-ink); font-size: 0.72rem; white-space: nowrap; }
 b { color: var(--good); }
 .loss { color: var(--alarm); }
 
-.handover { display: grid; gap: 6px; padding-top: 4px; font: italic 0.98rem/1.25 var(--font-heading); }
+.handover { display: grid; gap: 6px; padding-top: 4px; font: italic 0.92rem/1.2 var(--font-heading); }
 .signature { color: var(--faint-ink); display: flex; align-items: baseline; justify-content: space-between; }
 .signature button { font: 0.85rem var(--font-sans); }
+
+@media (max-width: 1050px) {
+  .pages { min-height: 11rem; }
+}

@@ -54,7 +54,7 @@ view Handover() {
       "Clams shut for bad water, which is how they guard the town. But they also shut when they're full, startled or sleepy."
     </p>
     <p>
-      "Find each one's nap on the chart, and rest it then. Feed a few at a time, or leave meals to the porter, who also calls you when you're needed. Now press Play."
+      "Find each one's nap on the chart, and rest it then. Feed the hungry, a few at a time, or leave meals to the porter, who also calls you when you're needed. Now press Play."
     </p>
     <p class="signature">
       <button class="link" on.click={game.open(:help)}>"Full instructions"</button>

@@ -1,5 +1,5 @@
-.switches { display: flex; flex-wrap: wrap; gap: 2px 12px; color: var(--faint-ink); font-size: 0.75rem; }
-.switches b { flex-basis: 100%; line-height: 1.2; }
+.switches { display: grid; grid-template-columns: repeat(3, auto); justify-content: start; gap: 2px 10px; color: var(--faint-ink); font-size: 0.75rem; }
+.switches b { grid-column: 1 / -1; line-height: 1.2; }
 label { display: flex; align-items: center; gap: 4px; color: var(--ink); font-size: inherit; font-weight: 400; }
 input { margin: 0; }
 

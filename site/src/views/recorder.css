@@ -31,7 +31,7 @@ section { --slide: var(--tick); container-type: inline-size; padding-block: 8px;
   transition: top var(--tick) linear;
 }
 
-footer { display: flex; flex-wrap: wrap; justify-content: space-between; gap: 8px; padding-top: 6px; }
+footer { display: grid; grid-template-columns: 1fr auto; align-items: start; gap: 8px; padding-top: 6px; }
 
 /* On a phone, each trace gets a line of its own, under the clam's controls. */
 @container (max-width: 640px) {
@@ -47,4 +47,5 @@ footer { display: flex; flex-wrap: wrap; justify-content: space-between; gap: 8p
   .who { grid-template-columns: 28px 1fr; column-gap: 4px; }
   .who svg { width: 28px; }
   .heads h2 { white-space: nowrap; }
+  footer { grid-template-columns: 1fr; }
 }

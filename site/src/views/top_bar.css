@@ -46,10 +46,10 @@ h1 { font-size: 1.6rem; line-height: 1.1; }
 @media (width > 1050px) {
   .notice {
     position: fixed;
-    inset: 74px 4vw auto 0;
+    inset: 70px 4vw auto 0;
     z-index: 1;
     width: fit-content;
-    max-width: min(55vw, 48rem);
+    max-width: min(52vw, 46rem);
     margin-inline: auto;
     box-shadow: 0 2px 10px #06171b66;
   }
