@@ -72,7 +72,7 @@ h1, h2, h3 { font-family: var(--font-heading); letter-spacing: 0; }
 }
 
 @media (max-width: 640px) {
-  .side-panels { grid-template: auto / minmax(0, 1fr); }
+  .side-panels { grid-template: auto / minmax(0, 1fr); order: 0; }
   .panel { padding-inline: 10px; }
   .watch { padding: 0 8px 20px; }
 }

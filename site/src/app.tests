@@ -1,4 +1,4 @@
-import test_tabs { BrowserTab, css, open_tab, wait }
+import test_tabs { BrowserTab, css, open_blank_tab, open_tab, wait }
 import ./playing { open_at, play, text_of }
 
 with test_tabs
@@ -138,11 +138,29 @@ test "an alarm can be played with the bell on, and the choice outlasts a reload"
   expect tab.is_visible("Mute the bell") and text_of(tab, "#alarm-status") == "Sounding"
 }
 
+test "a phone opens with Play and four traces in view" {
+  tab = open_blank_tab()
+  if each(false, true) { tab.add_touch_screen() }
+  tab.resize(360, 740)
+  tab.visit("/")
+  for target in ["Play", css("#clam-0 .strip"), css("#clam-3 .strip")] {
+    box = tab.bounding_box(target)
+    expect 0.0 <= box.y and box.y + box.height <= 740.0
+  }
+}
+
+test "on a phone, a report's Close button stays beside its title" {
+  tab = open_at(1008 * each(1..=4))
+  tab.resize(360, 740)
+  (title, close) = (tab.bounding_box(css("dialog h2")), tab.bounding_box("Close"))
+  expect title.x + title.width <= close.x and close.y < title.y + title.height
+}
+
 test "the page and its sheets fit a phone" {
   tab = open_at(1100)
   tab.resize(360, 740)
   expect not tab.overflows_horizontally(css("html"))
-  for opener in ["Study Cosmo", "Reports", "How to play"] {
+  for opener in ["How to play", "Study Cosmo", "Reports"] {
     tab.click(opener)
     expect not tab.overflows_horizontally(css("dialog"))
     tab.click("Close")

@@ -44,11 +44,11 @@
 .rota-heads .now { border-radius: 4px; background: var(--brass); color: var(--deep); }
 
 /* The controls make room for the porter's warning, so that the row is no taller for it. */
-@container (width > 640px) {
+@container (width > 680px) {
   .feed:has(~ .unfed), .unfed ~ .rota button { height: 22px; min-height: 0; }
 }
 
-@container (max-width: 640px) {
+@container (max-width: 680px) {
   .gauge { grid-template-columns: 1fr; font-size: 0.65rem; }
   .track { height: 4px; }
   .rota-heads { font-size: 0.62rem; }

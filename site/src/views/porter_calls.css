@@ -3,7 +3,7 @@
 label { display: flex; align-items: center; gap: 4px; color: var(--ink); font-size: inherit; font-weight: 400; }
 input { margin: 0; }
 
-#call { display: flex; flex-wrap: wrap; align-items: baseline; gap: 0 12px; }
-#call b { font: 700 1rem var(--font-heading); white-space: nowrap; }
-ul { flex: 1 1 min-content; min-width: 11rem; margin: 0; padding: 0; list-style: none; }
+#call { display: block; }
+#call b { float: left; margin-right: 0.5em; }
+ul { margin: 0; padding: 0; list-style: none; }
 li { margin: 0; }

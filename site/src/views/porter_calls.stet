@@ -58,7 +58,7 @@ pub view CallNotice(...div) {
   // It's drawn only once the report has closed, or a screen reader wouldn't announce it.
   if not game.reasons.is_empty() and game.sheet is not some(:report(_)) {
     <div id="call" role="alert" ...>
-      <b>"The porter calls"</b>
+      <b>"The porter calls:"</b>
       <ul>
         for line in lines(game.reasons, ledger.counting(game.works)) { <li>{line}</li> }
       </ul>

@@ -34,7 +34,7 @@ section { --slide: var(--tick); container-type: inline-size; padding-block: 8px;
 footer { display: grid; grid-template-columns: 1fr auto; align-items: start; gap: 8px; padding-top: 6px; }
 
 /* On a phone, each trace gets a line of its own, under the clam's controls. */
-@container (max-width: 640px) {
+@container (max-width: 680px) {
   .line {
     grid-template:
       "who   feed  meals rota  rota"

@@ -1,4 +1,4 @@
-svg { display: block; width: 100%; border-radius: 12px; }
+svg { display: block; width: 100%; aspect-ratio: 1200 / 290; border-radius: 12px; }
 
 .gorge { fill: #3f6a58; }
 .earth { fill: #463c36; }
@@ -49,6 +49,9 @@ stop { transition: stop-color var(--tick) linear; }
 
 /* A phone gives up the scene's two ends, to keep the clams large enough to see. */
 @media (max-width: 640px) {
-  svg { aspect-ratio: 1010 / 290; }
+  svg { aspect-ratio: 1010 / 330; }
+  .name { font: 34px var(--font-sans); text-anchor: middle; translate: 16px 15px; }
+  .lamp { transform-box: fill-box; transform-origin: center; translate: 27px 37px; scale: 1.7; }
+  #gate { font-size: 27px; letter-spacing: 0; translate: -44px -4px; }
   .sign:not(#gate), .signboard { display: none; }
 }

@@ -24,9 +24,10 @@ fn looks_of(water: Water) -> Water {
 }
 
 pub view Scene() {
+  // Only a phone shows what's below 290, where its larger names need the room.
   <svg
-    viewBox="0 0 1200 290"
-    preserveAspectRatio="xMidYMid slice"
+    viewBox="0 0 1200 330"
+    preserveAspectRatio="xMidYMin slice"
     role="img"
     aria-label="The waterworks"
   >
@@ -51,13 +52,13 @@ view Ground() {
     </pattern>
   </defs>
   <rect class="gorge" y="109" width="150" height="60"/>
-  <path class="earth" d="M146 109H1200V290H0V268Q100 284 146 262Z"/>
+  <path class="earth" d="M146 109H1200V330H0V268Q100 284 146 262Z"/>
   <rect
     class="vault"
     x={flume_left - 12}
     y="117"
     width={flume_right - flume_left + 24}
-    height="180"
+    height="220"
     rx="10"
     fill="url(#bricks)"
   />
@@ -107,7 +108,7 @@ view Waterway() {
 // The gate sends the water up to the town, or else down the drain.
 view Gate(is_shut: Bool) {
   live to_town = "M{gate_x} 238H1145Q1167 238 1167 216V112"
-  live to_drain = "M{gate_x} 238V290"
+  live to_drain = "M{gate_x} 238V330"
   live open_way = if is_shut { @to_drain } else { @to_town }
 
   <path class="pipe" d={@to_town + @to_drain}/>

@@ -1,4 +1,4 @@
-import test_tabs { BrowserTab, css }
+import test_tabs { BrowserTab, css, role }
 import ../playing { open_at, open_diary, play, style_of, text_of }
 import ../rules/watch { DatedOrder, Diary, replay }
 
@@ -30,7 +30,7 @@ test "the bell rings and the gate shuts once four lamps are lit" {
   play(tab, 1)
   expect text_of(tab, ".station.counting") == "Mabel | Ida | Basil | Cosmo"
   expect tab.count(css(".ringing")) == 1 and text_of(tab, "#gate") == "GATE SHUT"
-  expect tab.attribute(css("#outflow"), "d") == "M1060 238V290"
+  expect tab.attribute(css("#outflow"), "d") == "M1060 238V330"
 }
 
 fn dialed(quorum: Int, wait: Int, now: Int) -> Diary {
@@ -85,4 +85,18 @@ test "the river's name is on a board, so mud never lies behind it" {
   (board, name) = (tab.bounding_box(css(".signboard")), tab.bounding_box(css(".on-water")))
   expect board.x <= name.x and name.x + name.width <= board.x + board.width
   expect board.y <= name.y and name.y + name.height <= board.y + board.height
+}
+
+test "on a phone, the names are large enough to read, and are whole and apart" {
+  tab = open_at()
+  tab.resize(360, 740)
+  scene = tab.bounding_box(role(:img, "The waterworks"))
+  labels = tab.bounding_boxes(css(".station .name"))
+  for i, name in labels {
+    expect name.height >= 12.0 and name.y + name.height <= scene.y + scene.height
+    expect i == 0 or not name.overlaps(labels[i - 1])
+  }
+
+  gate = tab.bounding_box(css("#gate"))
+  expect gate.height >= 10.0 and gate.x + gate.width <= scene.x + scene.width
 }

@@ -7,5 +7,6 @@
   color: var(--ink);
 }
 .paper-sheet::backdrop { background: #06171bb8; }
-header { display: flex; align-items: center; justify-content: space-between; }
+header { display: flex; flex-wrap: nowrap; align-items: center; justify-content: space-between; }
 h2 { margin: 0; font-size: 1.5rem; }
+header button { flex: none; align-self: start; }
