@@ -81,7 +81,14 @@ view Closing(from: Tick, span: Span<Reason>) {
   <g class="closing why-{span.value.name}">
     <rect x="{percent(span.from)}%" width="{percent(span.to - span.from)}%" y="91%" height="9%"/>
     if span.to - span.from >= 8 {
-      <Word from={from} tick={F64(span.from + span.to + 1) / 2.0} y="70%" style.--letters={span.value.label.size}>{span.value.label}</Word>
+      <Word
+        from={from}
+        tick={F64(span.from + span.to + 1) / 2.0}
+        y="70%"
+        style.--letters={span.value.label.size}
+      >
+        {span.value.label}
+      </Word>
     }
   </g>
 }
@@ -119,7 +126,9 @@ pub view Legend(has_alarm: Bool = true) {
     if has_alarm { <li><i class="alarm"></i>"Alarm"</li> }
     <li class="reasons">
       "Why a known clam shut:"
-      for reason in Reason.all { <span><i class="why-{reason.name}"></i>{reason.label}</span> }
+      for reason in Reason.all {
+        <span><i class="why-{reason.name}"></i>{reason.label}</span>
+      }
     </li>
   </ul>
 }
