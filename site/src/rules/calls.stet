@@ -1,6 +1,7 @@
 // What the porter calls the keeper for. Calls are no part of a game, and aren't saved with it.
 import json { Json }
-import ./ledger { News }
+import ./calendar
+import ./ledger { Entry, News }
 import ./river { Berth, Water, berth_count }
 import ./watch { Watch }
 import ./works { Works }
@@ -22,6 +23,33 @@ fn Wanted.covers(self, reason: Reason) -> Bool {
 
 // Moves the game on by one tick, and returns the reasons to call the keeper that it brought.
 pub fn tick(edit watch: Watch, wanted: Wanted) -> List<Reason> {
+  claim never panics
+
+  // Whichever calls are on, the game moves on just as it does without them.
+  claim watch == ticked(old watch)
+
+  // The porter calls for all that's wanted and has just come about, and for nothing else.
+  claim every reason: Reason {
+    result.has(reason)
+      == (watch.works.now < calendar.season and is_call(reason, wanted, old watch, watch))
+  }
+
+  // The town hasn't heard an alarm that's called, and the gate stays open if it's quieted.
+  claim if result.has(:alarm) {
+    watch.ledger.closure is none and not works.is_flushing(watch.works.alarms, watch.works.now)
+  }
+
+  // No call tells of bad water until the laboratory has tested it.
+  claim every reason in result {
+    if reason is :bad_taps(water) {
+      any entry in watch.ledger.entries[(old watch).ledger.entries.size..] {
+        entry.news is :let_through(surge, _)
+          and surge.water == water
+          and surge.gone_at() <= watch.works.now
+      }
+    }
+  }
+
   was_gate_open = not watch.works.is_gate_shut()
   old_needs = needs(watch.works)
   old_entry_count = watch.ledger.entries.size
@@ -30,11 +58,41 @@ pub fn tick(edit watch: Watch, wanted: Wanted) -> List<Reason> {
 
   var reasons = List<Reason>()
   if was_gate_open and watch.works.is_sounding() { reasons.push(:alarm) }
-  reasons.append(
-    watch.ledger.entries[old_entry_count..].filter_map(entry => trouble_in(entry.news))
-  )
+  reasons.append(troubles(watch.ledger.entries[old_entry_count..]))
   reasons.append(needs(watch.works).filter(need => not old_needs.has(need)))
   reasons.filter(reason => wanted.covers(reason))
+}
+
+spec fn ticked(watch: Watch) -> Watch {
+  var next = watch
+  next.tick()
+  next
+}
+
+// The three calls, in terms of the game before and after a tick.
+spec fn is_call(reason: Reason, wanted: Wanted, before: Watch, after: Watch) -> Bool {
+  news = after.ledger.entries[before.ledger.entries.size..]
+  (was, posts) = (before.works.posts, after.works.posts)
+  match reason {
+    :alarm => wanted.alarm
+      and not works.is_flushing(after.works.alarms, before.works.now)
+      and after.works.is_sounding()
+    :bad_taps(water) => wanted.trouble and any entry in news {
+      entry.news is :let_through(surge, _) and surge.water == water
+    }
+    :dry_taps => wanted.trouble and any entry in news { entry.news == :dry_taps }
+    :hungry(berth) =>
+      wanted.need and posts[berth].clam.is_hungry() and not was[berth].clam.is_hungry()
+    :tired(berth) => wanted.need and posts[berth].clam.is_tired() and not was[berth].clam.is_tired()
+  }
+}
+
+fn troubles(entries: [Entry]) -> List<Reason> {
+  claim every reason: Reason {
+    result.has(reason) == any entry in entries { trouble_in(entry.news) == reason }
+  }
+
+  entries.filter_map(entry => trouble_in(entry.news))
 }
 
 fn trouble_in(news: News) -> Reason? {
@@ -46,8 +104,12 @@ fn trouble_in(news: News) -> Reason? {
 }
 
 fn needs(works: Works) -> List<Reason> {
+  claim every reason: Reason { result.has(reason) == is_need(reason, works, berth_count) }
+
   var found = List<Reason>()
   for berth in 0..berth_count {
+    invariant every reason: Reason { found.has(reason) == is_need(reason, works, berth) }
+
     if works.posts[berth].clam.is_hungry() { found.push(:hungry(berth)) }
     if works.posts[berth].clam.is_tired() { found.push(:tired(berth)) }
   }
@@ -55,8 +117,28 @@ fn needs(works: Works) -> List<Reason> {
   found
 }
 
+// Whether this is a need of a clam in one of the first `count` berths.
+spec fn is_need(reason: Reason, works: Works, count: Int) -> Bool {
+  match reason {
+    :hungry(berth) => berth < count and works.posts[berth].clam.is_hungry()
+    :tired(berth) => berth < count and works.posts[berth].clam.is_tired()
+    else => false
+  }
+}
+
 // The reasons that are left after an order. Trouble in town has happened, so no order undoes it.
 pub fn still_true(reasons: [Reason], works: Works) -> List<Reason> {
+  // An order never brings a call, and takes away just the reasons that it has dealt with.
+  claim every reason in result { reasons.has(reason) }
+  claim result.has(:alarm) == (reasons.has(:alarm) and works.is_sounding())
+  claim every reason in reasons {
+    match reason {
+      :hungry(berth) => result.has(reason) == works.posts[berth].clam.is_hungry()
+      :tired(berth) => result.has(reason) == works.posts[berth].clam.is_tired()
+      else => reason == :alarm or result.has(reason)
+    }
+  }
+
   reasons.filter(reason => match reason {
     :alarm => works.is_sounding()
     :bad_taps(_) | :dry_taps => true

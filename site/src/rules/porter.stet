@@ -1,17 +1,27 @@
 // The porter's round, on which the clams that are left to the porter are fed.
-import ./calendar { Tick, day, hour }
+import ./calendar { Shift, Tick, day, hour }
+import ./clam { sated_level }
 import ./post { Post }
+import ./river { Water }
 
 // The longest that a meal keeps any clam shut. It's the same for all, so it gives no quirk away.
 const meal_time = 4 * hour
 
 // Call this just before a tick, when the keeper can no longer change the rota for it.
 pub fn serve(edit post: Post, now: Tick) {
+  // The meal is just like the keeper's, and a clam that isn't due one is left alone.
+  claim if is_due(old post, now) { post.was_fed(old post, now) } else { post == old post }
+
+  // Whatever its quirk, a clam that the porter feeds has finished its meal before its next duty.
+  claim if post != old post { digests_at_rest(post, now) }
+
   if post.is_left_to_porter and has_time_to_eat(post, now) { post.feed(now) }
 }
 
 // The rota repeats daily, so it has an answer even for the hours after the season's end.
 fn has_time_to_eat(post: Post, now: Tick) -> Bool {
+  claim result == rests_for(post, now, 4 * hour)
+
   for tick in now..now + meal_time {
     if not post.rests_in(calendar.shift_at(tick % day)) { return false }
   }
@@ -19,5 +29,41 @@ fn has_time_to_eat(post: Post, now: Tick) -> Bool {
   true
 }
 
+// Whether its rota has the clam resting for this many ticks, starting with `from`.
+spec fn rests_for(post: Post, from: Tick, length: Int) -> Bool {
+  every tick in from..from + length { post.rests_in(calendar.shift_at(tick % day)) }
+}
+
+// It's left to the porter, would accept Feed, and rests for all of the next four hours.
+pub spec fn is_due(post: Post, now: Tick) -> Bool {
+  post.is_left_to_porter and post.clam.food < sated_level and rests_for(post, now, 4 * hour)
+}
+
+// Whether its rota has the clam resting for as long as it will be full.
+pub spec fn digests_at_rest(post: Post, now: Tick) -> Bool {
+  rests_for(post, now, post.clam.full_for)
+}
+
+// Whether `post` is what `before` becomes when it has any meal that it's due, and then lives a
+// tick.
+pub spec fn has_dined_and_lived(
+  post: Post,
+  before: Post,
+  now: Tick,
+  water: Water,
+  is_shaking: Bool,
+) -> Bool {
+  clam = if is_due(before, now) { before.clam.fed() } else { before.clam }
+  post.meals == (if is_due(before, now) { before.meals + [now] } else { before.meals })
+    and post.has_lived(Post { ..before, clam, meals: post.meals }, now, water, is_shaking)
+}
+
 // Whether the clam is left to the porter, who will never find it resting.
-pub fn is_passed_over(post: Post) -> Bool { post.is_left_to_porter and not post.rota.has(true) }
+pub fn is_passed_over(post: Post) -> Bool {
+  claim result == (post.is_left_to_porter and every shift: Shift { not post.rests_in(shift) })
+  claim if result {
+    every now: Tick { not is_due(post, now) }
+  }
+
+  post.is_left_to_porter and not post.rota.has(true)
+}

@@ -1,4 +1,4 @@
-import ./calendar { Shift, week }
+import ./calendar { week }
 import ./river { Berth }
 import ./watch { DatedOrder, Diary, Order, Watch, replay }
 

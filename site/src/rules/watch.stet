@@ -7,7 +7,8 @@ import ./calendar { Shift, Tick, arrival }
 import ./colony
 import ./ledger { Entry, Ledger, Trust }
 import ./notebook { Note }
-import ./post { Post }
+import ./porter
+import ./post { Post, Reading }
 import ./quirk { Quirk }
 import ./river { Berth, berth_count }
 import ./works { Works, first_dials }
@@ -40,6 +41,19 @@ pub type Watch {
       @works.posts[berth].rests_in(shift) == chosen_rest(@orders, berth, shift)
     }
   }
+  claim every berth in 0..berth_count {
+    @works.posts[berth].is_left_to_porter == chosen_porter(@orders, berth)
+  }
+  // A porter's meal never leaves a clam full on duty. If a clam is to be so, then the keeper gave
+  // it its last meal, or has changed its rota since.
+  claim every berth in 0..berth_count {
+    post = @works.posts[berth]
+    porter.digests_at_rest(post, @works.now) or is_keepers_doing(@orders, berth, post.meals)
+  }
+  // A full clam has had a meal. One that's dated now is the keeper's, as the clock hasn't moved.
+  claim every berth in 0..berth_count {
+    has_dated_meal(@works.posts[berth], @works.now, @orders, berth)
+  }
   // The notebook never confirms a wrong quirk, or rules out the right one.
   claim @notes.size == berth_count
   claim every berth, note in @notes { note.is_true_of(@works.posts[berth].clam.quirk) }
@@ -66,6 +80,30 @@ spec fn chosen_rest(orders: [DatedOrder], berth: Berth, shift: Shift) -> Bool {
   }
 
   chosen_rest(orders[..orders.size - 1], berth, shift)
+}
+
+// Whether the keeper last chose to leave this clam's meals to the porter. None is left at first.
+spec fn chosen_porter(orders: [DatedOrder], berth: Berth) -> Bool {
+  latest = orders.last() else return false
+  if latest.order is :leave_to_porter(whom, is_left) and whom == berth { return is_left }
+  chosen_porter(orders[..orders.size - 1], berth)
+}
+
+// A tick's orders come before the porter's round, so one that's dated with a meal isn't after it.
+spec fn is_keepers_doing(orders: [DatedOrder], berth: Berth, meals: [Tick]) -> Bool {
+  last_meal = meals.last() else return false
+  any dated in orders {
+    match dated.order {
+      :feed(whom) => whom == berth and dated.at == last_meal
+      :rest(whom, _, _) => whom == berth and dated.at > last_meal
+      else => false
+    }
+  }
+}
+
+spec fn has_dated_meal(post: Post, now: Tick, orders: [DatedOrder], berth: Berth) -> Bool {
+  last_meal = post.meals.last() else return post.clam.full_for == 0
+  last_meal < now or (last_meal == now and is_keepers_doing(orders, berth, post.meals))
 }
 
 pub fn Watch.new(seed: Int) -> Watch {
@@ -110,6 +148,15 @@ pub fn Watch.tick(edit self) {
           } else {
             []
           })
+  }
+
+  // So a pen draws a clam full on duty only if that's the keeper's doing.
+  claim every berth in 0..berth_count {
+    post = @works.posts[berth]
+    if old @works.now < calendar.season
+        and post.trace[old @works.now] == Reading { shell: :shut(:full), is_resting: false } {
+      is_keepers_doing(@orders, berth, post.meals)
+    }
   }
 
   // Guesses are marked at midnight, and at no other time.

@@ -73,15 +73,16 @@ pub fn Works.tick(edit self) {
   @now += 1
 }
 
-// Whether this is what `before` becomes in one tick. Each clam is given the water at its own berth,
-// and nothing about any other clam.
+// Whether this is what `before` becomes in one tick. Each clam is given any meal that it's due from
+// the porter, and the water at its own berth, and nothing about any other clam.
 pub spec fn Works.has_ticked(self, before: Works) -> Bool {
   @now == before.now + 1
     and @alarms == before.alarms + [before.is_sounding()]
     and @river == before.river
     and @dials == before.dials
     and every berth in 0..berth_count {
-      @posts[berth].has_lived(
+      porter.has_dined_and_lived(
+        @posts[berth],
         before.posts[berth],
         before.now,
         @river.water_at(berth, before.now),
