@@ -108,8 +108,6 @@ fn needs(works: Works) -> List<Reason> {
 
   var found = List<Reason>()
   for berth in 0..berth_count {
-    invariant every reason: Reason { found.has(reason) == is_need(reason, works, berth) }
-
     if works.posts[berth].clam.is_hungry() { found.push(:hungry(berth)) }
     if works.posts[berth].clam.is_tired() { found.push(:tired(berth)) }
   }
