@@ -31,14 +31,14 @@ runs the clock.
 
 ## The rules that it keeps
 
-These are proved, for every input, by claims in site/src/rules. They hold for `Watch.tick` and
-`Watch.obey`, which are how the page moves a game on.
+These are proved, for every input, by claims in site/src/rules. They hold for `Watch.obey`, and for
+`Watch.tick` and the `calls.tick` that wraps it, which are how the page moves a game on.
 
 - **The alarm sounds exactly when** the chosen number of on-duty clams, or more, have been shut and
   on duty for each of their pens' latest readings, as far back as the chosen wait. The list of clams
   that count has just those clams. (alarm.stet, works.stet, ledger.stet)
-- **The dials and the rota are the ones that you last chose.** An order changes what it names and
-  nothing else, and each shift covers the hours on its label. (watch.stet, works.stet,
+- **The dials, the rota and the meal switches are as you last set them.** An order changes what it
+  names and nothing else, and each shift covers the hours on its label. (watch.stet, works.stet,
   calendar.stet)
 - **Resting clams never count.** Swap them for any other resting clams, or redraw anything that a
   pen drew at rest, and the alarm does the same. The logbook names a clam for an alarm only if it
@@ -74,6 +74,16 @@ These are proved, for every input, by claims in site/src/rules. They hold for `W
   together. It warns by shutting for the water within an hour of bad water reaching its own berth,
   and misses if it's on duty for all of that hour and doesn't. Counting those is proved too.
   (report.stet)
+- **The porter feeds a clam exactly when** a tick begins with that clam left to the porter, willing
+  to eat and resting for all of the next four hours. The meal is the same as yours. (porter.stet,
+  works.stet)
+- **A porter's meal never leaves a clam full on duty.** In any game, a pen draws a clam full on duty
+  only if you gave it its last meal, or have changed its rota since. (watch.stet, porter.stet)
+- **A tick brings just the calls that are due,** as they're listed under "The porter", and moves the
+  game on in the same way whichever are on. At a call for an alarm, the gate isn't yet shut for it,
+  and stays open if it's quieted. A call tells of bad water only once it has been tested. An order
+  takes away just the reasons that are no longer true, and adds none. Stopping the clock, and the
+  notice's words, are only tested. (calls.stet)
 - **The rules never panic** in starting a season, a tick, an order, the report on a finished week or
   the replay of any save that can be read. (watch.stet, report.stet)
 
@@ -81,8 +91,8 @@ These are proved, for every input, by claims in site/src/rules. They hold for `W
 
 - **At the page.** No claim covers game.stet, the bell or the views. Tests press the controls, in
   up to three tabs, and compare the panel and the save with the rules' own game. They also read back
-  the traces, gauges, town's pipe, log, report and notice, and count the bell's strikes. None hears
-  its tone.
+  the traces, gauges, town's pipe, log, report and notices, and count the bell's strikes. None hears
+  its tone. Some measure the layout at 360 by 740 and at 1280 by 800, with the fonts that they find.
 - **At the game's figures.** The claims take these as given, and tests check them: which waters are
   bad, when a clam is hungry, tired or sated, how fast it gets so, the length of an ordinary meal or
   fright, a nap's drift of up to 20 minutes, and what a leak costs, up to 12.
@@ -91,10 +101,10 @@ These are proved, for every input, by claims in site/src/rules. They hold for `W
 - **At saving.** That a save brings back the very same game is only tested, under random orders. One
   recorded season also has to turn out as it did when it was recorded.
 
-Other tests play whole seasons under random orders, and compare the alarm, the gate, the logbook and
-the reports with a plain account that shares none of their code (season.tests). One more sees that
-care wins and neglect loses. No rule rests on a check at run time, except that a save is refused if
-its numbers are out of range.
+Other tests play whole seasons under random orders, and compare the alarm, the gate, the meals, the
+logbook and the reports with a plain account that shares none of their code (season.tests). One more
+sees that care wins and neglect loses. No rule rests on a check at run time, except that a save is
+refused if its numbers are out of range.
 
 ## Where the brief was silent
 
@@ -163,13 +173,15 @@ lose an order, and that would happen more often.
 
 - **site/src/rules** has the whole game as plain values, with no vars or views. Start at watch.stet.
   A game depends only on its seed and your orders, so those are what's saved, and loading replays
-  them. A change to the rules therefore changes how a saved season turns out. audit.stet has only
-  proofs, of what must have happened for the logbook to say what it does.
+  them. The porter's meals follow from those orders, and calls are no part of a game. A change to
+  the rules changes how a saved season turns out. audit.stet has only proofs, of what must have
+  happened for the logbook to say what it does.
 - **site/src/game.stet** holds the game that's being played, and runs its clock.
 - **site/src/views** draws it. Each view's styles and tests are beside it.
 
 It uses Stet's look, icons, dialogs, tabs, tooltips, shortcuts and data table. The recorder isn't a
 data table, since its rows are strips of one chart, which have to stay in the order of the flow.
 There are no toasts, since news goes in the logbook, where it lasts and doesn't cover the controls.
-Nor is the notice of an unreadable save a toast, since the page can't take one down at the first
-order. It's the look's alert.
+Nor are the porter's call and the notice of an unreadable save toasts, since the page can't change
+one or take it down at an order. They're the look's alert. The three calls are plain switches, not a
+menu or a popover, so that you can see what's on.
