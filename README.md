@@ -139,8 +139,9 @@ refused if its numbers are out of range.
 They start off in every season, and are saved with it.
 
 - Each time that the clock is about to move, the porter feeds each such clam that would accept Feed,
-  if its rota has it resting for all of the next four hours. That's the longest that any clam is
-  full, so a porter's meal never leaves one full on duty, unless you change its rota afterward.
+  if its rota has it resting for all of the next four hours and All hands is off. That's the longest
+  that any clam is full, so a porter's meal never leaves one full on duty, unless you change its
+  rota afterward.
 - The meal is like one of yours. Nothing is served while the clock stands still.
 - A clam that's left to the porter and has no rest in its rota isn't fed, and its row says so.
 - The switch for all eight is on only while all eight are.
@@ -149,7 +150,7 @@ They start off in every season, and are saved with it.
 browser, not to a season. A call pauses and saves the game, and changes nothing else in it.
 
 - *An alarm:* a tick with the gate open has just passed, and the alarm is now sounding. If you quiet
-  it by the dials or the rota before Play, it's never logged and costs nothing.
+  it by the dials, the rota or Stand down before Play, it's never logged and costs nothing.
 - *Trouble in town:* the logbook has just learned of bad water in the taps, or of dry taps.
 - *A clam in need:* one has just turned hungry or tired. It doesn't call again for that need until
   it has recovered, which is when its gauge stops saying so.
@@ -161,6 +162,20 @@ browser, not to a season. A call pauses and saves the game, and changes nothing 
   again. Trouble in town has already happened, so it stays. So does a reason whose switch is then
   turned off.
 - All the reasons go at Play, a reload or a new season, or when another tab's game takes over.
+
+## All hands
+
+For two hours from the press, across shifts and weeks, clams stand duty when they would have rested.
+Stand down ends it at once, and a new All hands gets two full hours. It's free, takes effect even
+while paused, and is saved with the season. It isn't a change of rota, and you can edit the rota
+meanwhile. A clam that's called up is on duty like any other, so its wait starts afresh after a rest.
+
+- **A clam that's full from a porter's meal isn't called up until that wears off,** since a porter's
+  meal never leaves a clam full on duty. Its row says so, and it joins for whatever time is left.
+  One that you fed yourself, or whose rota you've changed since the meal, is called up at once.
+- The porter serves no meals during All hands, since no clam that would eat is resting. Afterward, a
+  clam needs four hours of rest ahead as ever, so it may have to wait for its next rest.
+- All hands ends with the season, if that comes first, and can't be pressed after it.
 
 ## A limit
 
