@@ -1,6 +1,5 @@
 // The alarm. It has no state of its own, so it can't disagree with the pens or the rota.
-import ./calendar { Shift }
-import ./post { Post }
+import ./post { Muster, Post }
 import ./river { berth_count }
 
 pub const longest_wait = 9
@@ -23,53 +22,59 @@ pub spec fn has_stayed_shut(post: Post, wait: Wait) -> Bool {
 }
 
 // Whether this clam is one of those that the alarm is counting now.
-pub fn counts(post: Post, wait: Wait, shift: Shift) -> Bool {
-  claim result == (not post.rests_in(shift) and has_stayed_shut(post, wait))
+pub fn counts(post: Post, wait: Wait, muster: Muster) -> Bool {
+  claim result == (not post.is_resting(muster) and has_stayed_shut(post, wait))
 
-  not post.rests_in(shift) and post.shut_on_duty_for() >= wait
+  not post.is_resting(muster) and post.shut_on_duty_for() >= wait
 }
 
-pub fn is_sounding(posts: [Post], dials: Dials, shift: Shift) -> Bool {
+pub fn is_sounding(posts: [Post], dials: Dials, muster: Muster) -> Bool {
   claim result
-    == (posts.count(post => not post.rests_in(shift) and has_stayed_shut(post, dials.wait))
+    == (posts.count(post => not post.is_resting(muster) and has_stayed_shut(post, dials.wait))
       >= dials.quorum)
 
   // However long the resting clams stay shut, they can't make up the numbers.
-  claim if result { on_duty(posts, shift) >= dials.quorum }
+  claim if result { on_duty(posts, muster) >= dials.quorum }
 
-  posts.count(post => counts(post, dials.wait, shift)) >= dials.quorum
+  posts.count(post => counts(post, dials.wait, muster)) >= dials.quorum
 }
 
-pub fn on_duty(posts: [Post], shift: Shift) -> Size {
-  claim result + posts.count(post => post.rests_in(shift)) == posts.size
+pub fn on_duty(posts: [Post], muster: Muster) -> Size {
+  claim result + posts.count(post => post.is_resting(muster)) == posts.size
 
-  posts.count(post => not post.rests_in(shift))
+  posts.count(post => not post.is_resting(muster))
 }
 
 // Put any other resting clams in the places of those that rest, and the alarm doesn't notice.
-pub proof fn ignores_resting_clams(posts: [Post], others: [Post], dials: Dials, shift: Shift) {
+pub proof fn ignores_resting_clams(posts: [Post], others: [Post], dials: Dials, muster: Muster) {
   require posts.size == others.size
   require every i, post in posts {
-    post == others[i] or (post.rests_in(shift) and others[i].rests_in(shift))
+    post == others[i] or (post.is_resting(muster) and others[i].is_resting(muster))
   }
 
-  claim is_sounding(posts, dials, shift) == is_sounding(others, dials, shift)
+  claim is_sounding(posts, dials, muster) == is_sounding(others, dials, muster)
 }
 
 // Nothing that a pen drew at rest ever helps to sound the alarm. Redraw any of those readings, as
 // open or as shut, and the alarm does the same.
-pub proof fn ignores_readings_at_rest(posts: [Post], redrawn: [Post], dials: Dials, shift: Shift) {
+pub proof fn ignores_readings_at_rest(
+  posts: [Post],
+  redrawn: [Post],
+  dials: Dials,
+  muster: Muster,
+) {
   require posts.size == redrawn.size
   require every i, post in posts { differ_only_at_rest(post, redrawn[i]) }
 
-  claim is_sounding(posts, dials, shift) == is_sounding(redrawn, dials, shift)
+  claim is_sounding(posts, dials, muster) == is_sounding(redrawn, dials, muster)
   claim every i, post in posts {
-    counts(post, dials.wait, shift) == counts(redrawn[i], dials.wait, shift)
+    counts(post, dials.wait, muster) == counts(redrawn[i], dials.wait, muster)
   }
 }
 
 spec fn differ_only_at_rest(post: Post, other: Post) -> Bool {
   post.rota == other.rota
+    and post.is_excused() == other.is_excused()
     and post.trace.size == other.trace.size
     and every i, reading in post.trace {
       reading == other.trace[i] or (reading.is_resting and other.trace[i].is_resting)

@@ -14,7 +14,9 @@ fn traced(line: Str, rests_at_night: Bool = false) -> Post {
 const two_for_three = Dials { quorum: 2, wait: 3 }
 
 fn sounds_for(first: Str, second: Str) -> Bool {
-  is_sounding([traced(first), traced(second), traced("....")], two_for_three, :night)
+  is_sounding([traced(first), traced(second), traced("....")], two_for_three, Muster {
+    shift: :night,
+  })
 }
 
 test sounds_for {
@@ -34,6 +36,8 @@ test sounds_for {
 
 test "a clam counts only outside its rest" {
   posts = [traced("####"), traced("####", rests_at_night: true)]
-  expect not is_sounding(posts, two_for_three, :night) and on_duty(posts, :night) == 1
-  expect is_sounding(posts, two_for_three, :morning) and on_duty(posts, :morning) == 2
+  expect not is_sounding(posts, two_for_three, Muster { shift: :night })
+    and on_duty(posts, Muster { shift: :night }) == 1
+  expect is_sounding(posts, two_for_three, Muster { shift: :morning })
+    and on_duty(posts, Muster { shift: :morning }) == 2
 }

@@ -136,6 +136,7 @@ test "a season has the calls that it should, and is the same without them" (
       1 => :rest(rng.below(8), Shift.all[rng.below(4)], rng.below(3) == 0)
       2 => :set_dials(rng.between(1, 6), rng.between(1, 9))
       3 => :leave_to_porter(rng.below(8), rng.below(2) == 0)
+      4 => if rng.below(4) == 0 { Order.stand_down } else { :all_hands }
       else => none
     }
 

@@ -8,14 +8,20 @@ import ./river { Water }
 const meal_time = 4 * hour
 
 // Call this just before a tick, when the keeper can no longer change the rota for it.
-pub fn serve(edit post: Post, now: Tick) {
+pub fn serve(edit post: Post, now: Tick, is_all_hands: Bool) {
   // The meal is just like the keeper's, and a clam that isn't due one is left alone.
-  claim if is_due(old post, now) { post.was_fed(old post, now) } else { post == old post }
+  claim if is_due(old post, now, is_all_hands) {
+    post.was_fed(old post, now, true)
+  } else {
+    post == old post
+  }
 
   // Whatever its quirk, a clam that the porter feeds has finished its meal before its next duty.
   claim if post != old post { digests_at_rest(post, now) }
 
-  if post.is_left_to_porter and has_time_to_eat(post, now) { post.feed(now) }
+  if post.is_left_to_porter and not is_all_hands and has_time_to_eat(post, now) {
+    post.feed(now, by_porter: true)
+  }
 }
 
 // The rota repeats daily, so it has an answer even for the hours after the season's end.
@@ -34,9 +40,13 @@ spec fn rests_for(post: Post, from: Tick, length: Int) -> Bool {
   every tick in from..from + length { post.rests_in(calendar.shift_at(tick % day)) }
 }
 
-// It's left to the porter, would accept Feed, and rests for all of the next four hours.
-pub spec fn is_due(post: Post, now: Tick) -> Bool {
-  post.is_left_to_porter and post.clam.food < sated_level and rests_for(post, now, 4 * hour)
+// It's left to the porter, would accept Feed, and rests for all of the next four hours. During All
+// hands, only a clam that's still full rests at all.
+pub spec fn is_due(post: Post, now: Tick, is_all_hands: Bool) -> Bool {
+  post.is_left_to_porter
+    and post.clam.food < sated_level
+    and not is_all_hands
+    and rests_for(post, now, 4 * hour)
 }
 
 // Whether its rota has the clam resting for as long as it will be full.
@@ -52,17 +62,20 @@ pub spec fn has_dined_and_lived(
   now: Tick,
   water: Water,
   is_shaking: Bool,
+  is_all_hands: Bool,
 ) -> Bool {
-  clam = if is_due(before, now) { before.clam.fed() } else { before.clam }
-  post.meals == (if is_due(before, now) { before.meals + [now] } else { before.meals })
-    and post.has_lived(Post { ..before, clam, meals: post.meals }, now, water, is_shaking)
+  dines = is_due(before, now, is_all_hands)
+  clam = if dines { before.clam.fed() } else { before.clam }
+  dined = Post { ..before, clam, is_porter_fed: dines or before.is_porter_fed, meals: post.meals }
+  post.meals == (if dines { before.meals + [now] } else { before.meals })
+    and post.has_lived(dined, now, water, is_shaking, is_all_hands)
 }
 
 // Whether the clam is left to the porter, who will never find it resting.
 pub fn is_passed_over(post: Post) -> Bool {
   claim result == (post.is_left_to_porter and every shift: Shift { not post.rests_in(shift) })
   claim if result {
-    every now: Tick { not is_due(post, now) }
+    every now: Tick { not is_due(post, now, false) and not is_due(post, now, true) }
   }
 
   post.is_left_to_porter and not post.rota.has(true)

@@ -101,6 +101,56 @@ test "the rota still holds in the season's last hours" {
   expect meals_of(watch, gus).size == Int(rests_at_night)
 }
 
+test "All hands waits for a porter's meal to wear off, and then calls that clam up too" {
+  var watch = with_all_left(1)
+  watch.tick()
+  watch.obey(:all_hands)
+  expect watch.works.is_resting(otto) and watch.works.is_resting(basil)
+
+  // Basil's meal lasts until 09:20, and Otto's outlasts All hands, which ends at 10:10.
+  watch.run_until(216)
+  expect ticks_on_duty(watch, basil) == [200, 201, 202, 203, 204]
+  expect ticks_on_duty(watch, otto).is_empty() and watch.works.posts.sum(ticks_full_on_duty) == 0
+}
+
+// The ticks of the first Tuesday, from 08:00 until noon, that this clam spent on duty.
+fn ticks_on_duty(watch: Watch, berth: Berth) -> List<Int> {
+  List
+    .filled_by(24, i => 192 + i)
+    .filter(tick => not watch.works.posts[berth].trace[tick].is_resting)
+}
+
+test "All hands doesn't wait for the keeper's own meal, or once the keeper has changed the rota" {
+  var watch = with_all_left(1)
+  watch.obey(:feed(basil))
+  watch.tick()
+  watch.obey(:all_hands)
+  expect watch.works.is_resting(otto) and not watch.works.is_resting(basil)
+  watch.obey(:feed(otto))
+  watch.obey(:rest(basil, :night, true))
+  expect watch.works.is_resting(otto)
+  watch.obey(:rest(otto, :night, true))
+  expect not watch.works.is_resting(otto)
+}
+
+test "the porter serves nothing during All hands, and needs four hours of rest after it" {
+  leave_otto = Order.leave_to_porter(otto, true)
+  expect meals_of(first_week(192, [leave_otto, :all_hands]), otto)[0] == "Wed 06:00"
+  expect meals_of(first_week(324, [leave_otto, :all_hands]), otto)[0] == "Wed 08:00"
+  expect meals_of(first_week(192, [leave_otto, :all_hands, :stand_down]), otto)[0] == "Tue 08:00"
+}
+
+test "whenever All hands is pressed, no porter's meal is full on duty" (seed: u32, gaps: List<u8>) {
+  var watch = with_all_left(seed)
+  for gap in gaps {
+    for _ in 0..gap { watch.tick() }
+    watch.obey(:all_hands)
+  }
+
+  for _ in 0..24 { watch.tick() }
+  expect watch.works.posts.sum(ticks_full_on_duty) == 0
+}
+
 test "under any rota, nobody is full on duty, and all who rest are fed" (seed: u32, rests: u32) {
   var watch = with_all_left(seed)
   for bit in 0..32 {

@@ -8,17 +8,29 @@ pub data Reading { shell: Shell, is_resting: Bool }
 
 pub fn Reading.is_shut(self) -> Bool { @shell is :shut(_) }
 
+// All that decides who is on duty at some moment, apart from the posts themselves.
+pub data Muster { shift: Shift, is_all_hands: Bool = false }
+
 pub data Post {
   clam: Clam,
   // Whether the clam rests in each shift of the day.
   rota: [Bool; 4] = [false; 4],
   is_left_to_porter: Bool = false,
+  // Whether the porter gave it its last meal, going by the rota that it still has.
+  is_porter_fed: Bool = false,
   // There's a reading for each tick that has passed.
   trace: List<Reading> = [],
   meals: List<Tick> = [],
 }
 
 pub fn Post.rests_in(self, shift: Shift) -> Bool { @rota[Int(shift)] }
+
+// A porter's meal never leaves a clam full on duty, so All hands waits until one has worn off.
+pub fn Post.is_excused(self) -> Bool { @is_porter_fed and @clam.full_for > 0 }
+
+pub fn Post.is_resting(self, muster: Muster) -> Bool {
+  @rests_in(muster.shift) and (not muster.is_all_hands or @is_excused())
+}
 
 // For how many ticks the shell has been shut, without a break, up to now.
 pub fn Post.shut_for(self) -> Size {
@@ -39,18 +51,19 @@ pub fn Post.shut_on_duty_for(self) -> Size {
 
 // Lives through one tick. A resting clam is lifted out of the flume into a dish of spring water, so
 // the river doesn't reach it, though a truck still does.
-pub fn Post.live(edit self, tick: Tick, flume_water: Water, is_shaking: Bool) {
-  claim @has_lived(old self, tick, flume_water, is_shaking)
+pub fn Post.live(edit self, tick: Tick, flume_water: Water, is_shaking: Bool, is_all_hands: Bool) {
+  claim @has_lived(old self, tick, flume_water, is_shaking, is_all_hands)
 
   // No clam is upset by water that isn't there, or that it has been lifted out of.
   claim if @trace[@trace.size - 1].shell == :shut(:water) {
-    flume_water != :clear and not @rests_in(calendar.shift_at(tick))
+    flume_water != :clear
+      and not (old self).is_resting(Muster { shift: calendar.shift_at(tick), is_all_hands })
   }
 
   // A truck shuts every clam but the stoic, even one that's resting.
   claim if is_shaking and @clam.quirk != :stoic { @trace[@trace.size - 1].shell is :shut(_) }
 
-  is_resting = @rests_in(calendar.shift_at(tick))
+  is_resting = @is_resting(Muster { shift: calendar.shift_at(tick), is_all_hands })
   water = if is_resting { Water.clear } else { flume_water }
   (clam, shell) = @clam.live(Surroundings { tick, water, is_shaking, is_resting })
   @clam = clam
@@ -64,38 +77,43 @@ pub spec fn Post.has_lived(
   tick: Tick,
   flume_water: Water,
   is_shaking: Bool,
+  is_all_hands: Bool,
 ) -> Bool {
-  is_resting = before.rests_in(calendar.shift_at(tick))
+  is_resting = before.is_resting(Muster { shift: calendar.shift_at(tick), is_all_hands })
   water = if is_resting { Water.clear } else { flume_water }
   (clam, shell) = before.clam.live(Surroundings { tick, water, is_shaking, is_resting })
   @clam == clam
     and @trace == before.trace + [Reading { shell, is_resting }]
     and @rota == before.rota
     and @is_left_to_porter == before.is_left_to_porter
+    and @is_porter_fed == before.is_porter_fed
     and @meals == before.meals
 }
 
-pub fn Post.feed(edit self, now: Tick) {
+pub fn Post.feed(edit self, now: Tick, by_porter: Bool = false) {
   claim @trace == old @trace and @rota == old @rota
-  claim @was_fed(old self, now)
+  claim @was_fed(old self, now, by_porter)
 
   if not @clam.has_appetite() { return }
   @clam = @clam.fed()
+  @is_porter_fed = by_porter
   @meals.push(now)
 }
 
 // Whether this is what `before` becomes when it's offered a meal. Only one that's eaten is marked.
-pub spec fn Post.was_fed(self, before: Post, now: Tick) -> Bool {
+pub spec fn Post.was_fed(self, before: Post, now: Tick, by_porter: Bool) -> Bool {
   @clam == before.clam.fed()
     and @meals == (if @clam == before.clam { before.meals } else { before.meals + [now] })
+    and @is_porter_fed == (if @clam == before.clam { before.is_porter_fed } else { by_porter })
     and @trace == before.trace
     and @rota == before.rota
     and @is_left_to_porter == before.is_left_to_porter
 }
 
-// Whether this is `before` with that one shift of its rota set, and nothing else changed.
+// Whether this is `before` with that one shift of its rota set. Nothing else changes, except that
+// the porter no longer answers for its last meal.
 pub spec fn Post.was_rostered(self, before: Post, shift: Shift, is_resting: Bool) -> Bool {
-  self == Post { ..before, rota: @rota }
+  self == Post { ..before, rota: @rota, is_porter_fed: false }
     and @rests_in(shift) == is_resting
     and every other: Shift { other == shift or @rests_in(other) == before.rests_in(other) }
 }

@@ -4,16 +4,16 @@ fn fussy_post() -> Post {
 
 test "the river reaches a clam only while it's on duty" {
   var post = fussy_post()
-  post.live(35, :muddy, false)
+  post.live(35, :muddy, false, false)
   expect post.trace[0].is_resting and post.shut_for() == 0
-  post.live(36, :muddy, false)
+  post.live(36, :muddy, false, false)
   expect post.trace[1] == Reading { shell: :shut(:water), is_resting: false }
   expect post.shut_for() == 1
 }
 
 test "a truck startles a resting clam too" {
   var post = fussy_post()
-  post.live(0, :clear, true)
+  post.live(0, :clear, true, false)
   expect post.trace == [Reading { shell: :shut(:startled), is_resting: true }]
 }
 

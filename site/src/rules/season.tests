@@ -15,6 +15,10 @@ data Account {
     List.filled_by(8, berth => List.filled_by(4, shift => shift == berth % 4)),
   is_left: List<Bool> = List.filled(8, false),
   meals: List<List<Tick>> = List.filled(8, []),
+  // When All hands was pressed, unless it has been stood down.
+  pressed_at: Int? = none,
+  // Until when each clam is full from a porter's meal, unless its rota has changed since.
+  excused_until: List<Int> = List.filled(8, 0),
   // For each tick, the clams that were resting, and those that counted as it began.
   resting: List<List<Berth>> = [],
   counted: List<List<Berth>> = [],
@@ -29,23 +33,37 @@ fn Account.hear(edit self, order: Order, watch: Watch) {
       @quorum = quorum
       @wait = wait
     }
-    :rest(berth, shift, is_resting) => @rotas[berth][Int(shift)] = is_resting
+    :rest(berth, shift, is_resting) => {
+      @rotas[berth][Int(shift)] = is_resting
+      @excused_until[berth] = 0
+    }
     :leave_to_porter(berth, is_left) => @is_left[berth] = is_left
-    :feed(berth) => @offer_meal(berth, watch)
+    :feed(berth) => _ = @offer_meal(berth, watch)
+    :all_hands => @pressed_at = watch.works.now
+    :stand_down => @pressed_at = none
     :guess(_, _) => {}
   }
 }
 
-fn Account.offer_meal(edit self, berth: Berth, watch: Watch) {
-  if watch.works.posts[berth].clam.food < 700 { @meals[berth].push(watch.works.now) }
+fn Account.offer_meal(edit self, berth: Berth, watch: Watch) -> Bool {
+  will_eat = watch.works.posts[berth].clam.food < 700
+  if will_eat { @meals[berth].push(watch.works.now) }
+  will_eat
+}
+
+fn Account.rests(self, berth: Berth, tick: Int) -> Bool {
+  is_called_up = @pressed_at is some(at) and tick < at + 12 and tick >= @excused_until[berth]
+  @rotas[berth][tick % 144 / 36] and not is_called_up
 }
 
 // Takes down the porter's meals, as the clock is about to move.
 fn Account.follow_porter(edit self, watch: Watch) {
   now = watch.works.now
   for berth in berths {
-    if @is_left[berth] and ticks(now, now + 24).all(tick => @rotas[berth][tick % 144 / 36]) {
-      @offer_meal(berth, watch)
+    is_due = @is_left[berth] and ticks(now, now + 24).all(tick => @rests(berth, tick))
+    if is_due and @offer_meal(berth, watch) {
+      is_glutton = watch.works.posts[berth].clam.quirk == :glutton
+      @excused_until[berth] = now + (if is_glutton { 24 } else { 8 })
     }
   }
 }
@@ -53,7 +71,7 @@ fn Account.follow_porter(edit self, watch: Watch) {
 // Takes down the next tick, from the shells of the ticks before it.
 fn Account.observe(edit self, watch: Watch) {
   tick = @alarms.size
-  resting = berths.filter(berth => @rotas[berth][tick % 144 / 36])
+  resting = berths.filter(berth => @rests(berth, tick))
   counted = berths.filter(
     berth => not resting.has(berth)
       and tick >= @wait
@@ -130,6 +148,7 @@ fn whim(edit rng: Rng) -> Order? {
     3..=4 => :rest(rng.below(8), Shift.all[rng.below(4)], rng.below(3) == 0)
     5 => :set_dials(rng.between(1, 6), rng.between(1, 9))
     6 => :leave_to_porter(rng.below(8), rng.below(2) == 0)
+    7 => if rng.below(4) == 0 { Order.stand_down } else { :all_hands }
     else => none
   }
 }
@@ -152,6 +171,10 @@ fn play_and_compare(seed: Int) -> List<Entry> {
   }
 
   expect watch.works.posts.map(post => post.meals) == account.meals
+  for berth, post in watch.works.posts {
+    expect post.trace.map(it => it.is_resting) == account.resting.map(it => it.has(berth))
+  }
+
   logbook = account.logbook(watch.works.river)
   expect watch.is_over() and watch.ledger.entries == logbook
   for week in 0..4 {

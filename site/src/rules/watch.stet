@@ -19,6 +19,8 @@ pub type Order =
   | set_dials(Quorum, Wait)
   | guess(Berth, Quirk?)
   | leave_to_porter(Berth, is_left: Bool)
+  | all_hands
+  | stand_down
 
 pub data DatedOrder { at: Tick, order: Order }
 pub data Diary { seed: Int, now: Tick = arrival, orders: List<DatedOrder> = [] }
@@ -227,6 +229,8 @@ pub fn Watch.obey(edit self, order: Order) {
     :set_dials(quorum, wait) => @works.set_dials(Dials { quorum, wait })
     :guess(berth, guess) => @notes[berth].pencil_in(guess)
     :leave_to_porter(berth, is_left) => @works.leave_to_porter(berth, is_left)
+    :all_hands => @works.call_all_hands()
+    :stand_down => @works.stand_down()
   }
 
   @orders.push(DatedOrder { at: @works.now, order })
@@ -236,7 +240,7 @@ pub fn Watch.obey(edit self, order: Order) {
 pub spec fn Watch.has_obeyed(self, before: Watch, order: Order) -> Bool {
   match order {
     :feed(berth) => @works.differs_only_at(before.works, berth)
-      and @works.posts[berth].was_fed(before.works.posts[berth], @works.now)
+      and @works.posts[berth].was_fed(before.works.posts[berth], @works.now, false)
       and @notes == before.notes
     :rest(berth, shift, is_resting) => @works.differs_only_at(before.works, berth)
       and @works.posts[berth].was_rostered(before.works.posts[berth], shift, is_resting)
@@ -249,6 +253,11 @@ pub spec fn Watch.has_obeyed(self, before: Watch, order: Order) -> Bool {
     :leave_to_porter(berth, is_left) => @works.differs_only_at(before.works, berth)
       and @works.posts[berth] == Post { ..before.works.posts[berth], is_left_to_porter: is_left }
       and @notes == before.notes
+    :all_hands => @works.was_mustered(
+      before.works,
+      min(@works.now + 2 * calendar.hour, calendar.season),
+    ) and @notes == before.notes
+    :stand_down => @works.was_mustered(before.works, 0) and @notes == before.notes
   }
 }
 

@@ -2,11 +2,13 @@
 import ./alarm { Dials }
 import ./calendar { Shift, Tick }
 import ./porter
-import ./post { Post }
+import ./post { Muster, Post }
 import ./river { Berth, Place, River, Water, berth_count, gate_place }
 
 // After an alarm, the gate stays shut until all that was in the works has gone down the drain.
 pub const flush_length = 12
+
+pub const all_hands_length = 2 * calendar.hour
 
 pub const first_dials = Dials { quorum: 4, wait: 4 }
 
@@ -14,6 +16,8 @@ pub type Works {
   pub readonly river: River,
   pub readonly posts: List<Post>,
   pub readonly dials: Dials = first_dials,
+  // All hands is on until this many ticks have passed.
+  pub readonly all_hands_until: Tick = 0,
   // The number of ticks that have passed.
   pub readonly now: Tick = 0,
   // Whether the alarm was sounding as each of those ticks began.
@@ -30,28 +34,33 @@ pub fn Works.new(take river: River, take posts: List<Post>) -> Works {
 
 pub fn Works.shift(self) -> Shift { calendar.shift_at(@now) }
 
-pub fn Works.is_resting(self, berth: Berth) -> Bool { @posts[berth].rests_in(@shift()) }
+pub fn Works.is_all_hands(self) -> Bool { @now < @all_hands_until }
+
+fn Works.muster(self) -> Muster { Muster { shift: @shift(), is_all_hands: @is_all_hands() } }
+
+pub fn Works.is_resting(self, berth: Berth) -> Bool { @posts[berth].is_resting(@muster()) }
 
 // The alarm's rule for one clam: it's on duty now, and has stayed shut on duty for the chosen wait.
 pub spec fn Works.is_counted(self, berth: Berth) -> Bool {
   post = @posts[berth]
-  not post.rests_in(calendar.shift_at(@now)) and alarm.has_stayed_shut(post, @dials.wait)
+  not post.is_resting(@muster()) and alarm.has_stayed_shut(post, @dials.wait)
 }
 
 pub fn Works.counts(self, berth: Berth) -> Bool {
   claim if @is_resting(berth) { not result }
   claim result == @is_counted(berth)
 
-  alarm.counts(@posts[berth], @dials.wait, @shift())
+  alarm.counts(@posts[berth], @dials.wait, @muster())
 }
 
 pub fn Works.is_sounding(self) -> Bool {
-  spec shift = calendar.shift_at(@now)
+  spec muster = Muster { shift: calendar.shift_at(@now), is_all_hands: @now < @all_hands_until }
   claim result
-    == (@posts.count(post => not post.rests_in(shift) and alarm.has_stayed_shut(post, @dials.wait))
-      >= @dials.quorum)
+    == (@posts.count(
+      post => not post.is_resting(muster) and alarm.has_stayed_shut(post, @dials.wait)
+    ) >= @dials.quorum)
 
-  alarm.is_sounding(@posts, @dials, @shift())
+  alarm.is_sounding(@posts, @dials, @muster())
 }
 
 pub fn Works.tick(edit self) {
@@ -64,9 +73,10 @@ pub fn Works.tick(edit self) {
 
   is_sounding = @is_sounding()
   is_shaking = @river.trucks.has(@now)
+  is_all_hands = @is_all_hands()
   for berth in 0..berth_count {
-    porter.serve(edit @posts[berth], @now)
-    @posts[berth].live(@now, @river.water_at(berth, @now), is_shaking)
+    porter.serve(edit @posts[berth], @now, is_all_hands)
+    @posts[berth].live(@now, @river.water_at(berth, @now), is_shaking, is_all_hands)
   }
 
   @alarms.push(is_sounding)
@@ -80,6 +90,7 @@ pub spec fn Works.has_ticked(self, before: Works) -> Bool {
     and @alarms == before.alarms + [before.is_sounding()]
     and @river == before.river
     and @dials == before.dials
+    and @all_hands_until == before.all_hands_until
     and every berth in 0..berth_count {
       porter.has_dined_and_lived(
         @posts[berth],
@@ -87,6 +98,7 @@ pub spec fn Works.has_ticked(self, before: Works) -> Bool {
         before.now,
         @river.water_at(berth, before.now),
         @river.trucks.has(before.now),
+        before.is_all_hands(),
       )
     }
 }
@@ -95,6 +107,7 @@ pub spec fn Works.has_ticked(self, before: Works) -> Bool {
 pub spec fn Works.differs_only_at(self, before: Works, berth: Berth) -> Bool {
   @river == before.river
     and @dials == before.dials
+    and @all_hands_until == before.all_hands_until
     and @now == before.now
     and @alarms == before.alarms
     and every other in 0..berth_count { other == berth or @posts[other] == before.posts[other] }
@@ -105,8 +118,14 @@ pub spec fn Works.was_dialed(self, before: Works, dials: Dials) -> Bool {
   self == Works { ..before, dials }
 }
 
+// Whether this is `before` with All hands on until then, and nothing else changed.
+pub spec fn Works.was_mustered(self, before: Works, until: Int) -> Bool {
+  @all_hands_until == until and self == Works { ..before, all_hands_until: @all_hands_until }
+}
+
 pub fn Works.feed(edit self, berth: Berth) {
-  claim @differs_only_at(old self, berth) and @posts[berth].was_fed((old @posts)[berth], @now)
+  claim @differs_only_at(old self, berth)
+    and @posts[berth].was_fed((old @posts)[berth], @now, false)
 
   @posts[berth].feed(@now)
 }
@@ -116,6 +135,7 @@ pub fn Works.set_rest(edit self, berth: Berth, shift: Shift, is_resting: Bool) {
   claim @posts[berth].was_rostered((old @posts)[berth], shift, is_resting)
 
   @posts[berth].rota[Int(shift)] = is_resting
+  @posts[berth].is_porter_fed = false
 }
 
 pub fn Works.leave_to_porter(edit self, berth: Berth, is_left: Bool) {
@@ -130,6 +150,13 @@ pub fn Works.set_dials(edit self, dials: Dials) {
 
   @dials = dials
 }
+
+// Like everything else, All hands ends with the season.
+pub fn Works.call_all_hands(edit self) {
+  @all_hands_until = min(@now + all_hands_length, calendar.season)
+}
+
+pub fn Works.stand_down(edit self) { @all_hands_until = 0 }
 
 // The gate is shut during a tick if the alarm sounded then, or less than two hours before.
 pub spec fn is_flushing(alarms: [Bool], tick: Int) -> Bool {

@@ -3,6 +3,7 @@ import ../game
 import ../rules/alarm { longest_wait }
 import ../rules/calendar { Shift }
 import ../rules/ledger
+import ../rules/post { Muster }
 import ../rules/river { berth_count }
 import ./wording { listed, named }
 
@@ -78,7 +79,7 @@ view Tally() {
 
 view Shortfall() {
   live thin_shifts =
-    Shift.all.filter(shift => alarm.on_duty(game.works.posts, shift) < @dials.quorum)
+    Shift.all.filter(shift => alarm.on_duty(game.works.posts, Muster { shift }) < @dials.quorum)
 
   if not @thin_shifts.is_empty() {
     <p id="shortfall">

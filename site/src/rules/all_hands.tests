@@ -1,0 +1,80 @@
+// All hands, in the season of seed 1. Tick 192 is Tuesday 08:00, and an hour is six ticks.
+import ./calendar { Tick, season, week }
+import ./ledger { Entry }
+import ./report { Record }
+import ./river { Berth }
+import ./watch { DatedOrder, Diary, Order, Watch, replay }
+
+const mabel = 0
+const otto = 1
+const pearl = 2
+const basil = 5
+const nell = 6
+
+fn played(now: Tick, orders: [(Tick, Order)]) -> Watch {
+  replay(Diary { seed: 1, now, orders: orders.map(((at, order)) => DatedOrder { at, order }) })
+}
+
+fn records(watch: Watch) -> List<Record> { report.of_week(watch, 0).records }
+
+fn duty_ticks(watch: Watch) -> List<Int> { records(watch).map(record => record.duty_ticks) }
+
+fn in_hours(hours: [Int]) -> List<Int> { hours.map(it => it * 6) }
+
+// A pen's readings, with "r" for one at rest and "D" for one on duty.
+fn drawn(watch: Watch, berth: Berth, from: Tick, to: Tick) -> Text {
+  watch.works.posts[berth].trace[from..to].map(it => if it.is_resting { "r" } else { "D" }).join("")
+}
+
+test "the resting clams stand two hours of duty, and go back to their rotas" {
+  watch = played(week, [(192, :all_hands)])
+  expect drawn(watch, otto, 191, 206) == "rDDDDDDDDDDDDrr"
+  expect duty_ticks(watch) == in_hours([126, 128, 126, 126, 126, 128, 126, 126])
+  expect watch.works.posts.map(post => post.rota) == Watch(1).works.posts.map(post => post.rota)
+}
+
+test "it lasts across a change of shift" {
+  watch = played(week, [(210, :all_hands)])
+  expect drawn(watch, otto, 209, 212) == "rDD" and drawn(watch, pearl, 215, 224) == "DDDDDDDrr"
+  expect duty_ticks(watch) == in_hours([126, 127, 127, 126, 126, 127, 127, 126])
+}
+
+test "standing down before the clock moves leaves the week as it would have been" {
+  (watch, untouched) = (played(week, [(192, :all_hands), (192, :stand_down)]), played(week, []))
+  expect watch.works == untouched.works and watch.ledger == untouched.ledger
+  expect duty_ticks(watch) == in_hours([126; 8]) and watch.trust() == 22
+}
+
+test "a new All hands gets two full hours" {
+  watch = played(216, [(192, :all_hands), (195, :stand_down), (198, :all_hands)])
+  expect drawn(watch, each(otto, basil), 192, 212) == "DDDrrrDDDDDDDDDDDDrr"
+}
+
+test "clams that are called up meet the flood, count and are credited" {
+  watch = played(week, [(236, :set_dials(6, 4)), (236, :all_hands)])
+  expect watch.ledger.entries[0] == Entry { at: 247, news: :alarm([0, 2, 4, 5, 6, 7]) }
+  expect records(watch)[pearl].warnings == 1 and records(watch)[nell].warnings == 1
+
+  without = played(week, [(236, :set_dials(6, 4))])
+  expect not without.ledger.entries.any(entry => entry.news is :alarm(_))
+  expect records(without)[pearl].warnings == 0 and records(without)[nell].warnings == 0
+}
+
+test "a clam that's called up tires" {
+  (before, after) = (played(192, []), played(204, [(192, :all_hands)]))
+  expect after.works.posts[otto].clam.energy == before.works.posts[otto].clam.energy - 36
+}
+
+test "a rest that's put in the rota meanwhile begins when All hands ends" {
+  watch = played(222, [(192, :all_hands), (195, :rest(mabel, :morning, true))])
+  expect drawn(watch, mabel, 192, 218) == "D".repeat(12) + "r".repeat(12) + "DD"
+}
+
+test "it lasts across a week's end, but not the season's" {
+  watch = played(week + 12, [(week - 6, :all_hands)])
+  expect duty_ticks(watch) == in_hours([126, 126, 126, 127, 126, 126, 126, 127])
+  expect drawn(watch, mabel, week, week + 8) == "DDDDDDrr"
+
+  expect played(season - 1, [(season - 6, :all_hands)]).works.is_all_hands()
+  expect not played(season, [(season - 6, :all_hands), (season, :all_hands)]).works.is_all_hands()
+}
