@@ -138,13 +138,17 @@ test "an alarm can be played with the bell on, and the choice outlasts a reload"
   expect tab.is_visible("Mute the bell") and text_of(tab, "#alarm-status") == "Sounding"
 }
 
-test "a phone opens with Play and four traces in view" {
+test "a phone opens with Play, All hands and four traces in view" {
   tab = open_blank_tab()
   if each(false, true) { tab.add_touch_screen() }
   tab.resize(360, 740)
   tab.visit("/")
-  for target in ["Play", css("#clam-0 .strip"), css("#clam-3 .strip")] {
+  if each(false, true) { tab.click("All hands") }
+  for target in [
+    "Play", css(".all-hands"), css(".times"), "Fast", css("#clam-0 .strip"), css("#clam-3 .strip"),
+  ] {
     box = tab.bounding_box(target)
+    expect 0.0 <= box.x and box.x + box.width <= 360.0
     expect 0.0 <= box.y and box.y + box.height <= 740.0
   }
 }

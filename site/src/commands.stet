@@ -5,10 +5,11 @@ import ./game
 import ./rules/colony { names }
 import ./rules/river { Berth, berth_count }
 
-pub type Action = play_or_pause | help | feed(Berth)
+pub type Action = play_or_pause | all_hands | help | feed(Berth)
 
 pub const commands: List<Command<Action>> = [
   Command { id: Action.play_or_pause, label: "Play or pause", keys: "p" },
+  Command { id: Action.all_hands, label: "All hands, or stand down", keys: "a" },
   Command { id: Action.help, label: "How to play", keys: "?" },
 ]
   + List.filled_by(berth_count, berth => Command {
@@ -29,6 +30,7 @@ pub fn press(event: KeyEvent) {
   if event.repeat { return }
   match pressed {
     :play_or_pause => play_or_pause()
+    :all_hands => game.call_or_stand_down()
     :help => game.open(:help)
     :feed(berth) => game.give(:feed(berth))
   }

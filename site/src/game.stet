@@ -81,6 +81,10 @@ pub fn leave_all_to_porter(is_left: Bool) {
   save()
 }
 
+pub fn call_or_stand_down() {
+  give(if @works.is_all_hands() { :stand_down } else { :all_hands })
+}
+
 pub fn play_or_pause() {
   @is_running = not @is_running and not @watch.is_over()
   @reasons = []

@@ -16,19 +16,21 @@ type Press =
   | feed(Berth)
   | toggle(Berth, Shift)
   | hand_over(Berth)
+  | all_hands
   | quorum(Quorum)
   | wait(Wait)
   | play(ticks: Int)
   | reload
 
 fn any_press(edit rng: Rng) -> Press {
-  match rng.below(8) {
+  match rng.below(9) {
     0 => :feed(rng.below(8))
     1 => :toggle(rng.below(8), Shift.all[rng.below(4)])
     2 => :quorum(rng.between(1, 8))
     3 => :wait(rng.between(1, 9))
     4 => :reload
     5 => :hand_over(rng.below(8))
+    6 => :all_hands
     else => :play(rng.between(1, 8))
   }
 }
@@ -47,6 +49,10 @@ fn press_on_both(tab: BrowserTab, edit game: Watch, press: Press) {
     :hand_over(berth) => {
       tab.click("Leave {names[berth]}'s meals to the porter")
       game.obey(:leave_to_porter(berth, not game.works.posts[berth].is_left_to_porter))
+    }
+    :all_hands => {
+      tab.press("a")
+      game.obey(if game.works.is_all_hands() { :stand_down } else { :all_hands })
     }
     :quorum(quorum) => {
       tab.type("Clams that must agree", "{quorum}")
@@ -71,6 +77,7 @@ fn expect_to_show(tab: BrowserTab, game: Watch) {
   expect (text_of(tab, "#alarm-status") == "Sounding") == game.works.is_sounding()
   expect (text_of(tab, "#gate") == "GATE SHUT") == game.works.is_gate_shut()
   expect text_of(tab, "#trust") == "{game.trust()}"
+  expect tab.is_visible("Stand down") == game.works.is_all_hands()
 
   diary = tab.stored(:local, "clam-watch") else panic("nothing is saved")
   loaded = replay(json.decode<Diary>(diary))
@@ -107,6 +114,7 @@ test "orders from two tabs all count, and both tabs show the same game" {
   var game = replay(Diary { seed: 1, now: 240 })
   for i, press in [
     Press.quorum(2), :wait(1), :feed(1), :toggle(4, :afternoon), :play(3), :feed(6),
+    :all_hands, :play(2), :reload, :all_hands,
   ] {
     press_on_both(if i % 2 == 0 { first } else { second }, edit game, press)
     wait(100ms)
@@ -170,6 +178,7 @@ type Saving =
   | feeding
   | resting
   | handing_over
+  | calling_all_hands
   | dialing
   | guessing
   | pausing
@@ -181,7 +190,7 @@ test "nothing is ever saved over a game that the tab hasn't shown" {
   tab = open_at(240)
   saving = Saving.all[each(0..Saving.all.size)]
   match saving {
-    :feeding | :resting | :handing_over | :dialing => {}
+    :feeding | :resting | :handing_over | :calling_all_hands | :dialing => {}
     :guessing => tab.click("Study Otto")
     :pausing | :hiding | :the_hour => tab.click("Play")
     :starting_over => {
@@ -196,6 +205,7 @@ test "nothing is ever saved over a game that the tab hasn't shown" {
     :feeding => tab.click("Feed Otto")
     :resting => tab.click("Rest Otto 00–06")
     :handing_over => tab.click("Leave all meals to the porter")
+    :calling_all_hands => tab.click("All hands")
     :dialing => tab.type("Clams that must agree", "2")
     :guessing => tab.click("Jumpy")
     :pausing => tab.click("Pause")

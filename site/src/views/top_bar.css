@@ -1,8 +1,10 @@
 header {
+  --rally: #ffab9b;
+
   display: flex;
   flex-wrap: wrap;
   align-items: center;
-  gap: 0.5rem 1.5rem;
+  gap: 0.5rem 1rem;
   color: var(--paper);
 }
 
@@ -10,19 +12,19 @@ hgroup { margin-right: auto; }
 h1 { font-size: 1.6rem; line-height: 1.1; }
 #week { margin: 0; color: var(--mist); font-size: 0.85rem; }
 
-/* A fixed width keeps the bar still as the days' names change. */
-#clock {
-  width: 9.5rem;
-  text-align: right;
-  margin: 0;
-  font: 1.2rem var(--font-heading);
-  font-variant-numeric: tabular-nums lining-nums;
-  white-space: nowrap;
-}
+/* A fixed size keeps the bar still as the days' names change, and as All hands comes and goes. */
+.times { display: grid; align-content: center; width: 9.5rem; height: 2.25rem; text-align: right; white-space: nowrap; }
+#clock { margin: 0; font: 1.2rem var(--font-heading); font-variant-numeric: tabular-nums lining-nums; }
+#all-hands-end { margin: 0; color: var(--rally); font-size: 0.8rem; font-weight: 700; line-height: 1.1; }
 
 .controls { display: flex; gap: 0.5rem; }
+.controls button { font-size: 0.875rem; }
 .play { width: 6rem; border: 0; background: var(--brass); color: var(--deep); font-weight: 700; }
 .play:hover { background: #f3cd79; }
+
+.all-hands { width: 6rem; padding-inline: 0; border: 1px solid var(--rally); background: none; color: var(--rally); font-weight: 700; }
+.all-hands:hover { background: #ffffff14; }
+.all-hands.called { background: var(--rally); color: var(--deep); }
 
 .paces { display: flex; padding: 3px; border-radius: var(--radius); background: #ffffff14; }
 .paces button { min-height: 0; border: 0; background: none; box-shadow: none; color: var(--mist); }
@@ -71,9 +73,11 @@ button:focus-visible { outline-color: white; }
   }
   hgroup { grid-area: title; }
   h1 { font-size: 1.4rem; }
-  #clock { grid-area: clock; text-align: left; }
+  .times { grid-area: clock; text-align: left; }
   .trust { grid-area: trust; }
   .tools { grid-area: tools; justify-self: end; }
-  .controls { grid-area: controls; }
+  .controls { grid-area: controls; gap: 6px; }
+  .play { width: 5rem; padding-inline: 0; }
   .paces, .paces button { flex: 1; }
+  .paces button { padding-inline: 0; }
 }

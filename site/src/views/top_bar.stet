@@ -22,7 +22,14 @@ pub view TopBar() {
         }
       </p>
     </hgroup>
-    <p id="clock">"{calendar.weekday(@now)} " <b>{calendar.time_of_day(@now)}</b></p>
+    <div class="times">
+      <p id="clock">"{calendar.weekday(@now)} " <b>{calendar.time_of_day(@now)}</b></p>
+      <p id="all-hands-end" role="status">
+        if game.works.is_all_hands() {
+          "All hands until {calendar.time_of_day(game.works.all_hands_until)}"
+        }
+      </p>
+    </div>
     <Controls/>
     <div class="trust">
       <span>"Town's trust " <b id="trust">"{game.watch.trust()}"</b></span>
@@ -46,6 +53,14 @@ view Controls() {
       } else {
         <Icon name={icons.play}/>"Play"
       }
+    </button>
+    <button
+      class="all-hands"
+      class.called={game.works.is_all_hands()}
+      disabled={game.watch.is_over()}
+      on.click={game.call_or_stand_down()}
+    >
+      if game.works.is_all_hands() { "Stand down" } else { "All hands" }
     </button>
     <div class="paces" role="group" aria-label="Speed">
       for pace in Pace.all {
