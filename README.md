@@ -17,6 +17,8 @@ only been tried in Chromium.
 - **Press Play,** and watch the pens. A line that drops is a shell that has shut.
 - **Set the alarm:** how many clams must agree, and for how long. It shuts the town's gate.
 - **Set the rota,** which repeats daily. Rest each clam through its nap, and before it tires.
+- **Press All hands** when the river looks bad. The resting clams stand duty for two hours, or until
+  you press Stand down.
 - **Feed them,** a few at a time, and early in a rest. A hungry clam is slow to warn, and a full one
   shuts. Or leave their meals to the porter.
 - **Answer the porter's calls.** The clock stops for an alarm, trouble in town or a clam in need, so
@@ -25,9 +27,9 @@ only been tried in Chromium.
   chart says why that clam shuts. The quirks are dealt afresh each season.
 - **Read the weekly report,** to see which clams earned their keep.
 
-P plays and pauses, 1 to 8 feed, and ? opens the help. The game saves itself in the browser, and
-stands still while its tab is hidden or a sheet is open. Only the tab that was last told to play
-runs the clock.
+P plays and pauses, A calls all hands or stands them down, 1 to 8 feed, and ? opens the help. The
+game saves itself in the browser, and stands still while its tab is hidden or a sheet is open. Only
+the tab that was last told to play runs the clock.
 
 ## The rules that it keeps
 

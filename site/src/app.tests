@@ -195,6 +195,23 @@ test "it still fits with a call and every warning, and the call covers no clam" 
   expect not tab.overflows_horizontally(css("html"))
 }
 
+test "it fits during All hands too, with a call, a warning and two clams left resting" {
+  tab = open_at(calls: none)
+  tab.click("Leave all meals to the porter")
+  play(tab, 1)
+  tab.click("All hands")
+  tab.type("Clams that must agree", "1")
+  tab.type("Time they must stay shut", "2")
+  tab.click("Play")
+  wait(1s)
+  expect tab.count(css(".excused")) == 2 and page_height(tab) <= 800.0
+  call = tab.bounding_box(css("#call"))
+  expect not tab.bounding_boxes(css(".station, .bell, .cloud")).any(box => box.overlaps(call))
+
+  tab.type("Clams that must agree", "8")
+  expect tab.is_visible(css("#shortfall")) and page_height(tab) <= 800.0
+}
+
 test "nothing that can be pressed breaks the page" {
   set_time_limit(120s)
   open_at(each(192, 1005, 4029), calls: none).run_random_steps(40)

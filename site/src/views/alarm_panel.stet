@@ -83,7 +83,8 @@ view Shortfall() {
 
   if not @thin_shifts.is_empty() {
     <p id="shortfall">
-      "It can't sound during {listed(@thin_shifts.map(shift => "{shift.hours}"))}: too few are on duty."
+      if game.works.is_all_hands() { "After All hands, it" } else { "It" }
+      " can't sound during {listed(@thin_shifts.map(shift => "{shift.hours}"))}: too few are on duty."
     </p>
   }
 }

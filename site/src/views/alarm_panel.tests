@@ -109,3 +109,14 @@ test "the keeper is warned of a shift with too few on duty" {
   tab.click("Rest Otto 18–24")
   expect text_of(tab, "#shortfall") == "It can't sound during 00–06 and 18–24: too few are on duty."
 }
+
+test "during All hands, the warning is of what comes after it" {
+  tab = open_at()
+  tab.type("Clams that must agree", "6")
+  tab.click("Rest Mabel 06–12")
+  tab.click("All hands")
+  expect text_of(tab, "#shortfall")
+    == "After All hands, it can't sound during 06–12: too few are on duty."
+  tab.click("Stand down")
+  expect text_of(tab, "#shortfall") == "It can't sound during 06–12: too few are on duty."
+}

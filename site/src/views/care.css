@@ -20,7 +20,9 @@
 .meals input { margin: 0; }
 .all-meals b { color: var(--faint-ink); font-size: 0.68rem; line-height: 1.2; }
 
-.unfed { grid-area: unfed; color: var(--alarm); font-size: 0.7rem; font-weight: 700; line-height: 1.1; text-align: right; }
+.remark { grid-area: remark; font-size: 0.7rem; font-weight: 700; line-height: 1.1; text-align: right; }
+.unfed { color: var(--alarm); }
+.excused { color: var(--caution); }
 
 .rota { display: grid; grid-area: rota; grid-template-columns: repeat(4, 1fr); gap: 2px; }
 .rota button {
@@ -43,9 +45,9 @@
 .rota-heads b { grid-column: 1 / -1; }
 .rota-heads .now { border-radius: 4px; background: var(--brass); color: var(--deep); }
 
-/* The controls make room for the porter's warning, so that the row is no taller for it. */
+/* The controls make room for a remark, so that the row is no taller for it. */
 @container (width > 680px) {
-  .feed:has(~ .unfed), .unfed ~ .rota button { height: 22px; min-height: 0; }
+  .feed:has(~ .remark), .remark ~ .rota button { height: 22px; min-height: 0; }
 }
 
 @container (max-width: 680px) {

@@ -70,7 +70,9 @@ pub view MealsSwitch(berth: Berth) {
     />
   </label>
   if porter.is_passed_over(@post) {
-    <small class="unfed">"No rest, so the porter won't feed {names[berth]}."</small>
+    <small class="remark unfed">"No rest, so the porter won't feed {names[berth]}."</small>
+  } else if game.works.is_all_hands() and game.works.is_resting(berth) {
+    <small class="remark excused">"Rests until the porter's meal wears off."</small>
   }
 }
 

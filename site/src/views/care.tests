@@ -108,3 +108,18 @@ test "the keys still work while a switch has the focus" {
   tab.press("p")
   expect tab.is_visible("Pause")
 }
+
+test "a row says why All hands has left its clam resting, until the meal wears off" {
+  tab = open_at()
+  tab.click("Leave all meals to the porter")
+  play(tab, 1)
+  expect tab.count(css(".excused")) == 0
+  tab.click("All hands")
+  expect text_of(tab, "#clam-5 .excused") == "Rests until the porter's meal wears off."
+  expect tab.count(css(".excused")) == 2 and text_of(tab, ".station.resting") == "Otto | Basil"
+  play(tab, 7)
+  tab.reload()
+  expect tab.count(css("#clam-5 .excused")) == 0 and text_of(tab, ".station.resting") == "Otto"
+  tab.click("Stand down")
+  expect tab.count(css(".excused")) == 0
+}

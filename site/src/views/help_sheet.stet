@@ -37,6 +37,10 @@ pub view HelpSheet() {
         "The rota repeats each day. A resting clam is lifted into spring water, gets its energy back and never counts. "
         "A clam that goes without rest starts nodding off on duty."
       </Topic>
+      <Topic title="Call all hands" berth={0} shell={:open(100)}>
+        "When the river looks bad, press All hands or A. For two hours, resting clams stand duty like any other, and then go back to their rotas. Stand down ends it sooner. "
+        "The porter serves no meals meanwhile, and a clam that the porter has just fed joins once that meal wears off."
+      </Topic>
       <Topic title="Feed them" berth={3} shell={:open(100)}>
         "A hungry clam is an hour late to notice bad water. But a full one shuts for a while, so feed them a few at a time, or while they rest. "
         "If you feed by hand, do it early in a rest, so that the meal wears off before duty."
@@ -47,7 +51,7 @@ pub view HelpSheet() {
       </Topic>
       <Topic title="Answer the porter's calls" berth={7} shell={:open(70)}>
         "The porter stops the clock for an alarm, trouble in town or a clam in need. The switches are under the pens. "
-        "Quiet an alarm with the dials or the rota before you press Play, and the town never hears it."
+        "Quiet an alarm with the dials, the rota or Stand down before you press Play, and the town never hears it."
       </Topic>
       <Topic title="Learn their quirks" berth={5} shell={:open(60)}>
         "Press a clam's name to compare its days and guess its quirk. Guesses are marked at midnight. Once you're right, you'll see why it shuts."

@@ -29,6 +29,15 @@ test "the help introduces the porter, and says when to feed by hand" {
   expect tab.has_text(css("dialog"), "If you feed by hand, do it early in a rest")
 }
 
+test "the help explains All hands, and A does nothing from behind it" {
+  tab = open_at()
+  tab.click("How to play")
+  expect tab.has_text(css("dialog"), "press All hands or A. For two hours")
+  tab.press("a")
+  tab.press("escape")
+  expect text_of(tab, ".all-hands") == "All hands"
+}
+
 test "the keys play, feed and open the help, but not from behind a sheet" {
   tab = open_at()
   tab.press("p")

@@ -31,13 +31,20 @@ view Switch(is_on: Bool, on.flip: Bool, children: view()) {
 }
 
 // The notice's lines, with the most pressing first.
-fn lines(reasons: [Reason], counting: [Berth]) -> List<Text> {
+fn lines(reasons: [Reason], counting: [Berth], is_all_hands: Bool = false) -> List<Text> {
+  // The rota alone can't rest a clam during All hands.
+  means = if is_all_hands {
+    "the dials, or with Stand down and the rota"
+  } else {
+    "the dials or the rota"
+  }
+
   var said = List<Text>(), hungry = List<Berth>(), tired = List<Berth>()
   for reason in reasons {
     match reason {
       :alarm => said.push(
         "The alarm is sounding for {named(counting)}. The town hears it when you press Play. "
-          + "To call it off, quiet it first with the dials or the rota."
+          + "To call it off, quiet it first with {means}."
       )
       :bad_taps(water) => said.push("A {water.title.lower_ascii()} got into the town's taps.")
       :dry_taps => said.push("The gate was shut so long that the town's taps ran dry.")
@@ -60,7 +67,13 @@ pub view CallNotice(...div) {
     <div id="call" role="alert" ...>
       <b>"The porter calls:"</b>
       <ul>
-        for line in lines(game.reasons, ledger.counting(game.works)) { <li>{line}</li> }
+        for line in lines(
+          game.reasons,
+          ledger.counting(game.works),
+          is_all_hands: game.works.is_all_hands(),
+        ) {
+          <li>{line}</li>
+        }
       </ul>
     </div>
   }

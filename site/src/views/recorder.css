@@ -3,8 +3,8 @@ section { --slide: var(--tick); container-type: inline-size; padding-block: 8px;
 .line {
   display: grid;
   grid-template:
-    "who trace needs feed  meals rota" 1fr
-    "who trace needs unfed unfed unfed" auto
+    "who trace needs feed   meals  rota" 1fr
+    "who trace needs remark remark remark" auto
     / 7.5rem minmax(0, 1fr) 5.75rem 3.25rem 2.25rem 9.5rem;
   align-items: center;
   column-gap: 8px;
@@ -37,9 +37,9 @@ footer { display: grid; grid-template-columns: 1fr auto; align-items: start; gap
 @container (max-width: 680px) {
   .line {
     grid-template:
-      "who   feed  meals rota  rota"
-      "unfed unfed unfed unfed unfed"
-      "trace trace trace trace needs"
+      "who    feed   meals  rota   rota"
+      "remark remark remark remark remark"
+      "trace  trace  trace  trace  needs"
       / minmax(0, 1fr) 2.75rem 2.25rem 5rem 2.75rem;
     gap: 2px 5px;
     padding-block: 4px;

@@ -90,7 +90,9 @@ test "called-up clams count after the wait, and Stand down quiets their alarm" {
   tab.click("Play")
   wait(1m)
   expect text_of(tab, "#clock") == "Tuesday 09:00"
-  expect tab.has_text(css("#call"), "The alarm is sounding for Otto, Basil and Cosmo.")
+  expect text_of(tab, "#call li")
+    == "The alarm is sounding for Otto, Basil and Cosmo. The town hears it when you press Play. "
+      + "To call it off, quiet it first with the dials, or with Stand down and the rota."
 
   stands_down = each(true, false)
   if stands_down { tab.click("Stand down") }
