@@ -47,6 +47,12 @@ stop { transition: stop-color var(--tick) linear; }
 .shaking { animation: shake 0.1s linear 4; }
 @keyframes shake { 50% { translate: 1px 2px; } }
 
+/* On a phone that's held sideways, a bubble takes all the room that its berth has. */
+@media (max-width: 1050px) {
+  .thought { transform-box: fill-box; transform-origin: bottom; scale: 1.5; }
+  .thought text { font-size: 13.5px; }
+}
+
 /* A phone gives up the scene's two ends, to keep the clams large enough to see. */
 @media (max-width: 640px) {
   svg { aspect-ratio: 1010 / 330; }
@@ -54,4 +60,7 @@ stop { transition: stop-color var(--tick) linear; }
   .lamp { transform-box: fill-box; transform-origin: center; translate: 27px 37px; scale: 1.7; }
   #gate { font-size: 27px; letter-spacing: 0; translate: -44px -4px; }
   .sign:not(#gate), .signboard { display: none; }
+
+  /* A bubble that could be read would be wider than its berth. The trace gives the same reason. */
+  .thought > * { display: none; }
 }

@@ -100,3 +100,30 @@ test "on a phone, the names are large enough to read, and are whole and apart" {
   gate = tab.bounding_box(css("#gate"))
   expect gate.height >= 10.0 and gate.x + gate.width <= scene.x + scene.width
 }
+
+// All eight are known by Wednesday, and at tick 466 a spill has shut some of them.
+fn open_with_all_known() -> BrowserTab {
+  posts = replay(Diary { seed: 1 }).works.posts
+  orders = List.filled_by(8, berth => DatedOrder {
+    at: 192,
+    order: :guess(berth, posts[berth].clam.quirk),
+  })
+
+  open_diary(Diary { seed: 1, now: 466, orders })
+}
+
+test "a known clam's bubble is large enough to read, or else is left out" {
+  tab = open_with_all_known()
+  (width, height) = each((1280, 800), (740, 360))
+  tab.resize(width, height)
+  bubbles = tab.bounding_boxes(css(".thought rect"))
+  expect bubbles.size >= 2
+  for i, word in tab.bounding_boxes(css(".thought text")) {
+    expect word.height >= 12.0 and word.width <= bubbles[i].width
+    expect i == 0 or not bubbles[i].overlaps(bubbles[i - 1])
+  }
+
+  expect tab.is_visible(css(".thought > *"))
+  tab.resize(360, 740)
+  expect not tab.is_visible(css(".thought > *"))
+}
