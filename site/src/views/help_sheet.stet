@@ -33,13 +33,10 @@ pub view HelpSheet() {
         "The wait runs only on duty, and starts afresh after any rest. "
         "Water takes two hours to get from Mabel to the gate, so don't ask for too many, or wait too long."
       </Topic>
-      <Topic title="Rest them" berth={4} shell={:open(30)} is_tired={true}>
+      <Topic title="Rest them, or call all hands" berth={4} shell={:open(30)} is_tired={true}>
         "The rota repeats each day. A resting clam is lifted into spring water, gets its energy back and never counts. "
-        "A clam that goes without rest starts nodding off on duty."
-      </Topic>
-      <Topic title="Call all hands" berth={0} shell={:open(100)}>
-        "When the river looks bad, press All hands or A. For two hours, resting clams stand duty like any other, and then go back to their rotas. Stand down ends it sooner. "
-        "The porter serves no meals meanwhile, and a clam that the porter has just fed joins once that meal wears off."
+        "A clam that goes without rest starts nodding off on duty. "
+        "When the river looks bad, press All hands or A. For two hours, or until you press Stand down, resting clams stand duty too. Then they go back to their rotas."
       </Topic>
       <Topic title="Feed them" berth={3} shell={:open(100)}>
         "A hungry clam is an hour late to notice bad water. But a full one shuts for a while, so feed them a few at a time, or while they rest. "
@@ -47,7 +44,7 @@ pub view HelpSheet() {
       </Topic>
       <Topic title="Leave meals to the porter" berth={2} shell={:shut(:full)}>
         "Turn on a clam's Porter switch, or the top one for all eight. As the clock runs, the porter feeds it whenever it will eat and has four hours of rest ahead. "
-        "A clam that never rests isn't fed."
+        "A clam that never rests isn't fed. All hands stops these meals, and doesn't call a clam up while it's full from one."
       </Topic>
       <Topic title="Answer the porter's calls" berth={7} shell={:open(70)}>
         "The porter stops the clock for an alarm, trouble in town or a clam in need. The switches are under the pens. "

@@ -79,3 +79,10 @@ test "the keys still work after a meal has disabled the button that had the focu
   tab.press("p")
   expect tab.is_visible("Pause")
 }
+
+test "at 1280 by 800 the help fits, down to its buttons" {
+  tab = open_at()
+  tab.click("How to play")
+  (sheet, last) = (tab.bounding_box(css("dialog")), tab.bounding_box("Back to the clams"))
+  expect last.y + last.height <= sheet.y + sheet.height <= 800.0
+}
