@@ -1,7 +1,7 @@
 // The porter's round, on which the clams that are left to the porter are fed.
 import ./calendar { Shift, Tick, day, hour }
 import ./clam { sated_level }
-import ./post { Post }
+import ./post { Muster, Post }
 import ./river { Water }
 
 // The longest that a meal keeps any clam shut. It's the same for all, so it gives no quirk away.
@@ -15,6 +15,10 @@ pub fn serve(edit post: Post, now: Tick, is_all_hands: Bool) {
   } else {
     post == old post
   }
+
+  // A meal never decides who rests, so the porter can't keep a clam from All hands.
+  claim post.is_resting(Muster { shift: calendar.shift_at(now), is_all_hands })
+    == (old post).is_resting(Muster { shift: calendar.shift_at(now), is_all_hands })
 
   // Whatever its quirk, a clam that the porter feeds has finished its meal before its next duty.
   claim if post != old post { digests_at_rest(post, now) }

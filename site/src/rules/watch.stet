@@ -46,6 +46,7 @@ pub type Watch {
   claim every berth in 0..berth_count {
     @works.posts[berth].is_left_to_porter == chosen_porter(@orders, berth)
   }
+  claim @works.all_hands_until == all_hands_end(@orders)
   // A porter's meal never leaves a clam full on duty. If a clam is to be so, then the keeper gave
   // it its last meal, or has changed its rota since.
   claim every berth in 0..berth_count {
@@ -55,6 +56,19 @@ pub type Watch {
   // A full clam has had a meal. One that's dated now is the keeper's, as the clock hasn't moved.
   claim every berth in 0..berth_count {
     has_dated_meal(@works.posts[berth], @works.now, @orders, berth)
+  }
+  // The porter answers for each last meal that isn't the keeper's doing, and for no other.
+  claim every berth in 0..berth_count {
+    post = @works.posts[berth]
+    post.is_porter_fed
+      == not (post.meals.is_empty() or is_keepers_doing(@orders, berth, post.meals))
+  }
+  // No order is dated ahead, and a clam that the keeper has just fed has no room for more.
+  claim every dated in @orders {
+    dated.at <= @works.now
+      and if dated.at == @works.now and dated.order is :feed(berth) {
+        not @works.posts[berth].clam.has_appetite()
+      }
   }
   // The notebook never confirms a wrong quirk, or rules out the right one.
   claim @notes.size == berth_count
@@ -89,6 +103,45 @@ spec fn chosen_porter(orders: [DatedOrder], berth: Berth) -> Bool {
   latest = orders.last() else return false
   if latest.order is :leave_to_porter(whom, is_left) and whom == berth { return is_left }
   chosen_porter(orders[..orders.size - 1], berth)
+}
+
+// All hands ends two hours after its latest press, or with the season, unless it's stood down.
+spec fn all_hands_end(orders: [DatedOrder]) -> Int {
+  claim result == 0 or any dated in orders {
+    dated.order == :all_hands and result <= dated.at + 2 * calendar.hour
+  }
+
+  latest = orders.last() else return 0
+  match latest.order {
+    :all_hands => min(latest.at + 2 * calendar.hour, calendar.season)
+    :stand_down => 0
+    else => all_hands_end(orders[..orders.size - 1])
+  }
+}
+
+// Who rests, in terms of the keeper's orders. All hands leaves a clam to its rota only while it's
+// full from a meal that isn't the keeper's doing.
+spec fn Watch.is_off_duty(self, berth: Berth) -> Bool {
+  post = @works.posts[berth]
+  is_excused = post.clam.full_for > 0 and not is_keepers_doing(@orders, berth, post.meals)
+  chosen_rest(@orders, berth, calendar.shift_at(@works.now))
+    and (@works.now >= all_hands_end(@orders) or is_excused)
+}
+
+// So the scene and the alarm follow All hands and Stand down at once, even while paused.
+pub proof fn rests_as_ordered(watch: Watch, berth: Berth) {
+  claim watch.works.is_resting(berth) == watch.is_off_duty(berth)
+}
+
+// No clam is kept from the rest that its rota gives it, unless All hands was pressed less than two
+// hours ago. And All hands never takes a clam off duty.
+pub proof fn no_press_outlasts_two_hours(watch: Watch, berth: Berth) {
+  spec works = watch.works
+  claim if works.is_resting(berth) != works.posts[berth].rests_in(works.shift()) {
+    not works.is_resting(berth) and any dated in watch.orders {
+      dated.order == :all_hands and 0 <= (works.now - dated.at) * calendar.tick_minutes < 120
+    }
+  }
 }
 
 // A tick's orders come before the porter's round, so one that's dated with a meal isn't after it.
@@ -158,6 +211,13 @@ pub fn Watch.tick(edit self) {
     if old @works.now < calendar.season
         and post.trace[old @works.now] == Reading { shell: :shut(:full), is_resting: false } {
       is_keepers_doing(@orders, berth, post.meals)
+    }
+  }
+
+  // Each pen draws its clam as resting or on duty, just as the orders have it.
+  claim every berth in 0..berth_count {
+    if old @works.now < calendar.season {
+      @works.posts[berth].trace[old @works.now].is_resting == (old self).is_off_duty(berth)
     }
   }
 
