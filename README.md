@@ -40,16 +40,20 @@ These are proved, for every input, by claims in site/src/rules. They hold for `W
   on duty for each of their pens' latest readings, as far back as the chosen wait. The list of clams
   that count has just those clams. (alarm.stet, works.stet, ledger.stet)
 - **The dials, the rota and the meal switches are as you last set them.** An order changes what it
-  names and nothing else, and each shift covers the hours on its label. (watch.stet, works.stet,
-  calendar.stet)
+  names and nothing else, except that a change of rota also lets All hands call that clam up. Each
+  shift covers the hours on its label. (watch.stet, works.stet, calendar.stet)
+- **All hands never changes the rota, and one press never lasts more than two hours.** From the
+  press until two hours later, Stand down or the season's end, every clam is on duty, for its pen
+  and for the alarm. The one exception is a clam that's full from a porter's meal, with its rota
+  unchanged since. That clam follows its rota, as all do at any other time. (watch.stet)
 - **Resting clams never count.** Swap them for any other resting clams, or redraw anything that a
   pen drew at rest, and the alarm does the same. The logbook names a clam for an alarm only if it
   was shut and on duty. (alarm.stet, audit.stet)
 - **Each clam reacts to its own needs, and to what has reached it.** What it does in a tick follows
-  from its own state and rota, the time, the water at its own berth and whether a truck is passing.
-  It's shut exactly when it's upset by the water, full, asleep or startled. It shuts for the water
-  only when it's on duty and that water is bad, or is cloudy and the clam is the fussy one.
-  (works.stet, post.stet, clam.stet)
+  from its own state and rota, All hands, the time, the water at its own berth and whether a truck
+  is passing. It's shut exactly when it's upset by the water, full, asleep or startled. It shuts for
+  the water only when it's on duty and that water is bad, or is cloudy and the clam is the fussy
+  one. (works.stet, post.stet, clam.stet)
 - **Clams do react.** A truck shuts all but the stoic. Any clam is shut after two hours in a spill,
   and any but the mudlark after that long in a flood. It takes at most 30 minutes if the clam isn't
   hungry or the stoic. One that has shut for the water stays shut while that water is on it.
@@ -76,11 +80,12 @@ These are proved, for every input, by claims in site/src/rules. They hold for `W
   together. It warns by shutting for the water within an hour of bad water reaching its own berth,
   and misses if it's on duty for all of that hour and doesn't. Counting those is proved too.
   (report.stet)
-- **The porter feeds a clam exactly when** a tick begins with that clam left to the porter, willing
-  to eat and resting for all of the next four hours. The meal is the same as yours. (porter.stet,
-  works.stet)
+- **The porter feeds a clam exactly when** a tick begins with All hands off, and that clam left to
+  the porter, willing to eat and resting for all of the next four hours. The meal is the same as
+  yours. (porter.stet, works.stet)
 - **A porter's meal never leaves a clam full on duty.** In any game, a pen draws a clam full on duty
-  only if you gave it its last meal, or have changed its rota since. (watch.stet, porter.stet)
+  only if you gave it its last meal, or have changed its rota since. All hands is no exception.
+  (watch.stet, porter.stet)
 - **A tick brings just the calls that are due,** as they're listed under "The porter", and moves the
   game on in the same way whichever are on. At a call for an alarm, the gate isn't yet shut for it,
   and stays open if it's quieted. A call tells of bad water only once it has been tested. An order
@@ -100,8 +105,9 @@ These are proved, for every input, by claims in site/src/rules. They hold for `W
   fright, a nap's drift of up to 20 minutes, and what a leak costs, up to 12.
 - **At what a seed deals.** How much weather and traffic a season has, that each quirk is dealt
   once, and that you never inherit a shut gate are only tested.
-- **At saving.** That a save brings back the very same game is only tested, under random orders. One
-  recorded season also has to turn out as it did when it was recorded.
+- **At saving.** That a save brings back the very same game is only tested, under random orders,
+  and so is that the pace makes no difference. One recorded season also has to turn out as it did
+  when it was recorded.
 
 Other tests play whole seasons under random orders, and compare the alarm, the gate, the meals, the
 logbook and the reports with a plain account that shares none of their code (season.tests). One more
@@ -115,13 +121,15 @@ refused if its numbers are out of range.
 - Muddy floods are bad water, and so are spills, which can't be seen. Cloudy water is harmless.
 - A clam is either on duty or resting, so the rota is how you choose whose closing counts.
 - A resting clam sits in spring water, and its pen keeps drawing.
-- The wait runs only on duty. One reading at rest starts it afresh, whether a change of shift or an
-  edit of the rota brings the clam back. A rest that's undone before the clock moves loses nothing.
+- The wait runs only on duty. One reading at rest starts it afresh, whether a change of shift, an
+  edit of the rota or All hands brings the clam back. A rest that's undone before the clock moves
+  loses nothing.
 - The stoic is the slowest clam. It shuts on its sixth reading in a flood or a spill, which is just
   within the report's hour.
 - Hunger adds an hour for a clam that hasn't yet shut for the water, but never opens one that has.
-- The alarm follows the dials and the rota at once, even while the game is paused, but the town only
-  hears it once the clock moves. The gate stays shut for two hours from the alarm's last tick.
+- The alarm follows the dials, the rota and All hands at once, even while the game is paused, but
+  the town only hears it once the clock moves. The gate stays shut for two hours from the alarm's
+  last tick.
 - An alarm is judged once, when the gate opens again or its week's last tick passes, whichever is
   first. It's false if the gate has turned away no bad water by then. At a week's end, even the
   season's last, that entry is dated Sunday 23:50.
@@ -129,6 +137,7 @@ refused if its numbers are out of range.
   and starts. That alarm isn't charged again, or forgiven if the gate then turns away a flood. The
   flood still counts as kept out, and the taps still run dry 12 hours after the gate shut.
 - A clam that rests for any of the hour after bad water reaches it isn't charged with a miss.
+- On an upright phone, the scene has no bubbles over known clams. Their traces give the same reason.
 - When another tab saves or starts the game, this one stops, closes its sheet and shows that game.
   If it only finds that out as it goes to save, the press that it was saving is dropped.
 - If the save can't be read, a new season opens, and a notice under the clock says so. It goes at
@@ -170,14 +179,15 @@ browser, not to a season. A call pauses and saves the game, and changes nothing 
 For two hours from the press, across shifts and weeks, clams stand duty when they would have rested.
 Stand down ends it at once, and a new All hands gets two full hours. It's free, takes effect even
 while paused, and is saved with the season. It isn't a change of rota, and you can edit the rota
-meanwhile. A clam that's called up is on duty like any other, so its wait starts afresh after a rest.
+meanwhile. A clam that's called up is on duty like any other, so its wait starts afresh after rest.
 
 - **A clam that's full from a porter's meal isn't called up until that wears off,** since a porter's
   meal never leaves a clam full on duty. Its row says so, and it joins for whatever time is left.
   One that you fed yourself, or whose rota you've changed since the meal, is called up at once.
 - The porter serves no meals during All hands, since no clam that would eat is resting. Afterward, a
   clam needs four hours of rest ahead as ever, so it may have to wait for its next rest.
-- All hands ends with the season, if that comes first, and can't be pressed after it.
+- All hands ends with the season, if that comes first, and can't be pressed after it. The time under
+  the clock is when it will really end, so a press on the last Sunday at 23:00 gives 00:00.
 
 ## A limit
 
