@@ -17,7 +17,10 @@ const nap_shifts: List<Shift> = [
 pub fn deal(seed: Int) -> List<Post> {
   claim result.size == berth_count and every post in result { post.trace.is_empty() }
   claim every post in result {
-    not post.is_left_to_porter and post.meals.is_empty() and post.clam.full_for == 0
+    not post.is_left_to_porter
+      and not post.is_porter_fed
+      and post.meals.is_empty()
+      and post.clam.full_for == 0
   }
 
   claim every berth, post in result {
