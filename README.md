@@ -33,44 +33,46 @@ the tab that was last told to play runs the clock.
 
 ## The rules that it keeps
 
-These are proved, for every input, by claims in site/src/rules. They hold for `Watch.obey`, and for
-`Watch.tick` and the `calls.tick` that wraps it, which are how the page moves a game on.
+These are proved, for every season and any orders, by claims in site/src/rules. An order is anything
+that you do to the game, such as a meal or a turn of a dial. A tick is ten minutes of its time, and
+each pen takes one reading a tick. The proofs cover the game itself, and the page is only tested.
 
-- **The alarm sounds exactly when** the chosen number of on-duty clams, or more, have been shut and
-  on duty for each of their pens' latest readings, as far back as the chosen wait. The list of clams
-  that count has just those clams. (alarm.stet, works.stet, ledger.stet)
+- **The alarm sounds exactly when** at least the chosen number of on-duty clams have stayed shut, on
+  duty, for the chosen wait. The list of clams that count has just those clams. (alarm.stet,
+  works.stet, ledger.stet)
 - **The dials, the rota and the meal switches are as you last set them.** An order changes what it
-  names and nothing else, except that a change of rota also lets All hands call that clam up. Each
+  names and nothing else, except that editing a clam's rota also lets All hands call it up. Each
   shift covers the hours on its label. (watch.stet, works.stet, calendar.stet)
-- **All hands never changes the rota, and one press never lasts more than two hours.** From the
-  press until two hours later, Stand down or the season's end, every clam is on duty, for its pen
-  and for the alarm. The one exception is a clam that's full from a porter's meal, with its rota
-  unchanged since. That clam follows its rota, as all do at any other time. (watch.stet)
-- **Resting clams never count.** Swap them for any other resting clams, or redraw anything that a
-  pen drew at rest, and the alarm does the same. The logbook names a clam for an alarm only if it
-  was shut and on duty. (alarm.stet, audit.stet)
+- **All hands never changes the rota, and one press never lasts more than two hours.** It puts every
+  clam on duty until two hours have passed, you stand them down or the season ends. The one
+  exception is a clam that's still full from a porter's meal, which keeps to its rota unless you've
+  edited that since. At any other time, every clam keeps to its rota. (watch.stet)
+- **Resting clams never count,** and nothing that a pen drew at rest ever helps to sound the alarm.
+  The logbook names a clam for an alarm only if it was shut and on duty. (alarm.stet, audit.stet)
 - **Each clam reacts to its own needs, and to what has reached it.** What it does in a tick follows
   from its own state and rota, All hands, the time, the water at its own berth and whether a truck
   is passing. It's shut exactly when it's upset by the water, full, asleep or startled. It shuts for
   the water only when it's on duty and that water is bad, or is cloudy and the clam is the fussy
   one. (works.stet, post.stet, clam.stet)
-- **Clams do react.** A truck shuts all but the stoic. Any clam is shut after two hours in a spill,
-  and any but the mudlark after that long in a flood. It takes at most 30 minutes if the clam isn't
-  hungry or the stoic. One that has shut for the water stays shut while that water is on it.
+- **Clams do react.** A truck shuts all but the stoic. A spill shuts any clam that's in it for two
+  hours, and so does a flood, except for the mudlark. That takes at most 30 minutes, unless the clam
+  is hungry or is the stoic. One that has shut for the water stays shut while that water is on it.
   (post.stet, clam.stet, quirk.stet)
-- **Every clam can warn in time.** Whatever its quirk, one that stays on duty and isn't hungry
-  through an hour of bad water that it minds has what the report counts as a warning. That each
-  flood and spill lasts that long is only tested. (report.stet)
-- **Water comes with the current,** and no sooner. In any season, each flood, spill or cloud has
-  left the works before the next comes, and before its week ends. (river.stet, almanac.stet)
-- **An alarm protects the town.** None of the water that was between the first clam and the gate
-  just before it sounded is sent on to the town. The gate is shut for two hours from each tick of an
-  alarm, and at no other time, and it does what `is_gate_shut` told the panel it would. (works.stet)
+- **Every clam can warn in time.** When bad water that it minds reaches its berth, a clam earns a
+  warning if it's on duty and isn't hungry for all of that first hour. One that comes on duty later,
+  as at All hands, may shut too late to earn one. That each flood and spill lasts an hour is only
+  tested. (report.stet)
+- **Water comes with the current,** and reaches no clam sooner. Each flood, spill or spell of cloudy
+  water has left the works before the next comes, and before its week ends. (river.stet,
+  almanac.stet)
+- **An alarm keeps out the water that's already in the works,** from the first clam to the gate. The
+  gate is shut while the alarm sounds and until two hours after its last tick, and at no other time.
+  So the rest of a long flood can still get in if the alarm stops early. (works.stet)
 - **The logbook is true, and leaves nothing out.** From your arrival on, it has an alarm each time
-  that the gate shuts, and calls it false exactly when the gate opens again, or its week ends,
-  before it has turned away bad water. It reports each flood and spill, as kept out exactly when
-  none of it reached the town. Trust is the running total of that news, held between 0 and 100.
-  (watch.stet, ledger.stet, audit.stet)
+  that the gate shuts. It calls that alarm false exactly when no bad water has been turned away by
+  the time that the gate opens or the week ends. It reports each flood and spill, and says that one
+  was kept out exactly when none of it reached the town. Trust is the running total of that news,
+  held between 0 and 100. (watch.stet, ledger.stet, audit.stet)
 - **A false alarm is charged exactly once, in the week that it sounded.** That week's report counts
   it against the clams that raised it, and has it in the closing trust. (watch.stet, audit.stet,
   report.stet)
@@ -80,18 +82,19 @@ These are proved, for every input, by claims in site/src/rules. They hold for `W
   together. It warns by shutting for the water within an hour of bad water reaching its own berth,
   and misses if it's on duty for all of that hour and doesn't. Counting those is proved too.
   (report.stet)
-- **The porter feeds a clam exactly when** a tick begins with All hands off, and that clam left to
-  the porter, willing to eat and resting for all of the next four hours. The meal is the same as
-  yours. (porter.stet, works.stet)
-- **A porter's meal never leaves a clam full on duty.** In any game, a pen draws a clam full on duty
-  only if you gave it its last meal, or have changed its rota since. All hands is no exception.
+- **The porter feeds a clam exactly when** it's left to the porter, will eat and has four hours of
+  rest ahead, and All hands is off. The meal comes as the clock moves, and is the same as yours.
+  (porter.stet, works.stet)
+- **A porter's meal never leaves a clam full on duty,** even during All hands, unless you edit that
+  clam's rota after the meal. An edit of any shift counts, even one that you undo at once.
   (watch.stet, porter.stet)
-- **A tick brings just the calls that are due,** as they're listed under "The porter", and moves the
-  game on in the same way whichever are on. At a call for an alarm, the gate isn't yet shut for it,
-  and stays open if it's quieted. A call tells of bad water only once it has been tested. An order
-  takes away just the reasons that are no longer true, and adds none. Stopping the clock, and the
-  notice's words, are only tested. (calls.stet)
-- **The rules never panic** in starting a season, a tick, an order, the report on a finished week or
+- **The porter calls for just what you've asked,** in the tick that it comes about: an alarm,
+  trouble in town or a clam in need, as "The porter" defines them below. The game turns out the same
+  whichever calls are on. An alarm that you quiet at its call never shuts the gate, and no call
+  tells of bad water before it has been tested. An order takes away just the reasons that are no
+  longer true, and adds none. Stopping the clock, and the notice itself, are only tested.
+  (calls.stet)
+- **The rules never crash** in starting a season, a tick, an order, the report on a finished week or
   the replay of any save that can be read. (watch.stet, report.stet)
 
 ### Where the proofs stop
