@@ -1,6 +1,8 @@
 #!/usr/bin/env python3
-"""The page can be read and played with the browser's text set larger."""
+"""The page and its sheets can be read and played with text of 16 to 24 px, from 360 to 1920 wide."""
+import concurrent.futures
 import pathlib
+import random
 import sys
 
 sys.dont_write_bytecode = True
@@ -13,6 +15,56 @@ def first_alarm(tab):
     tab.open_save({"seed": 1, "now": 244})
     tab.click(".play")
     tab.wait_for("#call")
+
+
+def every_warning(tab):
+    """The longest names for the day and the quirks, with All hands, a remark and a call."""
+    orders = [{"guess": [berth, "sleepyhead"]} for berth in range(8)]
+    orders += [{"leave_to_porter": [0, True]}, {"rest": [0, "night", False]}, "all_hands"]
+    orders += [{"set_dials": [8, 9]}]
+    tab.open_save({"seed": 1, "now": 289, "orders": [{"at": 289, "order": it} for it in orders]})
+    tab.click(".play")
+    tab.wait_for(":root:has(#call):has(.unfed):has(#shortfall):has(.called)")
+
+
+def lost_save(tab):
+    tab.open_save({"seed": 1, "now": -1})
+    tab.wait_for("#notice")
+
+
+def last_report(tab):
+    tab.open_save({"seed": 1, "now": 4032})
+    tab.wait_for("#outlook")
+
+
+def notebook(tab):
+    tab.open_save({"seed": 1, "now": 1100})
+    tab.click(".who")
+    tab.wait_for(".choice")
+
+
+def help_sheet(tab):
+    tab.open_save({"seed": 1})
+    tab.click("[aria-label='How to play']")
+    tab.click("summary")
+
+
+def question(tab):
+    help_sheet(tab)
+    tab.click("dialog footer .ghost")
+    tab.wait_for("dialog.confirm")
+
+
+SCENES = [first_alarm, every_warning, lost_save, last_report, notebook, help_sheet, question]
+
+
+def drawn_windows(text_size):
+    """Both ends of the range, a phone on its side, and one from each of ten bands between."""
+    rng = random.Random(text_size)
+    edges = [360, 420, 500, 600, 720, 860, 1020, 1200, 1400, 1650, 1920]
+    widths = [rng.randrange(low, high) for low, high in zip(edges, edges[1:])]
+    drawn = [(width, rng.randrange(600, 1100)) for width in widths]
+    return [(360, 740), (740, 360), (1920, 800), *drawn]
 
 
 def check(text_size, scenes, windows):
@@ -31,7 +83,10 @@ def check(text_size, scenes, windows):
 
 def main():
     windows = [(width, 800) for width in [360, 768, 800, 1100, 1152, 1240, 1280]]
-    failures = [line for size in [20, 24] for line in check(size, [first_alarm], windows)]
+    with concurrent.futures.ThreadPoolExecutor(3) as pool:
+        runs = [pool.submit(check, size, [first_alarm], windows) for size in [20, 24]]
+        runs += [pool.submit(check, size, SCENES, drawn_windows(size)) for size in range(16, 25)]
+    failures = [line for run in runs for line in run.result()]
     sys.exit("\n".join(failures) or None)
 
 

@@ -80,5 +80,15 @@ async function layoutFaults(textSize) {
     }
   }
 
+  // What stays on the screen as the page scrolls is a bar that leaves room to play, or covers nothing.
+  scrollTo(0, html.scrollHeight);
+  for (const notice of all(".notice")) {
+    const barEnd = box(notice.closest("header")).bottom;
+    if (barEnd > innerHeight * 0.75) faults.add("the top bar fills the screen");
+    if (box(notice).bottom > Math.max(barEnd, box(all(".desk")[0]).top)) {
+      faults.add("the notice floats over the controls");
+    }
+  }
+
   return [...faults];
 }
