@@ -7,6 +7,7 @@ which is which, and to keep floods and spills out of the taps without crying wol
     stet run --watch    # serves it at http://127.0.0.1:8080
     stet prove          # proves the claims
     stet test           # runs the tests, some of them in Chromium
+    stet test --scripts # also measures the built page with large text, which needs Python 3
     stet release        # writes the site to site/dist
 
 It's written in Stet, and drawn in HTML and SVG. Stet's pages are experimental, and this one has
@@ -102,7 +103,8 @@ each pen takes one reading a tick. The proofs cover the game itself, and the pag
 - **At the page.** No claim covers game.stet, the bell or the views. Tests press the controls, in
   up to three tabs, and compare the panel and the save with the rules' own game. They also read back
   the traces, gauges, town's pipe, log, report and notices, and count the bell's strikes. None hears
-  its tone. Some measure the layout at 360 by 740 and at 1280 by 800, with the fonts that they find.
+  its tone. Some measure the layout at 360 by 740 and at 1280 by 800, and test/large_text.py does so
+  for each size of text in a sample of windows. They use the fonts that they find.
 - **At the game's figures.** The claims take these as given, and tests check them: which waters are
   bad, when a clam is hungry, tired or sated, how fast it gets so, the length of an ordinary meal or
   fright, a nap's drift of up to 20 minutes, and what a leak costs, up to 12.
@@ -192,6 +194,14 @@ meanwhile. A clam that's called up is on duty like any other, so its wait starts
 - All hands ends with the season, if that comes first, and can't be pressed after it. The time under
   the clock is when it will really end, so a press on the last Sunday at 23:00 gives 00:00.
 
+## The page
+
+- **Large text.** With the browser's text at 16 to 24 px, in a window from 360 to 1920 wide, each
+  trace is at least 160 px wide. No name, control or notice is cut off, the call covers no control,
+  and nothing scrolls sideways. The text keeps its size, so the page takes a narrower window's layout
+  and may scroll down. In a narrow or short window, the top bar and its notice stay in view as it
+  does, unless they'd take most of the screen, as with large text on a phone that's held sideways.
+
 ## A limit
 
 A second window can take the game back a little. A running game is saved every hour of its time, and
@@ -207,7 +217,9 @@ lose an order, and that would happen more often.
   the rules changes how a saved season turns out. audit.stet has only proofs, of what must have
   happened for the logbook to say what it does.
 - **site/src/game.stet** holds the game that's being played, and runs its clock.
-- **site/src/views** draws it. Each view's styles and tests are beside it.
+- **site/src/views** draws it. Each view's styles and tests are beside it. Sizes that depend on text,
+  and the widths at which the layout changes, are in rem or em.
+- **test** drives the built page in Chromium, since a page test can't set the size of text.
 
 It uses Stet's look, icons, dialogs, tabs, tooltips, shortcuts and data table. The recorder isn't a
 data table, since its rows are strips of one chart, which have to stay in the order of the flow.

@@ -33,7 +33,7 @@ html, body { background: var(--deep); }
   display: grid;
   grid-template-columns: minmax(0, 1fr);
   gap: 8px;
-  max-width: 1400px;
+  max-width: 87.5rem;
   margin: 0 auto;
   padding: 8px 16px;
   background: none;
@@ -66,12 +66,13 @@ h1, h2, h3 { font-family: var(--font-heading); letter-spacing: 0; }
 .panel { padding: 10px 14px; border-radius: 12px; background: var(--paper); }
 .panel h2 { margin: 0; font-size: 1.1rem; }
 
-@media (max-width: 1050px) {
+/* The layout changes at widths that are measured in text, so larger text gets a narrower one. */
+@media (max-width: 65.625em) {
   .desk { grid-template-columns: minmax(0, 1fr); }
   .side-panels { grid-template: auto / 1fr 1fr; order: -1; }
 }
 
-@media (max-width: 640px) {
+@media (max-width: 40em) {
   .side-panels { grid-template: auto / minmax(0, 1fr); order: 0; }
   .panel { padding-inline: 10px; }
   .watch { padding: 0 8px 20px; }

@@ -59,12 +59,15 @@ SCENES = [first_alarm, every_warning, lost_save, last_report, notebook, help_she
 
 
 def drawn_windows(text_size):
-    """Both ends of the range, a phone on its side, and one from each of ten bands between."""
+    """Both ends of the range, a phone on its side, and one from each of ten bands between.
+
+    Some have a touch screen, where the controls are larger.
+    """
     rng = random.Random(text_size)
     edges = [360, 420, 500, 600, 720, 860, 1020, 1200, 1400, 1650, 1920]
     widths = [rng.randrange(low, high) for low, high in zip(edges, edges[1:])]
-    drawn = [(width, rng.randrange(600, 1100)) for width in widths]
-    return [(360, 740), (740, 360), (1920, 800), *drawn]
+    drawn = [(width, rng.randrange(600, 1100), rng.random() < 0.5) for width in widths]
+    return [(360, 740, False), (360, 740, True), (740, 360, True), (1920, 800, False), *drawn]
 
 
 def check(text_size, scenes, windows):
@@ -73,16 +76,18 @@ def check(text_size, scenes, windows):
         for scene in scenes:
             scene(tab)
             tab.run(MEASURE)
-            for width, height in windows:
+            for width, height, is_touch in windows:
                 tab.resize(width, height)
+                tab.send("Emulation.setTouchEmulationEnabled", enabled=is_touch)
                 if faults := tab.run(f"layoutFaults({text_size})"):
                     where = f"{scene.__name__}, {text_size} px text, {width} by {height}"
+                    where += ", by touch" if is_touch else ""
                     failures.append(f"{where}: {'; '.join(faults[:4])}")
     return failures
 
 
 def main():
-    windows = [(width, 800) for width in [360, 768, 800, 1100, 1152, 1240, 1280]]
+    windows = [(width, 800, False) for width in [360, 768, 800, 1100, 1152, 1240, 1280]]
     with concurrent.futures.ThreadPoolExecutor(3) as pool:
         runs = [pool.submit(check, size, [first_alarm], windows) for size in [20, 24]]
         runs += [pool.submit(check, size, SCENES, drawn_windows(size)) for size in range(16, 25)]

@@ -42,6 +42,9 @@ async function layoutFaults(textSize) {
       const range = new Range();
       range.selectNode(node);
       for (const at of range.getClientRects()) lines.push({ element, at });
+      if (/^\w+$/.test(node.data) && range.getClientRects().length > 1) {
+        faults.add(`${name(element)} is broken in two`);
+      }
 
       // The smallest print is about three fifths of the chosen size, and a clam's name is all of it.
       const least = element.matches(".who b") ? textSize : textSize * 0.6;

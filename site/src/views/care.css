@@ -28,7 +28,7 @@
 .rota button {
   display: grid;
   place-items: center;
-  height: 30px;
+  height: 1.875rem;
   padding: 0;
   border: 1px solid var(--rule);
   border-radius: 5px;
@@ -46,11 +46,11 @@
 .rota-heads .now { border-radius: 4px; background: var(--brass); color: var(--deep); }
 
 /* The controls make room for a remark, so that the row is no taller for it. */
-@container (width > 680px) {
-  .feed:has(~ .remark), .remark ~ .rota button { height: 22px; min-height: 0; }
+@container (width > 42.5rem) {
+  .feed:has(~ .remark), .remark ~ .rota button { height: 1.375rem; min-height: 0; }
 }
 
-@container (max-width: 680px) {
+@container (max-width: 42.5rem) {
   .gauge { grid-template-columns: 1fr; font-size: 0.65rem; }
   .track { height: 4px; }
   .rota-heads { font-size: 0.62rem; }

@@ -6,4 +6,4 @@ p, h3 { margin: 0; }
 .topic h3 { font-size: 1.1rem; }
 .topic p { font-size: 0.9rem; line-height: 1.4; }
 details { font-size: 0.9rem; }
-footer { display: flex; justify-content: space-between; }
+footer { display: flex; flex-wrap: wrap; justify-content: space-between; }

@@ -23,6 +23,6 @@ b { color: var(--good); }
 .signature { color: var(--faint-ink); display: flex; align-items: baseline; justify-content: space-between; }
 .signature button { font: 0.85rem var(--font-sans); }
 
-@media (max-width: 1050px) {
+@media (max-width: 65.625em) {
   .pages { min-height: 11rem; }
 }

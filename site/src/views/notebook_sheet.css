@@ -28,7 +28,7 @@ h3 { margin: 0; font-size: 1.1rem; }
 .choice.confirmed { border-color: var(--good); background: #d5ebdc; opacity: 1; }
 .ruled-out b { text-decoration: line-through; }
 
-@media (max-width: 800px) {
+@media (max-width: 50em) {
   .spread { grid-template-columns: minmax(0, 1fr); }
   .days { --strip-height: 36px; }
 }

@@ -7,3 +7,7 @@ input { margin: 0; }
 #call b { float: left; margin-right: 0.5em; }
 ul { margin: 0; padding: 0; list-style: none; }
 li { margin: 0; }
+
+@container (max-width: 19rem) {
+  .switches { grid-template-columns: auto; row-gap: 6px; }
+}

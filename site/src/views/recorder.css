@@ -34,7 +34,7 @@ section { --slide: var(--tick); container-type: inline-size; padding-block: 8px;
 footer { display: grid; grid-template-columns: 1fr auto; align-items: start; gap: 8px; padding-top: 6px; }
 
 /* On a phone, each trace gets a line of its own, under the clam's controls. */
-@container (max-width: 680px) {
+@container (max-width: 42.5rem) {
   .line {
     grid-template:
       "who    feed   meals  rota   rota"
@@ -44,8 +44,20 @@ footer { display: grid; grid-template-columns: 1fr auto; align-items: start; gap
     gap: 2px 5px;
     padding-block: 4px;
   }
-  .who { grid-template-columns: 28px 1fr; column-gap: 4px; }
-  .who svg { width: 28px; }
+  .who { grid-template-columns: minmax(0, 28px) 1fr; column-gap: 4px; }
+  .who svg { width: 100%; }
   .heads h2 { white-space: nowrap; }
   footer { grid-template-columns: 1fr; }
+}
+
+/* With large text too, the rota needs another line, or the controls would cover the name. */
+@container (max-width: 19rem) {
+  .line {
+    grid-template:
+      "who    feed   meals"
+      "rota   rota   rota"
+      "remark remark remark"
+      "trace  trace  needs"
+      / minmax(0, 1fr) 2.75rem 2.75rem;
+  }
 }

@@ -44,27 +44,31 @@ h1 { font-size: 1.6rem; line-height: 1.1; }
 /* A notice has a row of its own in the bar, so that it stays in view as a phone scrolls. */
 .notice { flex-basis: 100%; grid-column: 1 / -1; margin: 0; padding: 6px 12px; font-size: 0.85rem; line-height: 1.3; }
 
-/* On a wide screen it lies over the sky instead, between the rain and the bell, so nothing moves. */
-@media (width > 1050px) {
+/* On a large screen it lies over the sky instead, between the rain and the bell, so nothing moves. */
+@media (width > 68em) and (height > 38em) {
   .notice {
     position: fixed;
-    inset: 70px 4vw auto 0;
+    inset-inline: 0 4vw;
     z-index: 1;
     width: fit-content;
     max-width: min(52vw, 46rem);
     margin-inline: auto;
     box-shadow: 0 2px 10px #06171b66;
+
+    /* It hangs from the bar's lower edge, so it covers none of the bar, however tall that is. */
+    align-self: end;
+    translate: 0 calc(100% + 14px);
   }
 }
 
 button:focus-visible { outline-color: white; }
 
-/* On a narrow screen the page scrolls, so the clock and its controls stay at the top. */
-@media (max-width: 1050px) {
+/* On a narrow or short screen the page scrolls, so the clock and its controls stay at the top. */
+@media (max-width: 68em), (max-height: 38em) {
   header { position: sticky; top: 0; z-index: 1; column-gap: 0.75rem; margin-inline: -8px; padding: 8px; background: var(--deep); }
 }
 
-@media (max-width: 640px) {
+@media (max-width: 40em) {
   header {
     display: grid;
     grid-template: "title title tools" 2.75rem "clock trust trust" "controls controls controls" / 1fr auto auto;
@@ -80,4 +84,21 @@ button:focus-visible { outline-color: white; }
   .play { width: 5rem; padding-inline: 0; }
   .paces, .paces button { flex: 1; }
   .paces button { padding-inline: 0; }
+}
+
+/* This is a phone with large text. */
+@media (max-width: 22em) {
+  header {
+    grid-template: "title title" 2.75rem "trust tools" 2.75rem "clock clock" "controls controls" / 1fr auto;
+    top: calc(-5.5rem - 14px);
+  }
+  .trust { width: auto; }
+  .controls { flex-wrap: wrap; }
+  .play, .all-hands { flex: 1 0 auto; }
+  .paces { flex-basis: 100%; }
+}
+
+/* Where the bar and its notice would leave too little of the screen, they scroll with the page. */
+@media (max-height: 19em), (max-width: 30em) and (max-height: 27em) {
+  header { position: static; }
 }
