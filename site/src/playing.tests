@@ -8,8 +8,13 @@ import ./rules/watch { Diary }
 pub const no_calls = Wanted { alarm: false, trouble: false, need: false }
 
 // Calls are off unless a test asks for them. With none, the browser has never set them.
-pub fn open_diary(diary: Diary, calls: Wanted? = no_calls) -> BrowserTab {
+pub fn open_diary(diary: Diary, calls: Wanted? = no_calls, is_phone: Bool = false) -> BrowserTab {
   tab = open_blank_tab()
+  if is_phone {
+    tab.add_touch_screen()
+    tab.resize(360, 740)
+  }
+
   tab.visit("/")
   tab.store(:local, "clam-watch", json.encode(diary))
   tab.store(:local, "clam-watch-calls", calls.map(wanted => json.encode(wanted)))
