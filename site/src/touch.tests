@@ -1,9 +1,10 @@
 // What a finger does on a phone. A scroll never gives an order.
 import json
+import random
 import test_tabs { BrowserTab, css, wait }
 import ./playing { no_calls, open_diary, text_of }
 import ./rules/calls { Wanted }
-import ./rules/watch { Diary }
+import ./rules/watch { Diary, replay }
 
 with test_tabs
 
@@ -14,9 +15,15 @@ fn open_phone(now: Int) -> BrowserTab {
   open_diary(Diary { seed: 1, now }, calls: Wanted { ..no_calls, alarm: true }, is_phone: true)
 }
 
-fn order_count(tab: BrowserTab) -> Int {
-  saved = tab.stored(:local, "clam-watch") else panic("nothing is saved")
-  json.decode<Diary>(saved).orders.size
+fn saved(tab: BrowserTab) -> Diary {
+  json.decode<Diary>(tab.stored(:local, "clam-watch") else panic("nothing is saved"))
+}
+
+fn order_count(tab: BrowserTab) -> Int { saved(tab).orders.size }
+
+fn expect_saved(tab: BrowserTab, dial: Str, setting: Int) {
+  kept = replay(saved(tab)).works.dials
+  expect tab.value(dial) == "{setting}" and dials(tab) == "{kept.quorum} and {kept.wait}"
 }
 
 fn dials(tab: BrowserTab) -> Text { "{tab.value(quorum_dial)} and {tab.value(wait_dial)}" }
@@ -63,4 +70,61 @@ test "a scroll from a dial doesn't answer a call" {
   tab.finger_up()
   expect tab.has_text(css("#call"), "The alarm is sounding for Mabel, Ida, Basil and Cosmo.")
   expect text_of(tab, "#alarm-status") == "Sounding" and order_count(tab) == 0
+}
+
+// An order stays in the save even if another undoes it, so this would see one given for a moment.
+test "no swipe that scrolls gives an order, whatever it starts on and however it wanders" {
+  set_time_limit(120s)
+  controls = each(List.filled(12, quorum_dial), List.filled(12, wait_dial), [
+    "Feed Cosmo",
+    "Rest Cosmo 06–12",
+    "Leave Cosmo's meals to the porter",
+    "A clam in need",
+  ])
+  tab = open_phone(201)
+  var rng = random.new(1)
+  for control in controls {
+    // The finger slips a little to one side, sets off at a slant, and may then go anywhere.
+    slip = F64(rng.between(-9, 9))
+    slant = (slip + F64(rng.between(-60, 60)), 90.0)
+    end = (F64(rng.between(-200, 200)), F64(rng.between(90, 150)))
+    expect swipe(tab, control, rng.float(), [(slip, 0.0), slant, end])
+    tab.finger_up()
+    expect order_count(tab) == 0
+      and dials(tab) == "4 and 4"
+      and not tab.is_checked("A clam in need")
+  }
+}
+
+test "a tap, a sideways drag or the mouse sets either dial to any value, and the keys move it" {
+  set_time_limit(120s)
+  (dial, most) = each((quorum_dial, 8), (wait_dial, 9))
+  tab = open_phone(201)
+  tab.focus(dial)
+  box = tab.bounding_box(dial)
+  for chosen in 1..=most {
+    along = F64(chosen - 1) / F64(most - 1)
+    (x, y) = (4.0 + (box.width - 8.0) * along, box.height / 2.0)
+    far = if along < 0.5 { 1.0 } else { 0.0 }
+    far_value = if along < 0.5 { most } else { 1 }
+
+    // The dial follows a drag while the finger is still down.
+    expect not swipe(tab, dial, far, [((box.width - 8.0) * (along - far), 6.0)])
+    expect tab.value(dial) == "{chosen}"
+    tab.finger_up()
+    expect_saved(tab, dial, chosen)
+
+    tab.point_at(dial, x, y)
+    tab.pointer_down()
+    tab.point_at(dial, 4.0 + (box.width - 8.0) * far, y + 40.0)
+    tab.pointer_up()
+    expect_saved(tab, dial, far_value)
+
+    tab.finger_down(dial, x, y)
+    tab.finger_up()
+    expect_saved(tab, dial, chosen)
+  }
+
+  tab.press_in(dial, "left")
+  expect_saved(tab, dial, most - 1)
 }
