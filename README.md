@@ -201,6 +201,8 @@ meanwhile. A clam that's called up is on duty like any other, so its wait starts
   and nothing scrolls sideways. The text keeps its size, so the page takes a narrower window's layout
   and may scroll down. In a narrow or short window, the top bar and its notice stay in view as it
   does, unless they'd take most of the screen, as with large text on a phone that's held sideways.
+- **A scroll never gives an order,** even one that starts on a dial, and nor does a touch that only
+  stops the page gliding. A tap, a sideways drag, the mouse and the arrow keys set a dial.
 
 ## A limit
 
@@ -226,4 +228,5 @@ data table, since its rows are strips of one chart, which have to stay in the or
 There are no toasts, since news goes in the logbook, where it lasts and doesn't cover the controls.
 Nor are the porter's call and the notice of an unreadable save toasts, since the page can't change
 one or take it down at an order. They're the look's alert. The three calls are plain switches, not a
-menu or a popover, so that you can see what's on.
+menu or a popover, so that you can see what's on. The dials aren't Stet's range slider, which has
+two thumbs, and the browser's way with a finger.

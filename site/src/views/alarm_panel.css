@@ -9,7 +9,6 @@ header { display: flex; align-items: center; justify-content: space-between; }
 
 label { gap: 0; font-size: 0.9rem; font-weight: 400; }
 label b { color: var(--primary-text); }
-input { width: 100%; height: 1.375rem; min-height: 0; margin: 0; }
 
 .tally { display: flex; align-items: center; gap: 8px; min-height: 2rem; color: var(--faint-ink); font-size: 0.8rem; line-height: 1rem; }
 .lamps { display: flex; gap: 3px; }

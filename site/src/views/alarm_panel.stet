@@ -5,6 +5,7 @@ import ../rules/calendar { Shift }
 import ../rules/ledger
 import ../rules/post { Muster }
 import ../rules/river { berth_count }
+import ./dial { Dial }
 import ./wording { listed, named }
 
 table Status | label: Str {
@@ -38,14 +39,11 @@ pub view AlarmPanel() {
 view Dials() {
   <label>
     <span>"Sounds when " <b>{@dials.quorum.with_noun("clam", "clams")}</b> " on duty"</span>
-    <input
-      type="range"
+    <Dial
       aria-label="Clams that must agree"
-      min="1"
-      max={berth_count}
-      disabled={game.watch.is_over()}
-      value={@dials.quorum}
-      on.input={game.give(:set_dials(value, @dials.wait))}
+      most={berth_count}
+      setting={@dials.quorum}
+      on.turn={game.give(:set_dials(value, @dials.wait))}
     />
   </label>
   <label>
@@ -53,15 +51,12 @@ view Dials() {
       if @dials.quorum == 1 { "has" } else { "have" }
       " stayed shut for " <b>{calendar.duration(@dials.wait)}</b>
     </span>
-    <input
-      type="range"
+    <Dial
       aria-label="Time they must stay shut"
       aria-valuetext={calendar.duration(@dials.wait)}
-      min="1"
-      max={longest_wait}
-      disabled={game.watch.is_over()}
-      value={@dials.wait}
-      on.input={game.give(:set_dials(@dials.quorum, value))}
+      most={longest_wait}
+      setting={@dials.wait}
+      on.turn={game.give(:set_dials(@dials.quorum, value))}
     />
   </label>
 }
