@@ -174,3 +174,34 @@ test "the last report tells every quirk, and leads to a new season in every tab"
   expect text_of(tab, "#clock") == "Tuesday 08:00" and text_of(tab, "#trust") == "40"
   expect text_of(other, "#clock") == "Tuesday 08:00" and other.count(css("dialog")) == 0
 }
+
+fn finish_season() -> BrowserTab {
+  tab = open_at(4031)
+  tab.resize(1440, 900)
+  play_to_report(tab)
+  tab
+}
+
+fn expect_last_report(tab: BrowserTab) {
+  expect tab.is_visible("Week 4 report: The old dye works")
+  expect tab.has_text(css("#summary"), "The town's trust went from 0 to 4.")
+  expect tab.stored(:local, "clam-watch") == json.encode(Diary { seed: 1, now: 4032 })
+}
+
+test "meeting new clams asks first, and declining leaves the report and the save" {
+  tab = finish_season()
+  tab.click("Meet eight new clams")
+  expect tab.is_visible("Start a new season?")
+  if each(true, false) { tab.click("Cancel") } else { tab.press("escape") }
+  expect not tab.is_visible("Start a new season?")
+  expect_last_report(tab)
+  tab.reload()
+  expect_last_report(tab)
+}
+
+test "a double click on meeting new clams doesn't accept the question" {
+  tab = finish_season()
+  tab.double_click("Meet eight new clams")
+  wait(1s)
+  expect_last_report(tab)
+}
