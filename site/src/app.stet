@@ -14,6 +14,9 @@ import ./views/top_bar { TopBar }
 
 with Bell = BrowserBell {}
 
+// No button or key, wherever it is, starts a new season over this one until the keeper says yes.
+claim before game.start_season() { dialog.confirm returned true }
+
 view Page() {
   <div
     class="light watch pace-{game.pace.name}"
