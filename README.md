@@ -36,7 +36,7 @@ the tab that was last told to play runs the clock.
 
 These are proved, for every season and any orders, by claims in site/src/rules. An order is anything
 that you do to the game, such as a meal or a turn of a dial. A tick is ten minutes of its time, and
-each pen takes one reading a tick. The proofs cover the game itself, and the page is only tested.
+each pen takes one reading a tick. The proofs cover the game itself, and one rule of the page.
 
 - **The alarm sounds exactly when** at least the chosen number of on-duty clams have stayed shut, on
   duty, for the chosen wait. The list of clams that count has just those clams. (alarm.stet,
@@ -97,10 +97,13 @@ each pen takes one reading a tick. The proofs cover the game itself, and the pag
   (calls.stet)
 - **The rules never crash** in starting a season, a tick, an order, the report on a finished week or
   the replay of any save that can be read. (watch.stet, report.stet)
+- **The page deals a new season in place of yours only after you've said yes to a question.** What
+  the question says, and that a double click doesn't answer it, are only tested. A save that can't
+  be read and another window's game are dealt with below. (site/src/app.stet)
 
 ### Where the proofs stop
 
-- **At the page.** No claim covers game.stet, the bell or the views. Tests press the controls, in
+- **At the page.** No other claim covers game.stet, the bell or the views. Tests press the controls, in
   up to three tabs, and compare the panel and the save with the rules' own game. They also read back
   the traces, gauges, town's pipe, log, report and notices, and count the bell's strikes. None hears
   its tone. Some measure the layout at 360 by 740 and at 1280 by 800, and test/large_text.py does so
@@ -203,6 +206,8 @@ meanwhile. A clam that's called up is on duty like any other, so its wait starts
   does, unless they'd take most of the screen, as with large text on a phone that's held sideways.
 - **A scroll never gives an order,** even one that starts on a dial, and nor does a touch that only
   stops the page gliding. A tap, a sideways drag, the mouse and the arrow keys set a dial.
+- **"Meet eight new clams" asks first,** as "New season…" does. Cancel or Escape leaves the report
+  open and the save untouched, and a double click doesn't accept.
 
 ## A limit
 

@@ -1,5 +1,6 @@
 // The game that's being played: its clock, and its copy in the browser's storage.
 import storage
+import widgets/dialog
 import ./rules/calendar { Week }
 import ./rules/calls { Reason, Wanted }
 import ./rules/report
@@ -49,6 +50,18 @@ fn save() {
 // The report on the week that has just ended, if one has.
 fn report_due(watch: Watch) -> Sheet? {
   if watch.works.now % calendar.week == 0 { :report(report.weeks_done(watch) - 1) } else { none }
+}
+
+pub action start_over() {
+  skip if running
+
+  is_sure = await dialog.confirm(
+    "Start a new season?",
+    detail: "These clams and your notes on them will be gone.",
+    accept: "Start over",
+    is_destructive: true,
+  )
+  if is_sure { start_season() }
 }
 
 pub fn start_season() {

@@ -1,5 +1,5 @@
-// No claim reaches game.stet or the views, so these check that the page passes on just what was
-// pressed, and shows the game that follows from it.
+// Just one claim reaches game.stet and the views, so these check that the page passes on just what
+// was pressed, and shows the game that follows from it.
 import json
 import random { Rng }
 import test_tabs { BrowserTab, css, open_tab, wait }
@@ -236,7 +236,10 @@ test "however a season began, another tab or a reload has the same one, with not
     :next_season => open_at(calendar.season)
   }
 
-  if beginning == :next_season { tab.click("Meet eight new clams") }
+  if beginning == :next_season {
+    for label in ["Meet eight new clams", "Start over"] { tab.click(label) }
+  }
+
   if beginning == :starting_over {
     for label in ["How to play", "New season…", "Start over"] { tab.click(label) }
   }

@@ -1,5 +1,4 @@
 // How to play, and the way to start again.
-import widgets/dialog
 import widgets/shortcuts
 import ../commands { commands }
 import ../game
@@ -7,18 +6,6 @@ import ../rules/clam { Shell }
 import ../rules/river { Berth }
 import ./sheet { Sheet }
 import ./shell { ClamFigure }
-
-action start_over() {
-  skip if running
-
-  is_sure = await dialog.confirm(
-    "Start a new season?",
-    detail: "These clams and your notes on them will be gone.",
-    accept: "Start over",
-    is_destructive: true,
-  )
-  if is_sure { game.start_season() }
-}
 
 pub view HelpSheet() {
   <Sheet title="How to keep the watch">
@@ -63,7 +50,7 @@ pub view HelpSheet() {
       <shortcuts.Sheet commands={commands}/>
     </details>
     <footer>
-      <button class="ghost" on.click={start_over()}>"New season…"</button>
+      <button class="ghost" on.click={game.start_over()}>"New season…"</button>
       <button class="primary" on.click={game.close()}>"Back to the clams"</button>
     </footer>
   </Sheet>

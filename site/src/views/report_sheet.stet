@@ -81,7 +81,7 @@ view WhatNext(next_week: Int) {
       <button class="primary" on.click={game.close()}>"Back to the clams"</button>
     } else {
       <p id="outlook"><b>"The season is over. "</b>{rank(game.watch.trust())}</p>
-      <button class="primary" on.click={game.start_season()}>"Meet eight new clams"</button>
+      <button class="primary" on.click={game.start_over()}>"Meet eight new clams"</button>
     }
   </div>
 }

@@ -170,6 +170,7 @@ test "the last report tells every quirk, and leads to a new season in every tab"
   expect tab.is_disabled("Play") and tab.is_disabled("Feed Otto")
   tab.click("Reports")
   tab.click("Meet eight new clams")
+  tab.click("Start over")
   wait(1s)
   expect text_of(tab, "#clock") == "Tuesday 08:00" and text_of(tab, "#trust") == "40"
   expect text_of(other, "#clock") == "Tuesday 08:00" and other.count(css("dialog")) == 0
@@ -203,5 +204,23 @@ test "a double click on meeting new clams doesn't accept the question" {
   tab = finish_season()
   tab.double_click("Meet eight new clams")
   wait(1s)
+  expect_last_report(tab)
+}
+
+test "nor does it in a window so short that Start over comes up under the pointer" {
+  tab = finish_season()
+  tab.resize(600, 200)
+  tab.scroll_by(css("dialog"), 0.0, 9000.0)
+  tab.click("Meet eight new clams")
+  (button, accept) = (tab.bounding_box(css(".next button")), tab.bounding_box("Start over"))
+  expect button.overlaps(accept)
+  tab.press("escape")
+  wait(1s)
+
+  (x, y) = (max(accept.x - button.x, 0.0) + 4.0, max(accept.y - button.y, 0.0) + 4.0)
+  tab.point_at("Meet eight new clams", x, y)
+  tab.double_click("Meet eight new clams")
+  wait(1s)
+  expect tab.is_visible("Start a new season?")
   expect_last_report(tab)
 }
