@@ -193,6 +193,43 @@ test "the notice is in view on a phone, however far the page has scrolled" {
   expect 0.0 <= box.y and box.y + box.height <= 370.0
 }
 
+// Returns 150 ms after Tuesday's alarm has stopped the clock.
+fn just_called() -> BrowserTab {
+  tab = open_at(244, calls: just_alarms)
+  tab.click("Play")
+  wait(550ms)
+  tab
+}
+
+test "a press meant for Pause, just after a call, doesn't answer it" {
+  tab = just_called()
+  tab.click("Play")
+  wait(250ms)
+  tab.press("p")
+  wait(2s)
+  expect text_of(tab, "#clock") == "Tuesday 16:50" and tab.count(css(".entry")) == 0
+  expect notice(tab) == alarm_for("Mabel, Ida, Basil and Cosmo")
+  play(tab, 1)
+  expect text_of(tab, ".entry time") == "Tue 16:50" and notice(tab) == ""
+}
+
+test "the other controls work at once after a call" {
+  tab = just_called()
+  tab.type("Clams that must agree", "5")
+  expect text_of(tab, "#alarm-status") == "Quiet" and notice(tab) == ""
+  tab.press("a")
+  tab.click("Feed Otto")
+  expect tab.is_visible("Stand down") and tab.is_disabled("Feed Otto")
+}
+
+test "Play works at once after the keeper's own pause" {
+  tab = open_at(calls: none)
+  play(tab, 1)
+  wait(150ms)
+  play(tab, 1)
+  expect text_of(tab, "#clock") == "Tuesday 08:20"
+}
+
 expect lines([:alarm, :bad_taps(:muddy), :tired(0), :hungry(1), :tired(1)], [2]) == [
   alarm_for("Pearl"),
   "A flood got into the town's taps.",
