@@ -1,5 +1,6 @@
 import json
 import test_tabs { BrowserTab, css, open_tab, wait }
+import ../game { Pace }
 import ../playing { no_calls, open_at, open_diary, play, text_of }
 import ../rules/calendar
 import ../rules/watch { DatedOrder, Diary }
@@ -211,6 +212,49 @@ test "a press meant for Pause, just after a call, doesn't answer it" {
   expect notice(tab) == alarm_for("Mabel, Ida, Basil and Cosmo")
   play(tab, 1)
   expect text_of(tab, ".entry time") == "Tue 16:50" and notice(tab) == ""
+}
+
+type Stop = alarm | quieted_alarm | trouble | need | before_report
+
+// Returns at the moment that a call stops the clock.
+fn stopped_by(stop: Stop, pace: Pace) -> BrowserTab {
+  now = match stop {
+    :alarm | :quieted_alarm => 244
+    :trouble => 476
+    :need => 201
+    :before_report => calendar.week - 2
+  }
+
+  tab = open_at(now, calls: none)
+  if stop == :before_report {
+    set_dials(tab, 3, 2)
+    feed_all(tab)
+  }
+
+  tab.click(pace.label)
+  tab.click("Play")
+  wait(pace.tick_time * (if stop == :before_report { 2 } else { 1 }))
+  if stop == :before_report { tab.click("Close") }
+  expect notice(tab) != ""
+  if stop == :quieted_alarm { set_dials(tab, 5, 4) }
+  tab
+}
+
+test "after any call, at any pace, Play and P do nothing for just half a second" {
+  set_time_limit(120s)
+  tab = stopped_by(Stop.all[each(0..Stop.all.size)], Pace.all[each(0..Pace.all.size)])
+  before = (tab.screen(), tab.stored(:local, "clam-watch"))
+  for i, gap in [0ms, 100ms, 200ms, 190ms] {
+    wait(gap)
+    if i % 2 == 0 { tab.click("Play") } else { tab.press("p") }
+    expect (tab.screen(), tab.stored(:local, "clam-watch")) == before
+  }
+
+  // None of those presses was kept, and none has made the wait longer.
+  wait(20ms)
+  expect tab.screen() == before.0
+  tab.press("p")
+  expect text_of(tab, ".play") == "Pause" and notice(tab) == ""
 }
 
 test "the other controls work at once after a call" {
