@@ -93,8 +93,8 @@ each pen takes one reading a tick. The proofs cover the game itself, and one rul
   trouble in town or a clam in need, as "The porter" defines them below. The game turns out the same
   whichever calls are on. An alarm that you quiet at its call never shuts the gate, and no call
   tells of bad water before it has been tested. An order takes away just the reasons that are no
-  longer true, and adds none. Stopping the clock, and the notice itself, are only tested.
-  (calls.stet)
+  longer true, and adds none. Stopping the clock, the half second after that and the notice
+  itself are only tested. (calls.stet)
 - **The rules never crash** in starting a season, a tick, an order, the report on a finished week or
   the replay of any save that can be read. (watch.stet, report.stet)
 - **The page deals a new season in place of yours only after you've said yes to a question.** What
@@ -175,6 +175,9 @@ browser, not to a season. A call pauses and saves the game, and changes nothing 
   it has recovered, which is when its gauge stops saying so.
 - Only a passing tick brings a call, and the season's last brings none. At a week's end, the notice
   waits until the report is closed.
+- For half a second of real time after any call stops the clock, Play and P do nothing, since that
+  press was meant for Pause. It isn't kept for later, and doesn't lengthen the wait. The other
+  controls work at once, and so does Play after a pause of your own.
 - One notice gives every reason, and never reveals an untested spill or an unconfirmed quirk. For an
   alarm, it names the clams that count now.
 - A reason goes when it's no longer true, and doesn't come back if a later order makes it true

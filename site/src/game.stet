@@ -13,6 +13,9 @@ pub table Pace | label: Str | tick_time: Duration {
   fast         | "Fast"     | 50ms
 }
 
+// For this long after a call has stopped the clock, a press of Play was probably meant for Pause.
+const reaction_time = 500ms
+
 pub type Sheet = notebook(Berth) | report(Week) | help
 
 live saved = storage.slot("clam-watch", Diary { seed: 0 }, on.outside_change: follow_other_tab())
@@ -33,6 +36,9 @@ pub var is_save_lost = @saved.is_unreadable
 
 // Why the porter has stopped the clock. This is empty unless it has.
 pub var reasons: List<Reason> = []
+
+// When the porter last stopped the clock, in real time.
+var called_at: MonotonicTime? = none
 
 pub live wanted = @switches.value
 pub live works = @watch.works
@@ -99,6 +105,7 @@ pub fn call_or_stand_down() {
 }
 
 pub fn play_or_pause() {
+  if @called_at is some(called_at) and Clock.monotonic() - called_at < reaction_time { return }
   @is_running = not @is_running and not @watch.is_over()
   @reasons = []
   save()
@@ -131,7 +138,11 @@ task keep_time {
   loop {
     await sleep(@pace.tick_time)
     @reasons = calls.tick(edit @watch, @wanted)
-    if not @reasons.is_empty() { pause() }
+    if not @reasons.is_empty() {
+      @called_at = Clock.monotonic()
+      pause()
+    }
+
     if @watch.works.now % calendar.hour == 0 { save() }
     if report_due(@watch) is some(due) {
       pause()
