@@ -1,5 +1,6 @@
 import test_tabs { css }
-import ../playing { open_at, play, text_of }
+import ../playing { open_at, open_diary, play, text_of }
+import ../rules/watch { DatedOrder, Diary }
 
 with test_tabs
 
@@ -33,4 +34,24 @@ test "feeding four on duty at once raises a false alarm" {
   expect text_of(tab, ".entry span")
     == "That alarm was false. There was nothing wrong with the water. | Alarm! Mabel, Pearl, Gus, Ida and Nell stayed shut."
   expect text_of(tab, "#trust") == "36"
+}
+
+const false_alarm = "That alarm was false. The gate turned away no bad water."
+
+test "a false alarm's entry is true with mud in the flume" {
+  tab = open_diary(Diary {
+    seed: 1,
+    now: 245,
+    orders: [DatedOrder { at: 192, order: :set_dials(6, 1) }],
+  })
+
+  play(tab, 2)
+  expect tab.count(css("stop.water-muddy")) > 0 and text_of(tab, "#trust") == "36"
+  expect tab.texts(css(".entry > *"))[..3] == ["Tue 17:00", false_alarm, "−4"]
+  expect tab.texts(css(".entry time")).last() == "Tue 14:50"
+}
+
+test "it has the same words with an untested spill in the flume, or with harmless water" {
+  (now, time) = each((3964, "Sun 12:30"), (971, "Sun 17:40"))
+  expect open_at(now).texts(css(".entry > *"))[..2] == [time, false_alarm]
 }

@@ -70,6 +70,22 @@ test "a stoic that's well kept earns its keep" {
   expect text_of(tab, "tbody tr:nth-child(3) td") == "Pearl | 132 | 2 | 0 | 0 | Earned its keep"
 }
 
+test "the key doesn't promise a warning to a clam that's called up late" {
+  orders = [
+    DatedOrder { at: 239, order: :set_dials(6, 4) },
+    DatedOrder { at: 239, order: :all_hands },
+  ]
+  diary = Diary { seed: 1, now: 1008, orders }
+  expect replay(diary).works.posts[2].trace[244].shell == :shut(:water)
+
+  tab = open_diary(diary)
+  expect text_of(tab, "tbody tr:nth-child(3) td") == "Pearl | 128 | 0 | 1 | 0 | Let it pass"
+  expect text_of(tab, ".key")
+    == "A clam warns by shutting for the water, not for a nap or a meal, within an hour of bad water reaching its berth. "
+      + "It misses if it's on duty for all of that hour and doesn't. "
+      + "It earns its keep with more warnings than misses and false alarms together."
+}
+
 // At 23:00 on a Sunday, the keeper sets the dials and feeds all eight.
 fn sunday_supper(week: Int, quorum: Int, wait: Int) -> BrowserTab {
   tab = open_at(week * 1008 - 6)
