@@ -1,6 +1,7 @@
 import test_tabs { css }
 import ../playing { open_at, open_diary, play, text_of }
-import ../rules/watch { DatedOrder, Diary }
+import ../rules/river { gate_place }
+import ../rules/watch { DatedOrder, Diary, replay }
 
 with test_tabs
 
@@ -54,4 +55,22 @@ test "a false alarm's entry is true with mud in the flume" {
 test "it has the same words with an untested spill in the flume, or with harmless water" {
   (now, time) = each((3964, "Sun 12:30"), (971, "Sun 17:40"))
   expect open_at(now).texts(css(".entry > *"))[..2] == [time, false_alarm]
+}
+
+// The town knows only what came to the gate, so the entry can't vouch for the water upstream.
+test "every false alarm's entry says just what happened at the gate, whatever is in the flume" {
+  var with_bad_water = 0
+  for seed in 1..=6 {
+    orders = [DatedOrder { at: 192, order: :set_dials(seed, 1) }]
+    season = replay(Diary { seed, now: calendar.season, orders })
+    water = season.works.river
+    for entry in season.ledger.entries {
+      :false_alarm(closure) = entry.news else continue
+      expect describe(entry.news) == false_alarm
+      for tick in closure.from..entry.at { expect not water.water_at(gate_place, tick).is_bad }
+      if water.water_at(0, entry.at).is_bad { with_bad_water += 1 }
+    }
+  }
+
+  expect with_bad_water > 0
 }
