@@ -140,11 +140,14 @@ refused if its numbers are out of range.
   last tick.
 - An alarm is judged once, when the gate opens again or its week's last tick passes, whichever is
   first. It's false if the gate has turned away no bad water by then. At a week's end, even the
-  season's last, that entry is dated Sunday 23:50.
+  season's last, that entry is dated Sunday 23:50. It says "The gate turned away no bad water", and
+  nothing of the flume, where there may be some.
 - A gate that stays shut into the next week is still shut for the same alarm, even if the bell stops
   and starts. That alarm isn't charged again, or forgiven if the gate then turns away a flood. The
   flood still counts as kept out, and the taps still run dry 12 hours after the gate shut.
-- A clam that rests for any of the hour after bad water reaches it isn't charged with a miss.
+- A clam's hour for a warning starts when bad water reaches its berth, even if it's resting then.
+  Shutting for a nap or a meal is no warning. One that rests for any of that hour isn't charged with
+  a miss. The report's key says so.
 - On an upright phone, the scene has no bubbles over known clams. Their traces give the same reason.
 - When another tab saves or starts the game, this one stops, closes its sheet and shows that game.
   If it only finds that out as it goes to save, the press that it was saving is dropped.

@@ -82,7 +82,7 @@ test "a meal that outlasts the rest counts from the start of the shift" {
   play(tab, 21)
   expect tab.texts(css(".entry > *")) == [
     "Tue 14:20",
-    "That alarm was false. There was nothing wrong with the water.",
+    "That alarm was false. The gate turned away no bad water.",
     "−4",
     "Tue 12:20",
     "Alarm! Mabel, Otto, Gus and Basil stayed shut.",

@@ -9,7 +9,7 @@ import ./wording { named, signed }
 fn describe(news: News) -> Text {
   match news {
     :alarm(raised_by) => "Alarm! {named(raised_by)} stayed shut."
-    :false_alarm(_) => "That alarm was false. There was nothing wrong with the water."
+    :false_alarm(_) => "That alarm was false. The gate turned away no bad water."
     :kept_out(surge) =>
       "A {surge.water.title.lower_ascii()} went by, and not a drop reached the town."
     :let_through(surge, ticks) =>

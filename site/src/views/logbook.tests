@@ -33,7 +33,7 @@ test "feeding four on duty at once raises a false alarm" {
 
   // Nell is tired, and has nodded off, so she gets some of the blame.
   expect text_of(tab, ".entry span")
-    == "That alarm was false. There was nothing wrong with the water. | Alarm! Mabel, Pearl, Gus, Ida and Nell stayed shut."
+    == "That alarm was false. The gate turned away no bad water. | Alarm! Mabel, Pearl, Gus, Ida and Nell stayed shut."
   expect text_of(tab, "#trust") == "36"
 }
 

@@ -130,7 +130,7 @@ test "a false alarm late on Sunday is in that week's report, and not in the next
   expect text_of(tab, "#clock") == "Monday 01:30" and text_of(tab, "#gate") == "GATE OPEN"
   play(tab, 1)
   expect latest(tab, 2) == [
-    "Sun 23:50 That alarm was false. There was nothing wrong with the water.",
+    "Sun 23:50 That alarm was false. The gate turned away no bad water.",
     "Sun 23:20 Alarm! Mabel, Otto, Pearl, Ida, Basil and Nell stayed shut.",
   ]
 
@@ -146,7 +146,7 @@ test "a false alarm isn't forgiven when the gate goes on to keep out Monday's fl
   expect latest(later, 4) == [
     "Mon 17:10 A flood went by, and not a drop reached the town.",
     "Mon 11:00 The gate has been shut so long that the taps are dry.",
-    "Sun 23:50 That alarm was false. There was nothing wrong with the water.",
+    "Sun 23:50 That alarm was false. The gate turned away no bad water.",
     "Sun 23:00 Alarm! Nell stayed shut.",
   ]
   expect text_of(later, "#trust") == "12"

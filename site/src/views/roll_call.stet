@@ -54,7 +54,8 @@ pub view RollCall(records: [Record]) {
     }
   </data_table.Table>
   <p class="key">
-    "A clam warns by shutting within an hour of bad water reaching it, and misses if it's on duty and doesn't. "
+    "A clam warns by shutting for the water, not for a nap or a meal, within an hour of bad water reaching its berth. "
+    "It misses if it's on duty for all of that hour and doesn't. "
     "It earns its keep with more warnings than misses and false alarms together."
   </p>
 }
