@@ -97,17 +97,19 @@ each pen takes one reading a tick. The proofs cover the game itself, and one rul
   itself are only tested. (calls.stet)
 - **The rules never crash** in starting a season, a tick, an order, the report on a finished week or
   the replay of any save that can be read. (watch.stet, report.stet)
-- **The page deals a new season in place of yours only after you've said yes to a question.** What
-  the question says, and that a double click doesn't answer it, are only tested. A save that can't
-  be read and another window's game are dealt with below. (site/src/app.stet)
+- **Starting over always waits for your yes to a question,** whichever button or key asks for it.
+  What the question says, that a double click doesn't answer it and that nothing else replaces your
+  season are only tested. (site/src/app.stet)
 
 ### Where the proofs stop
 
-- **At the page.** No other claim covers game.stet, the bell or the views. Tests press the controls, in
-  up to three tabs, and compare the panel and the save with the rules' own game. They also read back
-  the traces, gauges, town's pipe, log, report and notices, and count the bell's strikes. None hears
-  its tone. Some measure the layout at 360 by 740 and at 1280 by 800, and test/large_text.py does so
-  for each size of text in a sample of windows. They use the fonts that they find.
+- **At the page.** No other claim covers game.stet, the bell or the views. Tests press the controls,
+  in up to three tabs, and compare the panel and the save with the rules' own game. They also read
+  back the traces, gauges, town's pipe, log, report and notices, and count the bell's strikes. None
+  hears its tone. Some swipe and tap on a phone's screen, but a touch that stops a glide has only
+  been tried by hand. Some measure the layout at 360 by 740 and at 1280 by 800, and
+  test/large_text.py does so for each size of text in a sample of windows. They use the fonts that
+  they find.
 - **At the game's figures.** The claims take these as given, and tests check them: which waters are
   bad, when a clam is hungry, tired or sated, how fast it gets so, the length of an ordinary meal or
   fright, a nap's drift of up to 20 minutes, and what a leak costs, up to 12.
@@ -207,9 +209,10 @@ meanwhile. A clam that's called up is on duty like any other, so its wait starts
 
 - **Large text.** With the browser's text at 16 to 24 px, in a window from 360 to 1920 wide, each
   trace is at least 160 px wide. No name, control or notice is cut off, the call covers no control,
-  and nothing scrolls sideways. The text keeps its size, so the page takes a narrower window's layout
-  and may scroll down. In a narrow or short window, the top bar and its notice stay in view as it
-  does, unless they'd take most of the screen, as with large text on a phone that's held sideways.
+  and nothing scrolls sideways. The text keeps its size, so the page takes a narrower window's
+  layout, and may scroll down. In a narrow or short window it scrolls under the top bar and its
+  notice, which stay in view. If they'd take most of the screen, as with large text on a phone
+  that's held sideways, they scroll away too.
 - **A scroll never gives an order,** even one that starts on a dial, and nor does a touch that only
   stops the page gliding. A tap, a sideways drag, the mouse and the arrow keys set a dial.
 - **"Meet eight new clams" asks first,** as "New season…" does. Cancel or Escape leaves the report
@@ -231,7 +234,8 @@ lose an order, and that would happen more often.
   happened for the logbook to say what it does.
 - **site/src/game.stet** holds the game that's being played, and runs its clock.
 - **site/src/views** draws it. Each view's styles and tests are beside it. Sizes that depend on text,
-  and the widths at which the layout changes, are in rem or em.
+  and the widths at which the layout changes, are in rem or em. The scene goes by pixels, since it's
+  a picture.
 - **test** drives the built page in Chromium, since a page test can't set the size of text.
 
 It uses Stet's look, icons, dialogs, tabs, tooltips, shortcuts and data table. The recorder isn't a
@@ -240,4 +244,4 @@ There are no toasts, since news goes in the logbook, where it lasts and doesn't 
 Nor are the porter's call and the notice of an unreadable save toasts, since the page can't change
 one or take it down at an order. They're the look's alert. The three calls are plain switches, not a
 menu or a popover, so that you can see what's on. The dials aren't Stet's range slider, which has
-two thumbs, and the browser's way with a finger.
+two thumbs, and is made of the plain sliders that a scroll turns.

@@ -105,3 +105,11 @@ The cases are in the season of seed 1, with no orders but those given.
    energy, the colors in the chart's key and the lit lamps on the alarm's panel don't show. The words
    Hungry and Tired still do, but nothing shows that a clam is getting so. Should the page support
    that setting?
+
+## 2027-01-09, what the owner decided
+
+- **Fixed:** the second review's bug, and its gaps 1 to 3. README.md has the rules.
+- **Right as they are:** the first review's gaps 1, 2, 3 and 5. For the first, the report's key has
+  new words, and the counting stays.
+- **Still open:** the first review's gap 4, a meal that All hands passes over, and the second's gap
+  4, forced colors.
