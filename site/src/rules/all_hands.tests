@@ -1,19 +1,10 @@
 // All hands, in the season of seed 1. Tick 192 is Tuesday 08:00, and an hour is six ticks.
 import ./calendar { Tick, season, week }
+import ./diaries { basil, mabel, nell, otto, pearl, played }
 import ./ledger { Entry }
 import ./report { Record }
 import ./river { Berth }
-import ./watch { DatedOrder, Diary, Order, Watch, replay }
-
-const mabel = 0
-const otto = 1
-const pearl = 2
-const basil = 5
-const nell = 6
-
-fn played(now: Tick, orders: [(Tick, Order)]) -> Watch {
-  replay(Diary { seed: 1, now, orders: orders.map(((at, order)) => DatedOrder { at, order }) })
-}
+import ./watch { Watch }
 
 fn records(watch: Watch) -> List<Record> { report.of_week(watch, 0).records }
 
@@ -40,7 +31,7 @@ test "it lasts across a change of shift" {
 }
 
 test "standing down before the clock moves leaves the week as it would have been" {
-  (watch, untouched) = (played(week, [(192, :all_hands), (192, :stand_down)]), played(week, []))
+  (watch, untouched) = (played(week, [(192, :all_hands), (192, :stand_down)]), played(week))
   expect watch.works == untouched.works and watch.ledger == untouched.ledger
   expect duty_ticks(watch) == in_hours([126; 8]) and watch.trust() == 22
 }
@@ -61,7 +52,7 @@ test "clams that are called up meet the flood, count and are credited" {
 }
 
 test "a clam that's called up tires" {
-  (before, after) = (played(192, []), played(204, [(192, :all_hands)]))
+  (before, after) = (played(192), played(204, [(192, :all_hands)]))
   expect after.works.posts[otto].clam.energy == before.works.posts[otto].clam.energy - 36
 }
 

@@ -1,11 +1,8 @@
 import random
-import ./calendar { Shift, Tick, hour, week }
-import ./watch { Diary, Order, replay }
-
-const no_calls = Wanted { alarm: false, trouble: false, need: false }
-const just_alarms = Wanted { ..no_calls, alarm: true }
-
-fn at(now: Tick) -> Watch { replay(Diary { seed: 1, now }) }
+import ./calendar { Tick, arrival, hour, week }
+import ./diaries { all_left_to_porter, played }
+import ./helpers { Habits, just_alarms, just_trouble, whim }
+import ./watch { Order, replay }
 
 fn time(tick: Tick) -> Text {
   "{calendar.short_weekday(tick)} {calendar.time_of_day(tick)}"
@@ -44,8 +41,7 @@ test "the first calls are for Nell, the flood, Nell again and two hungry clams" 
 
 // With all eight left to the porter, the week's last alarm is a false one.
 fn at_sundays_alarm() -> Watch {
-  var watch = Watch(1)
-  for berth in 0..8 { watch.obey(:leave_to_porter(berth, true)) }
+  var watch = played(arrival, all_left_to_porter())
   for expected in ["Tue 16:20", "Thu 05:10", "Sat 17:20", "Sun 14:20"] {
     expect next_stop(edit watch, just_alarms) == (expected, [:alarm])
   }
@@ -74,7 +70,6 @@ test "an alarm that's only put off calls again" {
 }
 
 test "trouble in town calls as it's logged, and an alarm that an order sounded doesn't" {
-  just_trouble = Wanted { ..no_calls, trouble: true }
   var watch = Watch(1)
   expect next_stop(edit watch, just_trouble) == ("Thu 07:30", [:bad_taps(:tainted)])
   expect next_stop(edit watch, just_trouble) == ("Sat 21:50", [:bad_taps(:muddy)])
@@ -90,7 +85,7 @@ test "trouble in town calls as it's logged, and an alarm that an order sounded d
 
 test "a week's last tick can bring a call, but the season's can't" {
   weeks = each(1, 4)
-  var watch = at(weeks * week - 2)
+  var watch = played(weeks * week - 2)
   watch.obey(:set_dials(3, 2))
   feed_all(edit watch)
   expect next_stop(edit watch, just_alarms) == ("Mon 00:00", if weeks == 1 { [:alarm] } else { [] })
@@ -124,6 +119,9 @@ fn plain_reasons(before: Watch, after: Watch, wanted: Wanted) -> List<Reason> {
   reasons
 }
 
+// This keeper feeds so seldom that the clams often turn hungry.
+const forgetful = Habits { ticks: 80, meals: 1, rota_edits: 1 }
+
 test "a season has the calls that it should, and is the same without them" (
   seed: u32,
   wanted: Wanted,
@@ -131,16 +129,7 @@ test "a season has the calls that it should, and is the same without them" (
   set_time_limit(120s)
   var called = Watch(seed), uncalled = Watch(seed), rng = random.new(seed)
   while not called.is_over() {
-    order: Order? = match rng.below(80) {
-      0 => :feed(rng.below(8))
-      1 => :rest(rng.below(8), Shift.all[rng.below(4)], rng.below(3) == 0)
-      2 => :set_dials(rng.between(1, 6), rng.between(1, 9))
-      3 => :leave_to_porter(rng.below(8), rng.below(2) == 0)
-      4 => if rng.below(4) == 0 { Order.stand_down } else { :all_hands }
-      else => none
-    }
-
-    if order is some(given) {
+    if whim(edit rng, forgetful) is some(given) {
       called.obey(given)
       uncalled.obey(given)
     }

@@ -1,8 +1,4 @@
-import ./helpers { surge_of, works_of }
-
-fn run_to(edit works: Works, tick: Tick) {
-  while works.now < tick { works.tick() }
-}
+import ./helpers { run_to, surge_of, works_of }
 
 test "a clam's strip shows only the water that reached it" {
   var works = works_of(:wakeful, surge_of(:muddy, 26, 46))

@@ -1,13 +1,7 @@
-import ./calendar { week }
+import ./calendar { arrival, week }
+import ./diaries { all_at, all_left_to_porter, basil, gus, mabel, otto, played }
 import ./river { Berth }
-import ./watch { DatedOrder, Diary, Order, Watch, replay }
-
-// With seed 1, Otto is the glutton. He and Basil rest from 06 to 12, Mabel from 00 to 06, and Gus
-// from 18 to 24.
-const mabel = 0
-const otto = 1
-const gus = 3
-const basil = 5
+import ./watch { Order, Watch, replay }
 
 fn meals_of(watch: Watch, berth: Berth) -> List<Text> {
   watch.works.posts[berth].meals.map(
@@ -19,19 +13,8 @@ fn ticks_full_on_duty(post: Post) -> Int {
   post.trace.count(reading => reading.shell == :shut(:full) and not reading.is_resting)
 }
 
-fn with_all_left(seed: Int) -> Watch {
-  var watch = Watch(seed)
-  for berth in 0..8 { watch.obey(:leave_to_porter(berth, true)) }
-  watch
-}
-
-// The first week of seed 1, with these orders given at one tick.
-fn first_week(at: Tick, orders: [Order]) -> Watch {
-  replay(Diary { seed: 1, now: week, orders: orders.map(order => DatedOrder { at, order }) })
-}
-
 test "the porter feeds all eight for a week, starting when the clock moves" {
-  var watch = with_all_left(1)
+  var watch = played(arrival, all_left_to_porter())
   expect watch.works.posts.all(post => post.meals.is_empty())
   watch.tick()
   expect meals_of(watch, otto) == ["Tue 08:00"] and meals_of(watch, basil) == ["Tue 08:00"]
@@ -41,12 +24,12 @@ test "the porter feeds all eight for a week, starting when the clock moves" {
   expect meals_of(watch, otto)
     == ["Tue 08:00", "Wed 06:00", "Thu 06:00", "Fri 06:00", "Sat 06:00", "Sun 06:00"]
   expect watch.works.posts.sum(ticks_full_on_duty) == 0
-  expect watch.trust() == 48 and first_week(192, []).trust() == 22
+  expect watch.trust() == 48 and played(week).trust() == 22
 }
 
 test "a reload at any time changes none of the porter's week" {
   set_time_limit(120s)
-  var watch = with_all_left(1)
+  var watch = played(arrival, all_left_to_porter())
   while watch.works.now < week {
     watch.tick()
     expect replay(watch.diary()) == watch
@@ -55,17 +38,18 @@ test "a reload at any time changes none of the porter's week" {
 
 test "a meal needs four hours of rest, which may run across shifts and midnight" {
   leave_otto = Order.leave_to_porter(otto, true)
-  expect meals_of(first_week(193, [leave_otto]), otto)[0] == "Wed 06:00"
-  expect meals_of(first_week(193, [leave_otto, :rest(otto, :afternoon, true)]), otto)[0]
+  expect meals_of(played(week, all_at(193, [leave_otto])), otto)[0] == "Wed 06:00"
+  expect meals_of(played(week, all_at(193, [leave_otto, :rest(otto, :afternoon, true)])), otto)[0]
     == "Tue 08:10"
 
   leave_gus = Order.leave_to_porter(gus, true)
-  expect meals_of(first_week(282, [leave_gus]), gus)[0] == "Wed 18:00"
-  expect meals_of(first_week(282, [leave_gus, :rest(gus, :night, true)]), gus)[0] == "Tue 23:00"
+  expect meals_of(played(week, all_at(282, [leave_gus])), gus)[0] == "Wed 18:00"
+  expect meals_of(played(week, all_at(282, [leave_gus, :rest(gus, :night, true)])), gus)[0]
+    == "Tue 23:00"
 }
 
 test "a clam that's taken back before the clock moves isn't fed" {
-  watch = first_week(192, [:leave_to_porter(otto, true), :leave_to_porter(otto, false)])
+  watch = played(week, all_at(192, [:leave_to_porter(otto, true), :leave_to_porter(otto, false)]))
   expect meals_of(watch, otto).is_empty()
 }
 
@@ -84,25 +68,19 @@ test "a clam that's put on duty after its meal is full on duty, and then goes un
 }
 
 test "a clam that the keeper has just fed isn't fed twice" {
-  watch = first_week(192, [:leave_to_porter(otto, true), :feed(otto)])
+  watch = played(week, all_at(192, [:leave_to_porter(otto, true), :feed(otto)]))
   expect meals_of(watch, otto)[..2] == ["Tue 08:00", "Wed 06:00"]
 }
 
 test "the rota still holds in the season's last hours" {
-  at = calendar.season - 1
   rests_at_night = each(false, true)
   orders = [Order.leave_to_porter(gus, true), :rest(gus, :night, rests_at_night)]
-  watch = replay(Diary {
-    seed: 1,
-    now: calendar.season,
-    orders: orders.map(order => DatedOrder { at, order }),
-  })
-
+  watch = played(calendar.season, all_at(calendar.season - 1, orders))
   expect meals_of(watch, gus).size == Int(rests_at_night)
 }
 
 test "All hands waits for a porter's meal to wear off, and then calls that clam up too" {
-  var watch = with_all_left(1)
+  var watch = played(arrival, all_left_to_porter())
   watch.tick()
   watch.obey(:all_hands)
   expect watch.works.is_resting(otto) and watch.works.is_resting(basil)
@@ -121,7 +99,7 @@ fn ticks_on_duty(watch: Watch, berth: Berth) -> List<Int> {
 }
 
 test "All hands doesn't wait for the keeper's own meal, or once the keeper has changed the rota" {
-  var watch = with_all_left(1)
+  var watch = played(arrival, all_left_to_porter())
   watch.obey(:feed(basil))
   watch.tick()
   watch.obey(:all_hands)
@@ -135,13 +113,14 @@ test "All hands doesn't wait for the keeper's own meal, or once the keeper has c
 
 test "the porter serves nothing during All hands, and needs four hours of rest after it" {
   leave_otto = Order.leave_to_porter(otto, true)
-  expect meals_of(first_week(192, [leave_otto, :all_hands]), otto)[0] == "Wed 06:00"
-  expect meals_of(first_week(324, [leave_otto, :all_hands]), otto)[0] == "Wed 08:00"
-  expect meals_of(first_week(192, [leave_otto, :all_hands, :stand_down]), otto)[0] == "Tue 08:00"
+  expect meals_of(played(week, all_at(192, [leave_otto, :all_hands])), otto)[0] == "Wed 06:00"
+  expect meals_of(played(week, all_at(324, [leave_otto, :all_hands])), otto)[0] == "Wed 08:00"
+  expect meals_of(played(week, all_at(192, [leave_otto, :all_hands, :stand_down])), otto)[0]
+    == "Tue 08:00"
 }
 
 test "whenever All hands is pressed, no porter's meal is full on duty" (seed: u32, gaps: List<u8>) {
-  var watch = with_all_left(seed)
+  var watch = played(arrival, all_left_to_porter(), seed: seed)
   for gap in gaps {
     for _ in 0..gap { watch.tick() }
     watch.obey(:all_hands)
@@ -152,7 +131,7 @@ test "whenever All hands is pressed, no porter's meal is full on duty" (seed: u3
 }
 
 test "under any rota, nobody is full on duty, and all who rest are fed" (seed: u32, rests: u32) {
-  var watch = with_all_left(seed)
+  var watch = played(arrival, all_left_to_porter(), seed: seed)
   for bit in 0..32 {
     watch.obey(:rest(bit / 4, Shift.all[bit % 4], (rests >> bit) % 2 == 1))
   }

@@ -1,7 +1,8 @@
 // Whole seasons, played through Watch as the page plays them, beside a plain account of the game.
 // The account has its own figures and calls none of the rules, so that a slip in one isn't in both.
-import random { Rng }
-import ./calendar { Shift, Tick }
+import random
+import ./calendar { Tick }
+import ./helpers { Habits, whim }
 import ./ledger { Closure, Entry, News }
 import ./report { Record }
 import ./river { Berth, River, Water }
@@ -142,22 +143,13 @@ fn Account.record(self, watch: Watch, logbook: [Entry], week: Int, berth: Berth)
 }
 
 // This keeper feeds often enough to keep the clams alert, and meddles with everything else.
-fn whim(edit rng: Rng) -> Order? {
-  match rng.below(60) {
-    0..=2 => :feed(rng.below(8))
-    3..=4 => :rest(rng.below(8), Shift.all[rng.below(4)], rng.below(3) == 0)
-    5 => :set_dials(rng.between(1, 6), rng.between(1, 9))
-    6 => :leave_to_porter(rng.below(8), rng.below(2) == 0)
-    7 => if rng.below(4) == 0 { Order.stand_down } else { :all_hands }
-    else => none
-  }
-}
+const attentive = Habits { ticks: 60, meals: 3, rota_edits: 2 }
 
 fn play_and_compare(seed: Int) -> List<Entry> {
   var watch = Watch(seed), account = Account {}, rng = random.new(seed)
   for _ in 0..192 { account.observe(watch) }
   for tick in 192..4032 {
-    if whim(edit rng) is some(order) {
+    if whim(edit rng, attentive) is some(order) {
       account.hear(order, watch)
       watch.obey(order)
     }

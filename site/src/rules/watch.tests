@@ -1,4 +1,5 @@
 import ./calendar { day }
+import ./diaries { mabel, played }
 import ./report
 
 type Step = wait(u8) | give(Order)
@@ -31,10 +32,10 @@ test "guesses are marked at midnight, and a known quirk stays known" {
 
 // Saturday's flood is at Mabel's berth from tick 815, and Thursday's meal runs low at tick 818.
 test "a clam that grows hungry in a flood goes on counting toward the alarm" {
-  var watch = replay(Diary { seed: 1, now: 819, orders: [DatedOrder { at: 417, order: :feed(0) }] })
-  expect watch.works.posts[0].clam.is_hungry()
+  var watch = played(819, [(417, :feed(mabel))])
+  expect watch.works.posts[mabel].clam.is_hungry()
   for _ in 0..6 {
-    expect watch.works.counts(0)
+    expect watch.works.counts(mabel)
     watch.tick()
   }
 }
@@ -44,7 +45,7 @@ test "the keeper never inherits a shut gate" (seed: u32) {
 }
 
 test "nothing changes once the season is over" {
-  var watch = replay(Diary { seed: 1, now: calendar.season })
+  var watch = played(calendar.season)
   ended = copy watch
   watch.tick()
   watch.obey(:feed(0))
@@ -83,7 +84,7 @@ test "a keeper who knows the clams wins the town over, and one who does nothing 
   }
 
   expect watch.trust() >= 75
-  expect replay(Diary { seed, now: calendar.season }).trust() <= 10
+  expect played(calendar.season, seed: seed).trust() <= 10
 }
 
 // Nobody rests, and each clam is fed as soon as it will eat.
@@ -118,16 +119,8 @@ test "caring for the clams leaves the dials where the keeper put them" {
 }
 
 test "a diary whose orders are early, out of turn or after its end still loads" {
-  watch = replay(Diary {
-    seed: -1,
-    now: 0,
-    orders: [
-      DatedOrder { at: 0, order: :set_dials(2, 2) },
-      DatedOrder { at: 500, order: :set_dials(3, 3) },
-      DatedOrder { at: 400, order: :set_dials(5, 6) },
-    ],
-  })
-
+  watch =
+    played(0, [(0, :set_dials(2, 2)), (500, :set_dials(3, 3)), (400, :set_dials(5, 6))], seed: -1)
   expect watch.works.now == 500 and watch.works.dials == Dials { quorum: 5, wait: 6 }
   expect replay(watch.diary()) == watch
 }

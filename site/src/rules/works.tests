@@ -1,10 +1,6 @@
 import ./almanac
 import ./colony
-import ./helpers { surge_of, works_of }
-
-fn run(edit works: Works, ticks: Int) {
-  for _ in 0..ticks { works.tick() }
-}
+import ./helpers { run_to, surge_of, works_of }
 
 fn ticks_where(works: Works, holds: fn(Tick) -> Bool) -> List<Int> {
   List.filled_by(works.now, tick => tick).filter(tick => holds(tick))
@@ -14,7 +10,7 @@ fn span(from: Int, to: Int) -> List<Int> { List.filled_by(to - from, i => from +
 
 test "a flood shuts the clams one after another, and the alarm follows the fourth" {
   var works = works_of(:wakeful, surge_of(:muddy, 10, 30))
-  run(edit works, 60)
+  run_to(edit works, 60)
   for berth in 0..8 {
     shut = ticks_where(works, tick => works.posts[berth].trace[tick].is_shut())
     expect shut == span(10 + berth, 30 + berth)
@@ -29,14 +25,14 @@ test "a flood shuts the clams one after another, and the alarm follows the fourt
 test "an alarm that waits for all eight lets the head of a flood through" {
   var works = works_of(:wakeful, surge_of(:muddy, 10, 30))
   works.set_dials(Dials { quorum: 8, wait: 8 })
-  run(edit works, 60)
+  run_to(edit works, 60)
   expect ticks_where(works, tick => works.delivered(tick) == :muddy) == [22, 23, 24]
 }
 
 test "resting a clam takes it out of the count at once" {
   var works = works_of(:wakeful, River {})
   for berth in 0..4 { works.feed(berth) }
-  run(edit works, 4)
+  run_to(edit works, 4)
   expect works.is_sounding() and works.is_gate_shut()
   works.set_rest(2, :night, true)
   expect not works.is_sounding() and not works.counts(2) and works.counts(3)
