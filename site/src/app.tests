@@ -1,5 +1,8 @@
 import test_tabs { BrowserTab, css, open_blank_tab, open_tab, wait }
-import ./playing { open_at, play, text_of }
+import ./playing {
+  all_meals, bad_save, lost_save_notice, open_at, open_saved, play, put_save, quorum_dial,
+  saved_text, set_dials, text_of,
+}
 
 with test_tabs
 
@@ -65,21 +68,11 @@ test "a reload on the first visit keeps the clams that were being studied" {
   expect tab.attribute(css("#clam-0 polyline"), "points") == line
 }
 
-const bad_save = `{"seed":1,"now":99999}`
-const notice = "Your saved game couldn't be read, so this is a new season."
-
-fn open_saved(text: Str) -> BrowserTab {
-  tab = open_at()
-  tab.store(:local, "clam-watch", text)
-  tab.reload()
-  tab
-}
-
 test "a saved game that can't be read gives way to a new one" {
   text = each(bad_save, `{"seed":1,"now":2`)
   tab = open_saved(text)
-  expect text_of(tab, "#clock") == "Tuesday 08:00" and tab.is_visible(notice)
-  expect tab.stored(:local, "clam-watch") == text
+  expect text_of(tab, "#clock") == "Tuesday 08:00" and tab.is_visible(lost_save_notice)
+  expect saved_text(tab) == text
 }
 
 test "the notice stays until the first order or Play, and the old text outlasts it" {
@@ -88,37 +81,38 @@ test "the notice stays until the first order or Play, and the old text outlasts 
   tab.hide()
   wait(1m)
   tab.show()
-  expect tab.is_visible(notice) and tab.stored(:local, "clam-watch") == bad_save
+  expect tab.is_visible(lost_save_notice) and saved_text(tab) == bad_save
 
   tab.click(each("Play", "Rest Otto 00–06"))
-  expect not tab.is_visible(notice) and tab.stored(:local, "clam-watch.unread") == bad_save
+  expect not tab.is_visible(lost_save_notice)
+    and tab.stored(:local, "clam-watch.unread") == bad_save
   tab.reload()
-  expect not tab.is_visible(notice)
+  expect not tab.is_visible(lost_save_notice)
 }
 
 test "the notice goes even if there's no room to save" {
   tab = open_saved(bad_save)
   tab.set_storage_full(true)
   tab.click("Play")
-  expect not tab.is_visible(notice)
+  expect not tab.is_visible(lost_save_notice)
 }
 
 test "the notice goes when another tab's season takes this one's place" {
   first = open_saved(bad_save)
   second = open_tab("/")
-  expect first.is_visible(notice) and second.is_visible(notice)
+  expect first.is_visible(lost_save_notice) and second.is_visible(lost_save_notice)
   second.click("Rest Otto 00–06")
   wait(100ms)
-  expect not first.is_visible(notice)
+  expect not first.is_visible(lost_save_notice)
 }
 
 test "a first visit has no notice, and nor has a good save, even if it's spoiled later" {
-  expect not open_tab("/").is_visible(notice)
+  expect not open_tab("/").is_visible(lost_save_notice)
   tab = open_at(480)
-  expect not tab.is_visible(notice)
-  tab.store(:local, "clam-watch", bad_save)
+  expect not tab.is_visible(lost_save_notice)
+  put_save(tab, bad_save)
   wait(100ms)
-  expect text_of(tab, "#clock") == "Thursday 08:00" and not tab.is_visible(notice)
+  expect text_of(tab, "#clock") == "Thursday 08:00" and not tab.is_visible(lost_save_notice)
 }
 
 test "the notice is in view on a phone, however far the page has scrolled" {
@@ -175,14 +169,14 @@ fn page_height(tab: BrowserTab) -> F64 { tab.bounding_box(css(".watch")).height 
 
 test "at 1280 by 800 the page fits, with all of the last keeper's note" {
   tab = open_saved(bad_save)
-  expect tab.is_visible(notice) and page_height(tab) <= 800.0
+  expect tab.is_visible(lost_save_notice) and page_height(tab) <= 800.0
   (note, log) = (tab.bounding_box(css(".handover")), tab.bounding_box(css(".pages")))
   expect note.y + note.height <= log.y + log.height
 }
 
 test "it still fits with a call and every warning, and the call covers no clam" {
   tab = open_at(244, calls: none)
-  tab.click("Leave all meals to the porter")
+  tab.click(all_meals)
   for name in ["Mabel", "Ida"] { tab.click("Rest {name} 00–06") }
   tab.click("Play")
   wait(1s)
@@ -190,25 +184,24 @@ test "it still fits with a call and every warning, and the call covers no clam" 
   call = tab.bounding_box(css("#call"))
   expect not tab.bounding_boxes(css(".station, .bell, .cloud")).any(box => box.overlaps(call))
 
-  tab.type("Clams that must agree", "8")
+  tab.type(quorum_dial, "8")
   expect tab.is_visible(css("#shortfall")) and page_height(tab) <= 800.0
   expect not tab.overflows_horizontally(css("html"))
 }
 
 test "it fits during All hands too, with a call, a warning and two clams left resting" {
   tab = open_at(calls: none)
-  tab.click("Leave all meals to the porter")
+  tab.click(all_meals)
   play(tab, 1)
   tab.click("All hands")
-  tab.type("Clams that must agree", "1")
-  tab.type("Time they must stay shut", "2")
+  set_dials(tab, 1, 2)
   tab.click("Play")
   wait(1s)
   expect tab.count(css(".excused")) == 2 and page_height(tab) <= 800.0
   call = tab.bounding_box(css("#call"))
   expect not tab.bounding_boxes(css(".station, .bell, .cloud")).any(box => box.overlaps(call))
 
-  tab.type("Clams that must agree", "8")
+  tab.type(quorum_dial, "8")
   expect tab.is_visible(css("#shortfall")) and page_height(tab) <= 800.0
 }
 

@@ -1,5 +1,5 @@
 import test_tabs { BrowserTab, wait }
-import ./playing { open_at, text_of }
+import ./playing { open_at, quorum_dial, text_of }
 
 shared type QuietBell {}
 
@@ -29,7 +29,7 @@ test "the bell starts with the alarm, and is silent while the pipe is flushed" {
   tab.click("Play")
   expect strikes_during(700ms) == 0 and text_of(tab, "#alarm-status") == "Quiet"
   expect strikes_during(800ms) == 2 and text_of(tab, "#alarm-status") == "Sounding"
-  tab.type("Clams that must agree", "8")
+  tab.type(quorum_dial, "8")
   expect strikes_during(2s) == 0 and text_of(tab, "#alarm-status") == "Flushing the pipe"
 }
 

@@ -3,10 +3,14 @@
 import json
 import random { Rng }
 import test_tabs { BrowserTab, css, open_tab, wait }
-import ./playing { open_at, play, text_of }
+import ./playing {
+  all_meals, open_at, play, put_save, quorum_dial, saved_diary, saved_text, start_new_season,
+  text_of, wait_dial,
+}
 import ./rules/alarm { Quorum, Wait }
 import ./rules/calendar { Shift }
 import ./rules/colony { names }
+import ./rules/diaries { diary_at, played }
 import ./rules/ledger
 import ./views/wording { named }
 
@@ -55,11 +59,11 @@ fn press_on_both(tab: BrowserTab, edit game: Watch, press: Press) {
       game.obey(if game.works.is_all_hands() { :stand_down } else { :all_hands })
     }
     :quorum(quorum) => {
-      tab.type("Clams that must agree", "{quorum}")
+      tab.type(quorum_dial, "{quorum}")
       game.obey(:set_dials(quorum, dials.wait))
     }
     :wait(ticks) => {
-      tab.type("Time they must stay shut", "{ticks}")
+      tab.type(wait_dial, "{ticks}")
       game.obey(:set_dials(dials.quorum, ticks))
     }
     :play(ticks) => {
@@ -71,23 +75,22 @@ fn press_on_both(tab: BrowserTab, edit game: Watch, press: Press) {
 }
 
 fn expect_to_show(tab: BrowserTab, game: Watch) {
-  expect tab.value("Clams that must agree") == "{game.works.dials.quorum}"
-  expect tab.value("Time they must stay shut") == "{game.works.dials.wait}"
+  expect tab.value(quorum_dial) == "{game.works.dials.quorum}"
+  expect tab.value(wait_dial) == "{game.works.dials.wait}"
   expect text_of(tab, "#tally") == "Counting: {named(ledger.counting(game.works))}"
   expect (text_of(tab, "#alarm-status") == "Sounding") == game.works.is_sounding()
   expect (text_of(tab, "#gate") == "GATE SHUT") == game.works.is_gate_shut()
   expect text_of(tab, "#trust") == "{game.trust()}"
   expect tab.is_visible("Stand down") == game.works.is_all_hands()
 
-  diary = tab.stored(:local, "clam-watch") else panic("nothing is saved")
-  loaded = replay(json.decode<Diary>(diary))
+  loaded = replay(saved_diary(tab))
   expect loaded.works == game.works and loaded.ledger == game.ledger
 }
 
 // The first flood has just come in at tick 240, so a few presses can start or stop an alarm.
 fn check_presses(presses: [Press]) {
   tab = open_at(240)
-  var game = replay(Diary { seed: 1, now: 240 })
+  var game = played(240)
   for press in presses {
     press_on_both(tab, edit game, press)
     expect_to_show(tab, game)
@@ -111,7 +114,7 @@ test "no control disturbs what another has set" {
 test "orders from two tabs all count, and both tabs show the same game" {
   first = open_at(240)
   second = open_tab("/")
-  var game = replay(Diary { seed: 1, now: 240 })
+  var game = played(240)
   for i, press in [
     Press.quorum(2), :wait(1), :feed(1), :toggle(4, :afternoon), :play(3), :feed(6),
     :all_hands, :play(2), :reload, :all_hands,
@@ -128,11 +131,11 @@ test "an order in one tab stops the other's clock, and neither is left with a ga
   second = open_tab("/")
   first.click("Play")
   wait(3300ms)
-  second.type("Clams that must agree", "2")
+  second.type(quorum_dial, "2")
   wait(5s)
 
   // The first tab had run on to tick 248, but it last saved on the hour, at 246.
-  var game = replay(Diary { seed: 1, now: 246 })
+  var game = played(246)
   game.obey(:set_dials(2, 4))
   expect first.is_visible("Play")
   expect_to_show(first, game)
@@ -147,7 +150,7 @@ test "of three tabs, only the one that was last told to play runs, and no order 
     chosen = rng.below(3)
     if rng.below(3) == 0 {
       quorum = quorum % 8 + 1
-      tabs[chosen].type("Clams that must agree", "{quorum}")
+      tabs[chosen].type(quorum_dial, "{quorum}")
       if running != chosen { running = none }
     } else {
       tabs[chosen].press("p")
@@ -157,19 +160,19 @@ test "of three tabs, only the one that was last told to play runs, and no order 
     wait(100ms + 400ms * rng.below(4))
     for i, tab in tabs {
       expect tab.is_visible("Pause") == (running == i)
-      expect tab.value("Clams that must agree") == "{quorum}"
+      expect tab.value(quorum_dial) == "{quorum}"
     }
   }
 }
 
 test "a tab that slept through another's play doesn't put its old game back" {
   tab = open_at(240)
-  later = json.encode(Diary { seed: 1, now: 2500 })
+  later = json.encode(diary_at(2500))
   tab.hide()
-  tab.store(:local, "clam-watch", later, is_heard: false)
+  put_save(tab, later, is_heard: false)
   tab.show()
   tab.click("Play")
-  expect tab.stored(:local, "clam-watch") == later
+  expect saved_text(tab) == later
   expect text_of(tab, "#week") == "Week 3 of 4: The long rain"
 }
 
@@ -199,14 +202,14 @@ test "nothing is ever saved over a game that the tab hasn't shown" {
     }
   }
 
-  unseen = json.encode(Diary { seed: 2, now: 480 })
-  tab.store(:local, "clam-watch", unseen, is_heard: false)
+  unseen = json.encode(diary_at(480, seed: 2))
+  put_save(tab, unseen, is_heard: false)
   match saving {
     :feeding => tab.click("Feed Otto")
     :resting => tab.click("Rest Otto 00–06")
-    :handing_over => tab.click("Leave all meals to the porter")
+    :handing_over => tab.click(all_meals)
     :calling_all_hands => tab.click("All hands")
-    :dialing => tab.type("Clams that must agree", "2")
+    :dialing => tab.type(quorum_dial, "2")
     :guessing => tab.click("Jumpy")
     :pausing => tab.click("Pause")
     :hiding => tab.hide()
@@ -216,9 +219,9 @@ test "nothing is ever saved over a game that the tab hasn't shown" {
 
   tab.show()
   wait(1s)
-  expect tab.stored(:local, "clam-watch") == unseen
+  expect saved_text(tab) == unseen
   expect text_of(tab, "#clock") == "Thursday 08:00" and text_of(tab, ".play") == "Play"
-  expect not tab.is_checked("Leave all meals to the porter")
+  expect not tab.is_checked(all_meals)
 }
 
 // The ways in which a season comes to be on the page.
@@ -240,9 +243,7 @@ test "however a season began, another tab or a reload has the same one, with not
     for label in ["Meet eight new clams", "Start over"] { tab.click(label) }
   }
 
-  if beginning == :starting_over {
-    for label in ["How to play", "New season…", "Start over"] { tab.click(label) }
-  }
+  if beginning == :starting_over { start_new_season(tab) }
 
   lines = pen_lines(tab)
   expect pen_lines(open_tab("/")) == lines
@@ -253,7 +254,7 @@ test "however a season began, another tab or a reload has the same one, with not
 test "the game goes on when the browser has no room to save it" {
   tab = open_at(240)
   tab.set_storage_full(true)
-  tab.type("Clams that must agree", "2")
+  tab.type(quorum_dial, "2")
   play(tab, 7)
   expect text_of(tab, "#clock") == "Tuesday 17:10" and text_of(tab, "#alarm-status") == "Sounding"
 
@@ -261,5 +262,5 @@ test "the game goes on when the browser has no room to save it" {
   tab.set_storage_full(false)
   play(tab, 1)
   tab.reload()
-  expect text_of(tab, "#clock") == "Tuesday 17:20" and tab.value("Clams that must agree") == "2"
+  expect text_of(tab, "#clock") == "Tuesday 17:20" and tab.value(quorum_dial) == "2"
 }

@@ -1,28 +1,16 @@
 // What a finger does on a phone. A scroll never gives an order.
-import json
 import random
 import test_tabs { BrowserTab, css, wait }
-import ./playing { no_calls, open_diary, text_of }
-import ./rules/calls { Wanted }
-import ./rules/watch { Diary, replay }
+import ./playing { open_at, quorum_dial, saved_diary, text_of, wait_dial }
+import ./rules/helpers { just_alarms }
+import ./rules/watch { replay }
 
 with test_tabs
 
-const quorum_dial = "Clams that must agree"
-const wait_dial = "Time they must stay shut"
-
-fn open_phone(now: Int) -> BrowserTab {
-  open_diary(Diary { seed: 1, now }, calls: Wanted { ..no_calls, alarm: true }, is_phone: true)
-}
-
-fn saved(tab: BrowserTab) -> Diary {
-  json.decode<Diary>(tab.stored(:local, "clam-watch") else panic("nothing is saved"))
-}
-
-fn order_count(tab: BrowserTab) -> Int { saved(tab).orders.size }
+fn order_count(tab: BrowserTab) -> Int { saved_diary(tab).orders.size }
 
 fn expect_saved(tab: BrowserTab, dial: Str, setting: Int) {
-  kept = replay(saved(tab)).works.dials
+  kept = replay(saved_diary(tab)).works.dials
   expect tab.value(dial) == "{setting}" and dials(tab) == "{kept.quorum} and {kept.wait}"
 }
 
@@ -47,7 +35,7 @@ fn swipe(tab: BrowserTab, control: Str, along: F64, path: [(F64, F64)]) -> Bool 
 }
 
 test "a scroll that starts at either end of a dial leaves it alone" {
-  tab = open_phone(201)
+  tab = open_at(201, calls: just_alarms, is_phone: true)
   for dial in [quorum_dial, wait_dial] {
     for along in [0.0, 1.0] {
       expect swipe(tab, dial, along, [(0.0, 120.0)])
@@ -60,7 +48,7 @@ test "a scroll that starts at either end of a dial leaves it alone" {
 }
 
 test "a tap at the first dial's left end, or a long or short drag to there, sounds the alarm" {
-  tab = open_phone(201)
+  tab = open_at(201, calls: just_alarms, is_phone: true)
   (along, path): (F64, List<(F64, F64)>) =
     each((0.0, []), (0.43, [(-140.0, 0.0)]), (0.07, [(-17.0, 0.0)]))
   expect not swipe(tab, quorum_dial, along, path)
@@ -70,7 +58,7 @@ test "a tap at the first dial's left end, or a long or short drag to there, soun
 }
 
 test "a scroll from a dial doesn't answer a call" {
-  tab = open_phone(244)
+  tab = open_at(244, calls: just_alarms, is_phone: true)
   tab.click("Play")
   wait(1s)
   expect swipe(tab, quorum_dial, 1.0, [(0.0, 120.0)])
@@ -88,14 +76,14 @@ test "no swipe that scrolls gives an order, whatever it starts on and however it
     "Leave Cosmo's meals to the porter",
     "A clam in need",
   ])
-  tab = open_phone(201)
+  tab = open_at(201, calls: just_alarms, is_phone: true)
   var rng = random.new(1), scrolls = 0
   for control in controls {
     // The finger slips a little to one side, sets off at a slant, and may then go anywhere.
     slip = F64(rng.between(-9, 9))
     slant = (slip + F64(rng.between(-60, 60)), 90.0)
     end = (F64(rng.between(-200, 200)), F64(rng.between(90, 150)))
-    before = (saved(tab), dials(tab))
+    before = (saved_diary(tab), dials(tab))
     has_scrolled = swipe(tab, control, rng.float(), [(slip, 0.0), slant, end])
     tab.finger_up()
 
@@ -103,7 +91,7 @@ test "no swipe that scrolls gives an order, whatever it starts on and however it
     if not has_scrolled { continue }
 
     scrolls += 1
-    expect (saved(tab), dials(tab)) == before and not tab.is_checked("A clam in need")
+    expect (saved_diary(tab), dials(tab)) == before and not tab.is_checked("A clam in need")
   }
 
   expect scrolls * 3 >= controls.size * 2
@@ -112,7 +100,7 @@ test "no swipe that scrolls gives an order, whatever it starts on and however it
 test "a tap, a sideways drag or the mouse sets either dial to any value, and the keys move it" {
   set_time_limit(120s)
   (dial, most) = each((quorum_dial, 8), (wait_dial, 9))
-  tab = open_phone(201)
+  tab = open_at(201, calls: just_alarms, is_phone: true)
   scroll_to_end(tab)
   box = tab.bounding_box(dial)
   for chosen in 1..=most {

@@ -5,7 +5,7 @@ import ./calendar { Tick }
 import ./helpers { Habits, whim }
 import ./ledger { Closure, Entry, News }
 import ./report { Record }
-import ./river { Berth, River, Water }
+import ./river { Berth, River }
 import ./watch { Order, Watch }
 
 // What someone would know who had heard the keeper's orders and watched the shells.

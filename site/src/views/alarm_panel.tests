@@ -1,5 +1,5 @@
 import test_tabs { BrowserTab, css }
-import ../playing { open_at, play, text_of }
+import ../playing { open_at, play, quorum_dial, text_of, wait_dial }
 
 with test_tabs
 
@@ -13,11 +13,11 @@ test "the alarm follows the dials at once" {
     and text_of(tab, "#alarm-status") == "Quiet"
   expect tab.count(css(".lamps i")) == 4 and tab.count(css(".lamps .lit")) == 3
 
-  tab.type("Time they must stay shut", "3")
+  tab.type(wait_dial, "3")
   expect text_of(tab, "#tally") == "Counting: Mabel, Ida, Basil and Cosmo"
   expect text_of(tab, "#alarm-status") == "Sounding"
 
-  tab.type("Clams that must agree", "5")
+  tab.type(quorum_dial, "5")
   expect text_of(tab, "#alarm-status") == "Quiet"
   tab.reload()
   expect text_of(tab, "label span") == "Sounds when 5 clams on duty | have stayed shut for 30 min"
@@ -78,7 +78,7 @@ test "a meal at rest doesn't sound the alarm when the shift begins" {
 
 test "a meal that outlasts the rest counts from the start of the shift" {
   tab = fed_at_rest()
-  tab.type("Time they must stay shut", "2")
+  tab.type(wait_dial, "2")
   play(tab, 21)
   expect tab.texts(css(".entry > *")) == [
     "Tue 14:20",
@@ -93,7 +93,7 @@ test "a meal that outlasts the rest counts from the start of the shift" {
 test "the gate stays shut for two hours after the alarm's last tick" {
   tab = open_at(245)
   play(tab, 1)
-  tab.type("Clams that must agree", "8")
+  tab.type(quorum_dial, "8")
   play(tab, 10)
   expect text_of(tab, "#alarm-status") == "Flushing the pipe"
     and text_of(tab, "#gate") == "GATE SHUT"
@@ -103,7 +103,7 @@ test "the gate stays shut for two hours after the alarm's last tick" {
 
 test "the keeper is warned of a shift with too few on duty" {
   tab = open_at()
-  tab.type("Clams that must agree", "6")
+  tab.type(quorum_dial, "6")
   expect text_of(tab, "#shortfall") == ""
   tab.click("Rest Otto 00–06")
   tab.click("Rest Otto 18–24")
@@ -112,7 +112,7 @@ test "the keeper is warned of a shift with too few on duty" {
 
 test "during All hands, the warning is of what comes after it" {
   tab = open_at()
-  tab.type("Clams that must agree", "6")
+  tab.type(quorum_dial, "6")
   tab.click("Rest Mabel 06–12")
   tab.click("All hands")
   expect text_of(tab, "#shortfall")

@@ -1,6 +1,5 @@
 import test_tabs { BrowserTab, css, wait }
-import ../playing { open_at, play, text_of }
-import ../rules/colony { names }
+import ../playing { all_meals, open_at, play, text_of }
 
 with test_tabs
 
@@ -49,7 +48,6 @@ test "a rest in another shift waits for that shift, and outlasts a reload" {
   expect text_of(tab, ".station.resting") == "Pearl | Gus | Nell"
 }
 
-const all_meals = "Leave all meals to the porter"
 const ottos_meals = "Leave Otto's meals to the porter"
 
 fn left_to_porter(tab: BrowserTab) -> List<Text> {
@@ -111,7 +109,7 @@ test "the keys still work while a switch has the focus" {
 
 test "a row says why All hands has left its clam resting, until the meal wears off" {
   tab = open_at()
-  tab.click("Leave all meals to the porter")
+  tab.click(all_meals)
   play(tab, 1)
   expect tab.count(css(".excused")) == 0
   tab.click("All hands")

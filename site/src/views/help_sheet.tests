@@ -1,6 +1,6 @@
 import test_tabs { css, wait }
 import ../commands { commands }
-import ../playing { open_at, text_of }
+import ../playing { open_at, saved_text, text_of }
 
 with test_tabs
 
@@ -68,9 +68,9 @@ test "no shortcut does any more for being held down" {
   key = commands[each(0..commands.size)].keys
   tab = open_at()
   tab.key_down(key)
-  (screen, saved) = (tab.screen(), tab.stored(:local, "clam-watch"))
+  (screen, saved) = (tab.screen(), saved_text(tab))
   tab.key_repeat(key)
-  expect tab.screen() == screen and tab.stored(:local, "clam-watch") == saved
+  expect tab.screen() == screen and saved_text(tab) == saved
 }
 
 test "the keys still work after a meal has disabled the button that had the focus" {

@@ -1,7 +1,7 @@
 import test_tabs { css }
-import ../playing { open_at, open_diary, play, text_of }
+import ../playing { open_at, play, text_of }
+import ../rules/diaries { played }
 import ../rules/river { gate_place }
-import ../rules/watch { DatedOrder, Diary, replay }
 
 with test_tabs
 
@@ -40,12 +40,7 @@ test "feeding four on duty at once raises a false alarm" {
 const false_alarm = "That alarm was false. The gate turned away no bad water."
 
 test "a false alarm's entry is true with mud in the flume" {
-  tab = open_diary(Diary {
-    seed: 1,
-    now: 245,
-    orders: [DatedOrder { at: 192, order: :set_dials(6, 1) }],
-  })
-
+  tab = open_at(245, [(192, :set_dials(6, 1))])
   play(tab, 2)
   expect tab.count(css("stop.water-muddy")) > 0 and text_of(tab, "#trust") == "36"
   expect tab.texts(css(".entry > *"))[..3] == ["Tue 17:00", false_alarm, "−4"]
@@ -61,8 +56,7 @@ test "it has the same words with an untested spill in the flume, or with harmles
 test "every false alarm's entry says just what happened at the gate, whatever is in the flume" {
   var with_bad_water = 0
   for seed in 1..=6 {
-    orders = [DatedOrder { at: 192, order: :set_dials(seed, 1) }]
-    season = replay(Diary { seed, now: calendar.season, orders })
+    season = played(calendar.season, [(192, :set_dials(seed, 1))], seed: seed)
     water = season.works.river
     for entry in season.ledger.entries {
       :false_alarm(closure) = entry.news else continue

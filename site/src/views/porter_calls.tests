@@ -1,21 +1,15 @@
 import json
 import test_tabs { BrowserTab, css, open_tab, wait }
 import ../game { Pace }
-import ../playing { no_calls, open_at, open_diary, play, text_of }
+import ../playing {
+  alarm_for, all_meals, call_text, feed_all, open_at, play, put_save, quorum_dial, saved_text,
+  set_dials, start_new_season, text_of,
+}
 import ../rules/calendar
-import ../rules/watch { DatedOrder, Diary }
+import ../rules/diaries { all_left_to_porter, diary_at }
+import ../rules/helpers { just_alarms, just_trouble }
 
 with test_tabs
-
-const just_alarms = Wanted { ..no_calls, alarm: true }
-const all_meals = "Leave all meals to the porter"
-
-fn notice(tab: BrowserTab) -> Text { text_of(tab, "#call li") }
-
-fn alarm_for(names: Str) -> Text {
-  "The alarm is sounding for {names}. The town hears it when you press Play. "
-    + "To call it off, quiet it first with the dials or the rota."
-}
 
 // Presses Play, and returns the time at which the clock stopped by itself.
 fn next_stop(tab: BrowserTab) -> Text {
@@ -29,28 +23,20 @@ fn switches(tab: BrowserTab) -> List<Bool> {
   ["An alarm", "Trouble in town", "A clam in need"].map(label => tab.is_checked(label))
 }
 
-fn feed_all(tab: BrowserTab) {
-  for key in 1..=8 { tab.press("{key}") }
-}
-
-fn set_dials(tab: BrowserTab, quorum: Int, ticks: Int) {
-  tab.type("Clams that must agree", "{quorum}")
-  tab.type("Time they must stay shut", "{ticks}")
-}
-
 test "a new browser is called for everything, at the same times at any pace" {
   set_time_limit(120s)
   tab = open_at(calls: none)
   tab.click(each("Fast", "Slow"))
-  expect switches(tab) == [true, true, true] and notice(tab) == ""
-  expect next_stop(tab) == "Tuesday 09:40" and notice(tab) == "Nell is tired."
+  expect switches(tab) == [true, true, true] and call_text(tab) == ""
+  expect next_stop(tab) == "Tuesday 09:40" and call_text(tab) == "Nell is tired."
   expect next_stop(tab) == "Tuesday 16:50"
-  expect notice(tab) == alarm_for("Mabel, Ida, Basil and Cosmo") and tab.count(css(".entry")) == 0
-  expect next_stop(tab) == "Wednesday 00:20" and notice(tab) == "Nell is tired."
+  expect call_text(tab) == alarm_for("Mabel, Ida, Basil and Cosmo")
+    and tab.count(css(".entry")) == 0
+  expect next_stop(tab) == "Wednesday 00:20" and call_text(tab) == "Nell is tired."
   expect tab.texts(css(".entry time")).last() == "Tue 16:50"
-  expect next_stop(tab) == "Wednesday 01:00" and notice(tab) == "Nell and Cosmo are hungry."
+  expect next_stop(tab) == "Wednesday 01:00" and call_text(tab) == "Nell and Cosmo are hungry."
   tab.click("Feed Nell")
-  expect notice(tab) == "Cosmo is hungry."
+  expect call_text(tab) == "Cosmo is hungry."
   tab.reload()
   expect text_of(tab, "#clock") == "Wednesday 01:00" and tab.is_visible("Play")
   expect tab.count(css("#call")) == 0
@@ -59,30 +45,25 @@ test "a new browser is called for everything, at the same times at any pace" {
 test "a call saves the game between the hours, and Play clears it and moves on" {
   tab = open_at(200, calls: none)
   expect next_stop(tab) == "Tuesday 09:40"
-  expect tab.stored(:local, "clam-watch") == json.encode(Diary { seed: 1, now: 202 })
+  expect saved_text(tab) == json.encode(diary_at(202))
   tab.click("Play")
   expect tab.count(css("#call")) == 0
   wait(500ms)
   expect text_of(tab, "#clock") == "Tuesday 09:50" and tab.is_visible("Pause")
 }
 
-// All eight were left to the porter on arrival.
-fn open_with_porter(now: Int) -> BrowserTab {
-  orders = List.filled_by(8, berth => DatedOrder { at: 192, order: :leave_to_porter(berth, true) })
-  open_diary(Diary { seed: 1, now, orders }, calls: just_alarms)
-}
-
 test "the call for Thursday's alarm says nothing of the spill" {
-  tab = open_with_porter(460)
+  tab = open_at(460, all_left_to_porter(), calls: just_alarms)
   expect next_stop(tab) == "Thursday 05:10"
-  expect notice(tab) == alarm_for("Otto, Gus, Basil and Nell")
+  expect call_text(tab) == alarm_for("Otto, Gus, Basil and Nell")
 }
 
 test "an alarm can be called off, or put off, before the town hears it" {
   set_time_limit(120s)
-  tab = open_with_porter(948)
+  tab = open_at(948, all_left_to_porter(), calls: just_alarms)
   tab.click("Fast")
-  expect next_stop(tab) == "Sunday 14:20" and notice(tab) == alarm_for("Gus, Ida, Basil and Cosmo")
+  expect next_stop(tab) == "Sunday 14:20"
+    and call_text(tab) == alarm_for("Gus, Ida, Basil and Cosmo")
   is_called_off = each(true, false)
   if is_called_off { set_dials(tab, 5, 4) } else { set_dials(tab, 4, 5) }
   expect tab.count(css("#call")) == 0
@@ -96,9 +77,9 @@ test "an alarm can be called off, or put off, before the town hears it" {
 test "the notice names the clams that count now, and no order brings it back" {
   tab = open_at(244, calls: just_alarms)
   expect next_stop(tab) == "Tuesday 16:50"
-  tab.type("Clams that must agree", "3")
+  tab.type(quorum_dial, "3")
   tab.click("Rest Ida 12–18")
-  expect notice(tab) == alarm_for("Mabel, Basil and Cosmo")
+  expect call_text(tab) == alarm_for("Mabel, Basil and Cosmo")
   tab.click("Rest Basil 12–18")
   expect tab.count(css("#call")) == 0
   tab.click("Rest Basil 12–18")
@@ -110,22 +91,22 @@ test "the notice tells of bad water in the taps" {
     (475, "Thursday 07:30", "A spill got into the town's taps."),
     (849, "Saturday 21:50", "A flood got into the town's taps."),
   )
-  tab = open_at(now, calls: Wanted { ..no_calls, trouble: true })
-  expect next_stop(tab) == time and notice(tab) == news
+  tab = open_at(now, calls: just_trouble)
+  expect next_stop(tab) == time and call_text(tab) == news
   tab.click("Feed Otto")
-  expect notice(tab) == news
+  expect call_text(tab) == news
 }
 
 test "the keeper's own alarm brings no call, but the dry taps that follow do" {
-  tab = open_at(1002, calls: Wanted { ..no_calls, trouble: true })
+  tab = open_at(1002, calls: just_trouble)
   tab.click("An alarm")
   set_dials(tab, 1, 1)
   feed_all(tab)
   tab.click("Fast")
   expect text_of(tab, "#alarm-status") == "Sounding" and next_stop(tab) == "Monday 00:00"
   tab.click("Close")
-  expect notice(tab) == "" and next_stop(tab) == "Monday 11:10"
-  expect notice(tab) == "The gate was shut so long that the town's taps ran dry."
+  expect call_text(tab) == "" and next_stop(tab) == "Monday 11:10"
+  expect call_text(tab) == "The gate was shut so long that the town's taps ran dry."
 }
 
 test "a call waits behind the week's report, and there's none at the season's end" {
@@ -139,7 +120,7 @@ test "a call waits behind the week's report, and there's none at the season's en
   wait(5s)
   expect text_of(tab, "#clock") == "Monday 00:00" and text_of(tab, ".play") == "Play"
   if weeks == 1 {
-    expect notice(tab) == alarm_for("Otto, Pearl, Basil and Nell")
+    expect call_text(tab) == alarm_for("Otto, Pearl, Basil and Nell")
   } else {
     expect tab.count(css("#call")) == 0 and text_of(tab, "#trust") == "4"
   }
@@ -150,8 +131,8 @@ test "the calls outlast a season and a reload, but the meals and the notice don'
   expect next_stop(tab) == "Tuesday 09:40"
   tab.click("A clam in need")
   tab.click(all_meals)
-  expect notice(tab) == "Nell is tired."
-  for label in ["How to play", "New season…", "Start over"] { tab.click(label) }
+  expect call_text(tab) == "Nell is tired."
+  start_new_season(tab)
   expect switches(tab) == [true, true, false] and tab.count(css("#call")) == 0
   expect tab.count(css(".meals input:checked")) == 0
   tab.click("An alarm")
@@ -167,20 +148,20 @@ test "another tab shares the switches, but its game brings no call, and ends thi
   first.click("Play")
   second.click("A clam in need")
   wait(5s)
-  expect text_of(first, "#clock") == "Tuesday 09:40" and notice(first) == "Nell is tired."
-  expect text_of(second, "#clock") == "Tuesday 09:40" and notice(second) == ""
+  expect text_of(first, "#clock") == "Tuesday 09:40" and call_text(first) == "Nell is tired."
+  expect text_of(second, "#clock") == "Tuesday 09:40" and call_text(second) == ""
   second.click("Play")
   wait(100ms)
-  expect notice(first) == ""
+  expect call_text(first) == ""
 }
 
 test "a call isn't shown, or saved, over a game that the tab had missed" {
   tab = open_at(200, calls: none)
   tab.click("Play")
-  unseen = json.encode(Diary { seed: 2, now: 480 })
-  tab.store(:local, "clam-watch", unseen, is_heard: false)
+  unseen = json.encode(diary_at(480, seed: 2))
+  put_save(tab, unseen, is_heard: false)
   wait(5s)
-  expect tab.stored(:local, "clam-watch") == unseen and tab.count(css("#call")) == 0
+  expect saved_text(tab) == unseen and tab.count(css("#call")) == 0
 }
 
 test "the notice is in view on a phone, however far the page has scrolled" {
@@ -209,9 +190,9 @@ test "a press meant for Pause, just after a call, doesn't answer it" {
   tab.press("p")
   wait(2s)
   expect text_of(tab, "#clock") == "Tuesday 16:50" and tab.count(css(".entry")) == 0
-  expect notice(tab) == alarm_for("Mabel, Ida, Basil and Cosmo")
+  expect call_text(tab) == alarm_for("Mabel, Ida, Basil and Cosmo")
   play(tab, 1)
-  expect text_of(tab, ".entry time") == "Tue 16:50" and notice(tab) == ""
+  expect text_of(tab, ".entry time") == "Tue 16:50" and call_text(tab) == ""
 }
 
 type Stop = alarm | quieted_alarm | trouble | need | before_report
@@ -235,7 +216,7 @@ fn stopped_by(stop: Stop, pace: Pace) -> BrowserTab {
   tab.click("Play")
   wait(pace.tick_time * (if stop == :before_report { 2 } else { 1 }))
   if stop == :before_report { tab.click("Close") }
-  expect notice(tab) != ""
+  expect call_text(tab) != ""
   if stop == :quieted_alarm { set_dials(tab, 5, 4) }
   tab
 }
@@ -243,24 +224,24 @@ fn stopped_by(stop: Stop, pace: Pace) -> BrowserTab {
 test "after any call, at any pace, Play and P do nothing for just half a second" {
   set_time_limit(120s)
   tab = stopped_by(Stop.all[each(0..Stop.all.size)], Pace.all[each(0..Pace.all.size)])
-  before = (tab.screen(), tab.stored(:local, "clam-watch"))
+  before = (tab.screen(), saved_text(tab))
   for i, gap in [0ms, 100ms, 200ms, 190ms] {
     wait(gap)
     if i % 2 == 0 { tab.click("Play") } else { tab.press("p") }
-    expect (tab.screen(), tab.stored(:local, "clam-watch")) == before
+    expect (tab.screen(), saved_text(tab)) == before
   }
 
   // None of those presses was kept, and none has made the wait longer.
   wait(20ms)
   expect tab.screen() == before.0
   tab.press("p")
-  expect text_of(tab, ".play") == "Pause" and notice(tab) == ""
+  expect text_of(tab, ".play") == "Pause" and call_text(tab) == ""
 }
 
 test "the other controls work at once after a call" {
   tab = just_called()
-  tab.type("Clams that must agree", "5")
-  expect text_of(tab, "#alarm-status") == "Quiet" and notice(tab) == ""
+  tab.type(quorum_dial, "5")
+  expect text_of(tab, "#alarm-status") == "Quiet" and call_text(tab) == ""
   tab.press("a")
   tab.click("Feed Otto")
   expect tab.is_visible("Stand down") and tab.is_disabled("Feed Otto")

@@ -1,6 +1,6 @@
 import test_tabs { BrowserTab, css }
-import ../playing { open_at, open_diary, play, style_of, text_of }
-import ../rules/watch { DatedOrder, Diary, Watch }
+import ../playing { open_at, play, style_of, text_of }
+import ../rules/diaries { all_guessed }
 
 with test_tabs
 
@@ -60,13 +60,6 @@ test "a meal is marked when it was given" {
   expect ticks_of(tab, "#clam-3 .meal", "cx") == 200.0
 }
 
-// Every quirk was guessed on arrival, and so is known from Wednesday on.
-fn open_known(now: Int) -> BrowserTab {
-  posts = Watch(1).works.posts
-  orders = List.filled_by(8, i => DatedOrder { at: 192, order: :guess(i, posts[i].clam.quirk) })
-  open_diary(Diary { seed: 1, now, orders })
-}
-
 // Checks the words on one kind of strip, which are all as wide, and returns how many show.
 fn expect_whole_words(tab: BrowserTab, strips: Str) -> Int {
   paper = tab.bounding_boxes(css(strips))[0]
@@ -80,7 +73,7 @@ fn expect_whole_words(tab: BrowserTab, strips: Str) -> Int {
 
 test "a word on a strip is whole, or isn't shown" {
   set_time_limit(120s)
-  tab = open_known(290)
+  tab = open_at(290, all_guessed())
   tab.resize(each(360, 1280), 800)
   for _ in 0..12 {
     expect expect_whole_words(tab, ".ruler") >= 3 and expect_whole_words(tab, ".strip") >= 8

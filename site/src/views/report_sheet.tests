@@ -1,7 +1,11 @@
 import json
 import test_tabs { BrowserTab, css, open_tab, role, wait }
-import ../playing { open_at, open_diary, play, text_of }
-import ../rules/watch { DatedOrder, Diary, replay }
+import ../playing {
+  feed_all, open_at, play, play_to_report, run_on, saved_text, set_dials, text_of,
+}
+import ../rules/calendar { Tick }
+import ../rules/diaries { all_at, diary_at, gus, mabel, pearl, played }
+import ../rules/watch { Order }
 
 with test_tabs
 
@@ -28,57 +32,44 @@ test "the week ends with a report, and the clock waits for the keeper" {
 
 test "the table has each clam's own record" {
   // Mabel is kept fed, and is resting when the spill comes. Gus gets afternoons off from Tuesday.
-  tab = open_diary(Diary {
-    seed: 1,
-    now: 1008,
-    orders: [
-      DatedOrder { at: 192, order: :rest(3, :afternoon, true) },
-      DatedOrder { at: 300, order: :feed(0) },
-      DatedOrder { at: 600, order: :feed(0) },
-    ],
-  })
-
+  tab = open_at(1008, [
+    (192, :rest(gus, :afternoon, true)),
+    (300, :feed(mabel)),
+    (600, :feed(mabel)),
+  ])
   expect text_of(tab, "tbody tr:nth-child(1) td") == "Mabel | 126 | 2 | 0 | 0 | Earned its keep"
   expect text_of(tab, "tbody tr:nth-child(4) td") == "Gus | 90 | 0 | 1 | 0 | Let it pass"
   expect text_of(tab, "#summary b:first-child") == "1 of 8 clams"
 }
 
 // Pearl is the stoic. She's put on duty for Tuesday's flood, which reaches her at 15:40.
-fn with_pearl_kept(now: Int) -> Diary {
-  orders = [
-    DatedOrder { at: 192, order: :rest(2, :night, true) },
-    DatedOrder { at: 192, order: :rest(2, :afternoon, false) },
-    DatedOrder { at: 432, order: :feed(2) },
-    DatedOrder { at: 720, order: :feed(2) },
-  ]
-  Diary { seed: 1, now, orders: orders.filter(dated => dated.at <= now) }
+fn pearl_kept_until(now: Int) -> List<(Tick, Order)> {
+  rota = all_at(192, [:rest(pearl, :night, true), :rest(pearl, :afternoon, false)])
+  meals = [432, 720].filter(at => at <= now).flat_map(at => all_at(at, [:feed(pearl)]))
+  rota + meals
 }
 
 test "the stoic shuts as its hour in a flood ends" {
-  tab = open_diary(with_pearl_kept(243))
+  tab = open_at(243, pearl_kept_until(243))
   expect text_of(tab, "#clock") == "Tuesday 16:30"
   expect tab.attribute(css("#clam-2 .strip"), "aria-label") == "Pearl's trace, now open"
   play(tab, 1)
   expect tab.attribute(css("#clam-2 .strip"), "aria-label") == "Pearl's trace, now shut for 10 min"
-  expect replay(with_pearl_kept(244)).works.posts[2].trace[243].shell == :shut(:water)
+  expect played(244, pearl_kept_until(244)).works.posts[pearl].trace[243].shell == :shut(:water)
 }
 
 test "a stoic that's well kept earns its keep" {
-  tab = open_diary(with_pearl_kept(1008))
+  tab = open_at(1008, pearl_kept_until(1008))
 
   // The change of rota leaves her no rest on Tuesday.
   expect text_of(tab, "tbody tr:nth-child(3) td") == "Pearl | 132 | 2 | 0 | 0 | Earned its keep"
 }
 
 test "the key doesn't promise a warning to a clam that's called up late" {
-  orders = [
-    DatedOrder { at: 239, order: :set_dials(6, 4) },
-    DatedOrder { at: 239, order: :all_hands },
-  ]
-  diary = Diary { seed: 1, now: 1008, orders }
-  expect replay(diary).works.posts[2].trace[244].shell == :shut(:water)
+  orders = all_at(239, [:set_dials(6, 4), :all_hands])
+  expect played(1008, orders).works.posts[pearl].trace[244].shell == :shut(:water)
 
-  tab = open_diary(diary)
+  tab = open_at(1008, orders)
   expect text_of(tab, "tbody tr:nth-child(3) td") == "Pearl | 128 | 0 | 1 | 0 | Let it pass"
   expect text_of(tab, ".key")
     == "A clam warns by shutting for the water, not for a nap or a meal, within an hour of bad water reaching its berth. "
@@ -89,21 +80,9 @@ test "the key doesn't promise a warning to a clam that's called up late" {
 // At 23:00 on a Sunday, the keeper sets the dials and feeds all eight.
 fn sunday_supper(week: Int, quorum: Int, wait: Int) -> BrowserTab {
   tab = open_at(week * 1008 - 6)
-  tab.type("Clams that must agree", "{quorum}")
-  tab.type("Time they must stay shut", "{wait}")
-  for key in 1..=8 { tab.press("{key}") }
+  set_dials(tab, quorum, wait)
+  feed_all(tab)
   tab
-}
-
-fn play_to_report(tab: BrowserTab) {
-  tab.click("Play")
-  wait(5s)
-}
-
-// Opens the tab's game at a later tick, with no more orders.
-fn run_on(tab: BrowserTab, now: Int) -> BrowserTab {
-  saved = tab.stored(:local, "clam-watch") else panic("nothing is saved")
-  open_diary(Diary { ..json.decode<Diary>(saved), now })
 }
 
 // The logbook's latest entries, newest first.
@@ -116,8 +95,7 @@ test "a false alarm late on Sunday is in that week's report, and not in the next
   tab = sunday_supper(1, 3, 2)
   expect text_of(tab, "#trust") == "22"
   play(tab, 4)
-  tab.type("Clams that must agree", "8")
-  tab.type("Time they must stay shut", "9")
+  set_dials(tab, 8, 9)
   play_to_report(tab)
   expect text_of(tab, ".days li:last-child > *") == "Sun | False alarm | False alarm"
   expect text_of(tab, "#summary b:last-child") == "18"
@@ -202,7 +180,7 @@ fn finish_season() -> BrowserTab {
 fn expect_last_report(tab: BrowserTab) {
   expect tab.is_visible("Week 4 report: The old dye works")
   expect tab.has_text(css("#summary"), "The town's trust went from 0 to 4.")
-  expect tab.stored(:local, "clam-watch") == json.encode(Diary { seed: 1, now: 4032 })
+  expect saved_text(tab) == json.encode(diary_at(4032))
 }
 
 test "meeting new clams asks first, and declining leaves the report and the save" {

@@ -1,6 +1,6 @@
 import test_tabs { BrowserTab, css, role }
-import ../playing { open_at, open_diary, play, style_of, text_of }
-import ../rules/watch { DatedOrder, Diary, replay }
+import ../playing { open_at, play, style_of, text_of }
+import ../rules/diaries { all_at, all_guessed, played }
 
 with test_tabs
 
@@ -33,17 +33,13 @@ test "the bell rings and the gate shuts once four lamps are lit" {
   expect tab.attribute(css("#outflow"), "d") == "M1060 238V330"
 }
 
-fn dialed(quorum: Int, wait: Int, now: Int) -> Diary {
-  Diary { seed: 1, now, orders: [DatedOrder { at: 230, order: :set_dials(quorum, wait) }] }
-}
-
 // The pipe beyond the gate has the color of the gradient's last stop.
 fn draws_mud_to_town(tab: BrowserTab) -> Bool {
   text_of(tab, "#gate") == "GATE OPEN" and tab.count(css("stop:last-child.water-muddy")) == 1
 }
 
 test "a flood that was only just kept out isn't drawn running to the town" {
-  tab = open_diary(dialed(4, 5, 268))
+  tab = open_at(268, [(230, :set_dials(4, 5))])
   expect tab.is_visible("A flood went by, and not a drop reached the town.")
   expect not draws_mud_to_town(tab)
 }
@@ -53,8 +49,9 @@ test "a flood that was only just kept out isn't drawn running to the town" {
 test "mud is drawn running to the town in just those ticks in which the town gets it" {
   set_time_limit(120s)
   (quorum, wait) = each((4, 5), (4, 8), (5, 9), (8, 9))
-  afterward = replay(dialed(quorum, wait, 270)).works
-  tab = open_diary(dialed(quorum, wait, 246))
+  orders = all_at(230, [:set_dials(quorum, wait)])
+  afterward = played(270, orders).works
+  tab = open_at(246, orders)
   for tick in 246..270 {
     expect draws_mud_to_town(tab) == (afterward.delivered(tick) == :muddy)
     play(tab, 1)
@@ -101,19 +98,9 @@ test "on a phone, the names are large enough to read, and are whole and apart" {
   expect gate.height >= 10.0 and gate.x + gate.width <= scene.x + scene.width
 }
 
-// All eight are known by Wednesday, and at tick 466 a spill has shut some of them.
-fn open_with_all_known() -> BrowserTab {
-  posts = replay(Diary { seed: 1 }).works.posts
-  orders = List.filled_by(8, berth => DatedOrder {
-    at: 192,
-    order: :guess(berth, posts[berth].clam.quirk),
-  })
-
-  open_diary(Diary { seed: 1, now: 466, orders })
-}
-
 test "a known clam's bubble is large enough to read, or else is left out" {
-  tab = open_with_all_known()
+  // The spill has shut some of them.
+  tab = open_at(466, all_guessed())
   (width, height) = each((1280, 800), (740, 360))
   tab.resize(width, height)
   bubbles = tab.bounding_boxes(css(".thought rect"))

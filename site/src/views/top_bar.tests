@@ -1,8 +1,8 @@
 import json
 import test_tabs { BrowserTab, css, wait }
-import ../playing { no_calls, open_at, open_diary, play, text_of }
-import ../rules/calls { Wanted }
-import ../rules/watch { DatedOrder, Diary }
+import ../playing { open_at, play, run_on, saved_text, set_dials, start_new_season, text_of }
+import ../rules/diaries { diary_at }
+import ../rules/helpers { just_alarms }
 
 with test_tabs
 
@@ -18,8 +18,7 @@ const off: (Text, Text) = ("All hands", "")
 
 // Brings the saved game to the end of week 1 with no more orders, and reads the report.
 fn hours_in_week_1(tab: BrowserTab) -> Text {
-  diary = json.decode<Diary>(tab.stored(:local, "clam-watch") else panic("nothing is saved"))
-  text_of(open_diary(Diary { ..diary, now: calendar.week }), "tbody td:nth-child(2)")
+  text_of(run_on(tab, calendar.week), "tbody td:nth-child(2)")
 }
 
 test "All hands puts the resting clams in the flume at once, for two hours" {
@@ -76,15 +75,13 @@ test "a press while the clock runs gives the same season at any pace" {
   wait(pace.tick_time * 12)
   tab.click("Pause")
   expect all_hands(tab) == off
-  expect tab.stored(:local, "clam-watch")
-    == json.encode(Diary { seed: 1, now: 206, orders: [DatedOrder { at: 194, order: :all_hands }] })
+  expect saved_text(tab) == json.encode(diary_at(206, [(194, :all_hands)]))
 }
 
 test "called-up clams count after the wait, and Stand down quiets their alarm" {
-  tab = open_at(calls: Wanted { ..no_calls, alarm: true })
+  tab = open_at(calls: just_alarms)
   for name in ["Otto", "Basil"] { tab.click("Feed {name}") }
-  tab.type("Clams that must agree", "2")
-  tab.type("Time they must stay shut", "3")
+  set_dials(tab, 2, 3)
   play(tab, 3)
   tab.click("All hands")
   tab.click("Play")
@@ -125,7 +122,7 @@ test "All hands outlasts the week's report, but not a new season" {
     play(tab, 6)
     expect resting(tab) == "Mabel | Ida"
   } else {
-    for label in ["How to play", "New season…", "Start over"] { tab.click(label) }
+    start_new_season(tab)
   }
 
   expect all_hands(tab) == off
@@ -138,10 +135,10 @@ test "it ends with the season, and can't be pressed after that" {
   tab.click("Play")
   wait(1m)
   tab.click("Close")
-  saved = tab.stored(:local, "clam-watch")
+  saved = saved_text(tab)
   tab.press("a")
   expect all_hands(tab) == off and tab.is_disabled("All hands")
-  expect tab.stored(:local, "clam-watch") == saved
+  expect saved_text(tab) == saved
 }
 
 test "neither button moves when All hands is pressed" {
