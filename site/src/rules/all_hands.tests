@@ -17,14 +17,14 @@ fn drawn(watch: Watch, berth: Berth, from: Tick, to: Tick) -> Text {
   watch.works.posts[berth].trace[from..to].map(it => if it.is_resting { "r" } else { "D" }).join("")
 }
 
-test "the resting clams stand two hours of duty, and go back to their rotas" {
+test "at All hands, the resting clams stand two hours of duty, and go back to their rotas" {
   watch = played(week, [(192, :all_hands)])
   expect drawn(watch, otto, 191, 206) == "rDDDDDDDDDDDDrr"
   expect duty_ticks(watch) == in_hours([126, 128, 126, 126, 126, 128, 126, 126])
   expect watch.works.posts.map(post => post.rota) == Watch(1).works.posts.map(post => post.rota)
 }
 
-test "it lasts across a change of shift" {
+test "All hands lasts across a change of shift" {
   watch = played(week, [(210, :all_hands)])
   expect drawn(watch, otto, 209, 212) == "rDD" and drawn(watch, pearl, 215, 224) == "DDDDDDDrr"
   expect duty_ticks(watch) == in_hours([126, 127, 127, 126, 126, 127, 127, 126])
@@ -56,12 +56,12 @@ test "a clam that's called up tires" {
   expect after.works.posts[otto].clam.energy == before.works.posts[otto].clam.energy - 36
 }
 
-test "a rest that's put in the rota meanwhile begins when All hands ends" {
+test "a rest that's put in the rota during All hands begins when that ends" {
   watch = played(222, [(192, :all_hands), (195, :rest(mabel, :morning, true))])
   expect drawn(watch, mabel, 192, 218) == "D".repeat(12) + "r".repeat(12) + "DD"
 }
 
-test "it lasts across a week's end, but not the season's" {
+test "All hands lasts across a week's end, but not the season's" {
   watch = played(week + 12, [(week - 6, :all_hands)])
   expect duty_ticks(watch) == in_hours([126, 126, 126, 127, 126, 126, 126, 127])
   expect drawn(watch, mabel, week, week + 8) == "DDDDDDrr"

@@ -92,7 +92,7 @@ test "a week's last tick can bring a call, but the season's can't" {
   expect watch.works.is_sounding() and not watch.works.was_gate_shut(weeks * week - 1)
 }
 
-// The ticket's words, read from the game as it was before and after a tick.
+// A plain account of the three calls, with its own figures, from the game before and after a tick.
 fn plain_reasons(before: Watch, after: Watch, wanted: Wanted) -> List<Reason> {
   var reasons = List<Reason>()
   now = after.works.now

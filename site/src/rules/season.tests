@@ -181,7 +181,7 @@ test "the alarm, gate, meals, logbook and reports agree with a plain account" (s
   _ = play_and_compare(seed)
 }
 
-test "those seasons have every kind of news in them" {
+test "the seasons that are compared with the plain account have every kind of news in them" {
   entries = ticks(0, 4).flat_map(play_and_compare)
   news = entries.map(entry => entry.news)
   expect news.any(it => it is :kept_out(_)) and news.any(it => it is :let_through(_, _))

@@ -110,7 +110,7 @@ test "the keeper is warned of a shift with too few on duty" {
   expect text_of(tab, "#shortfall") == "It can't sound during 00–06 and 18–24: too few are on duty."
 }
 
-test "during All hands, the warning is of what comes after it" {
+test "during All hands, the warning of too few on duty is of what comes after it" {
   tab = open_at()
   tab.type(quorum_dial, "6")
   tab.click("Rest Mabel 06–12")

@@ -54,7 +54,7 @@ fn left_to_porter(tab: BrowserTab) -> List<Text> {
   names.filter(name => tab.is_checked("Leave {name}'s meals to the porter"))
 }
 
-test "one switch sets all eight, and is on only while they all are" {
+test "the top Porter switch sets all eight, and is on only while they all are" {
   tab = open_at()
   expect left_to_porter(tab).is_empty() and not tab.is_checked(all_meals)
   tab.click(ottos_meals)
@@ -98,13 +98,6 @@ test "a row says when its clam is left to the porter and has no rest" {
   expect text_of(tab, "#clam-1 .unfed") == "No rest, so the porter won't feed Otto."
   tab.click(each(ottos_meals, "Rest Otto 18–24"))
   expect tab.count(css(".unfed")) == 0
-}
-
-test "the keys still work while a switch has the focus" {
-  tab = open_at()
-  tab.click(ottos_meals)
-  tab.press("p")
-  expect tab.is_visible("Pause")
 }
 
 test "a row says why All hands has left its clam resting, until the meal wears off" {

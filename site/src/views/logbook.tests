@@ -47,7 +47,7 @@ test "a false alarm's entry is true with mud in the flume" {
   expect tab.texts(css(".entry time")).last() == "Tue 14:50"
 }
 
-test "it has the same words with an untested spill in the flume, or with harmless water" {
+test "a false alarm's entry reads the same with an untested spill in the flume as with harmless water" {
   (now, time) = each((3964, "Sun 12:30"), (971, "Sun 17:40"))
   expect open_at(now).texts(css(".entry > *"))[..2] == [time, false_alarm]
 }

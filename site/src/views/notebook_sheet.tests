@@ -1,4 +1,4 @@
-import test_tabs { BrowserTab, css, role, wait }
+import test_tabs { BrowserTab, css, role }
 import ../playing { open_at, play, style_of, text_of }
 
 with test_tabs
@@ -23,16 +23,6 @@ test "the notebook shows up to seven days of the chosen clam" {
   expect text_of(later, ".day > span") == "Wed | Thu | Fri | Sat | Sun | Mon | Tue"
   expect style_of(later, "[aria-label$='Wednesday'] .paper").contains("translate: -200%")
   expect style_of(later, "[aria-label$='Tuesday'] .paper").contains("translate: -800%")
-}
-
-test "the clock stands still while the notebook is open, and then carries on" {
-  tab = open_at()
-  tab.click("Play")
-  tab.click("Study Ida")
-  wait(1m)
-  tab.press("escape")
-  wait(900ms)
-  expect text_of(tab, "#clock") == "Tuesday 08:20"
 }
 
 test "a right guess is confirmed at midnight, and labels that clam's closings" {

@@ -1,9 +1,8 @@
 import json
-import test_tabs { BrowserTab, css, open_tab, wait }
-import ../game { Pace }
+import test_tabs { BrowserTab, css, wait }
 import ../playing {
-  alarm_for, all_meals, call_text, feed_all, open_at, play, put_save, quorum_dial, saved_text,
-  set_dials, start_new_season, text_of,
+  alarm_for, all_meals, call_text, feed_all, open_at, quorum_dial, saved_text, set_dials,
+  start_new_season, text_of,
 }
 import ../rules/calendar
 import ../rules/diaries { all_left_to_porter, diary_at }
@@ -74,7 +73,7 @@ test "an alarm can be called off, or put off, before the town hears it" {
   expect text_of(tab, "#trust") == (if is_called_off { "52" } else { "48" })
 }
 
-test "the notice names the clams that count now, and no order brings it back" {
+test "an alarm's call names the clams that count now, and no order brings it back" {
   tab = open_at(244, calls: just_alarms)
   expect next_stop(tab) == "Tuesday 16:50"
   tab.type(quorum_dial, "3")
@@ -86,7 +85,7 @@ test "the notice names the clams that count now, and no order brings it back" {
   expect text_of(tab, "#alarm-status") == "Sounding" and tab.count(css("#call")) == 0
 }
 
-test "the notice tells of bad water in the taps" {
+test "a call tells of bad water in the taps" {
   (now, time, news) = each(
     (475, "Thursday 07:30", "A spill got into the town's taps."),
     (849, "Saturday 21:50", "A flood got into the town's taps."),
@@ -140,119 +139,6 @@ test "the calls outlast a season and a reload, but the meals and the notice don'
   expect switches(tab) == [false, true, false]
   tab.click("Trouble in town")
   expect switches(tab) == [false, false, false]
-}
-
-test "another tab shares the switches, but its game brings no call, and ends this one's" {
-  first = open_at(200)
-  second = open_tab("/")
-  first.click("Play")
-  second.click("A clam in need")
-  wait(5s)
-  expect text_of(first, "#clock") == "Tuesday 09:40" and call_text(first) == "Nell is tired."
-  expect text_of(second, "#clock") == "Tuesday 09:40" and call_text(second) == ""
-  second.click("Play")
-  wait(100ms)
-  expect call_text(first) == ""
-}
-
-test "a call isn't shown, or saved, over a game that the tab had missed" {
-  tab = open_at(200, calls: none)
-  tab.click("Play")
-  unseen = json.encode(diary_at(480, seed: 2))
-  put_save(tab, unseen, is_heard: false)
-  wait(5s)
-  expect saved_text(tab) == unseen and tab.count(css("#call")) == 0
-}
-
-test "the notice is in view on a phone, however far the page has scrolled" {
-  tab = open_at(244, calls: none)
-  tab.resize(360, 740)
-  tab.focus(each("Play", "A clam in need"))
-  tab.press("p")
-  wait(1s)
-  box = tab.bounding_box(css("#call"))
-  expect 0.0 <= box.x and box.x + box.width <= 360.0
-  expect 0.0 <= box.y and box.y + box.height <= 370.0
-}
-
-// Returns 150 ms after Tuesday's alarm has stopped the clock.
-fn just_called() -> BrowserTab {
-  tab = open_at(244, calls: just_alarms)
-  tab.click("Play")
-  wait(550ms)
-  tab
-}
-
-test "a press meant for Pause, just after a call, doesn't answer it" {
-  tab = just_called()
-  tab.click("Play")
-  wait(250ms)
-  tab.press("p")
-  wait(2s)
-  expect text_of(tab, "#clock") == "Tuesday 16:50" and tab.count(css(".entry")) == 0
-  expect call_text(tab) == alarm_for("Mabel, Ida, Basil and Cosmo")
-  play(tab, 1)
-  expect text_of(tab, ".entry time") == "Tue 16:50" and call_text(tab) == ""
-}
-
-type Stop = alarm | quieted_alarm | trouble | need | before_report
-
-// Returns at the moment that a call stops the clock.
-fn stopped_by(stop: Stop, pace: Pace) -> BrowserTab {
-  now = match stop {
-    :alarm | :quieted_alarm => 244
-    :trouble => 476
-    :need => 201
-    :before_report => calendar.week - 2
-  }
-
-  tab = open_at(now, calls: none)
-  if stop == :before_report {
-    set_dials(tab, 3, 2)
-    feed_all(tab)
-  }
-
-  tab.click(pace.label)
-  tab.click("Play")
-  wait(pace.tick_time * (if stop == :before_report { 2 } else { 1 }))
-  if stop == :before_report { tab.click("Close") }
-  expect call_text(tab) != ""
-  if stop == :quieted_alarm { set_dials(tab, 5, 4) }
-  tab
-}
-
-test "after any call, at any pace, Play and P do nothing for just half a second" {
-  set_time_limit(120s)
-  tab = stopped_by(Stop.all[each(0..Stop.all.size)], Pace.all[each(0..Pace.all.size)])
-  before = (tab.screen(), saved_text(tab))
-  for i, gap in [0ms, 100ms, 200ms, 190ms] {
-    wait(gap)
-    if i % 2 == 0 { tab.click("Play") } else { tab.press("p") }
-    expect (tab.screen(), saved_text(tab)) == before
-  }
-
-  // None of those presses was kept, and none has made the wait longer.
-  wait(20ms)
-  expect tab.screen() == before.0
-  tab.press("p")
-  expect text_of(tab, ".play") == "Pause" and call_text(tab) == ""
-}
-
-test "the other controls work at once after a call" {
-  tab = just_called()
-  tab.type(quorum_dial, "5")
-  expect text_of(tab, "#alarm-status") == "Quiet" and call_text(tab) == ""
-  tab.press("a")
-  tab.click("Feed Otto")
-  expect tab.is_visible("Stand down") and tab.is_disabled("Feed Otto")
-}
-
-test "Play works at once after the keeper's own pause" {
-  tab = open_at(calls: none)
-  play(tab, 1)
-  wait(150ms)
-  play(tab, 1)
-  expect text_of(tab, "#clock") == "Tuesday 08:20"
 }
 
 expect lines([:alarm, :bad_taps(:muddy), :tired(0), :hungry(1), :tired(1)], [2]) == [

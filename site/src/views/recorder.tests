@@ -84,7 +84,7 @@ test "a word on a strip is whole, or isn't shown" {
   expect expect_whole_words(tab, ".day .strip") > 0
 }
 
-test "the key has each color that's drawn under a closing, here and in the notebook" {
+test "the chart's key has each color of a closing, under the pens and in the notebook" {
   tab = open_at()
   tab.click("Study Ida")
   for place in ["footer", "dialog"] {

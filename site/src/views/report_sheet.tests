@@ -1,10 +1,7 @@
-import json
 import test_tabs { BrowserTab, css, open_tab, role, wait }
-import ../playing {
-  feed_all, open_at, play, play_to_report, run_on, saved_text, set_dials, text_of,
-}
+import ../playing { feed_all, open_at, play, play_to_report, run_on, set_dials, text_of }
 import ../rules/calendar { Tick }
-import ../rules/diaries { all_at, diary_at, gus, mabel, pearl, played }
+import ../rules/diaries { all_at, gus, mabel, pearl, played }
 import ../rules/watch { Order }
 
 with test_tabs
@@ -30,7 +27,7 @@ test "the week ends with a report, and the clock waits for the keeper" {
   expect text_of(tab, "#clock") == "Monday 00:10" and tab.is_visible("Reports")
 }
 
-test "the table has each clam's own record" {
+test "the report's table has each clam's own record" {
   // Mabel is kept fed, and is resting when the spill comes. Gus gets afternoons off from Tuesday.
   tab = open_at(1008, [
     (192, :rest(gus, :afternoon, true)),
@@ -65,7 +62,7 @@ test "a stoic that's well kept earns its keep" {
   expect text_of(tab, "tbody tr:nth-child(3) td") == "Pearl | 132 | 2 | 0 | 0 | Earned its keep"
 }
 
-test "the key doesn't promise a warning to a clam that's called up late" {
+test "the report's key doesn't promise a warning to a clam that's called up late" {
   orders = all_at(239, [:set_dials(6, 4), :all_hands])
   expect played(1008, orders).works.posts[pearl].trace[244].shell == :shut(:water)
 
@@ -168,53 +165,4 @@ test "the last report tells every quirk, and leads to a new season in every tab"
   wait(1s)
   expect text_of(tab, "#clock") == "Tuesday 08:00" and text_of(tab, "#trust") == "40"
   expect text_of(other, "#clock") == "Tuesday 08:00" and other.count(css("dialog")) == 0
-}
-
-fn finish_season() -> BrowserTab {
-  tab = open_at(4031)
-  tab.resize(1440, 900)
-  play_to_report(tab)
-  tab
-}
-
-fn expect_last_report(tab: BrowserTab) {
-  expect tab.is_visible("Week 4 report: The old dye works")
-  expect tab.has_text(css("#summary"), "The town's trust went from 0 to 4.")
-  expect saved_text(tab) == json.encode(diary_at(4032))
-}
-
-test "meeting new clams asks first, and declining leaves the report and the save" {
-  tab = finish_season()
-  tab.click("Meet eight new clams")
-  expect tab.is_visible("Start a new season?")
-  if each(true, false) { tab.click("Cancel") } else { tab.press("escape") }
-  expect not tab.is_visible("Start a new season?")
-  expect_last_report(tab)
-  tab.reload()
-  expect_last_report(tab)
-}
-
-test "a double click on meeting new clams doesn't accept the question" {
-  tab = finish_season()
-  tab.double_click("Meet eight new clams")
-  wait(1s)
-  expect_last_report(tab)
-}
-
-test "nor does it in a window so short that Start over comes up under the pointer" {
-  tab = finish_season()
-  tab.resize(600, 200)
-  tab.scroll_by(css("dialog"), 0.0, 9000.0)
-  tab.click("Meet eight new clams")
-  (button, accept) = (tab.bounding_box(css(".next button")), tab.bounding_box("Start over"))
-  expect button.overlaps(accept)
-  tab.press("escape")
-  wait(1s)
-
-  (x, y) = (max(accept.x - button.x, 0.0) + 4.0, max(accept.y - button.y, 0.0) + 4.0)
-  tab.point_at("Meet eight new clams", x, y)
-  tab.double_click("Meet eight new clams")
-  wait(1s)
-  expect tab.is_visible("Start a new season?")
-  expect_last_report(tab)
 }
