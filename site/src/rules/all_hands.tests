@@ -1,7 +1,8 @@
-// All hands, in the season of seed 1. Tick 192 is Tuesday 08:00, and an hour is six ticks.
-import ./calendar { Tick, season, week }
+// All hands, in the season of seed 1. An hour is six ticks.
+import ./calendar { Tick, arrival, season, week }
 import ./diaries { basil, mabel, nell, otto, pearl, played }
 import ./ledger { Entry }
+import ./moments { first_flood, tue }
 import ./report { Record }
 import ./river { Berth }
 import ./watch { Watch }
@@ -18,47 +19,49 @@ fn drawn(watch: Watch, berth: Berth, from: Tick, to: Tick) -> Text {
 }
 
 test "at All hands, the resting clams stand two hours of duty, and go back to their rotas" {
-  watch = played(week, [(192, :all_hands)])
-  expect drawn(watch, otto, 191, 206) == "rDDDDDDDDDDDDrr"
+  watch = played(week, [(arrival, :all_hands)])
+  expect drawn(watch, otto, tue(7, 50), tue(10, 20)) == "rDDDDDDDDDDDDrr"
   expect duty_ticks(watch) == in_hours([126, 128, 126, 126, 126, 128, 126, 126])
   expect watch.works.posts.map(post => post.rota) == Watch(1).works.posts.map(post => post.rota)
 }
 
 test "All hands lasts across a change of shift" {
-  watch = played(week, [(210, :all_hands)])
-  expect drawn(watch, otto, 209, 212) == "rDD" and drawn(watch, pearl, 215, 224) == "DDDDDDDrr"
+  watch = played(week, [(tue(11, 0), :all_hands)])
+  expect drawn(watch, otto, tue(10, 50), tue(11, 20)) == "rDD"
+    and drawn(watch, pearl, tue(11, 50), tue(13, 20)) == "DDDDDDDrr"
   expect duty_ticks(watch) == in_hours([126, 127, 127, 126, 126, 127, 127, 126])
 }
 
 test "standing down before the clock moves leaves the week as it would have been" {
-  (watch, untouched) = (played(week, [(192, :all_hands), (192, :stand_down)]), played(week))
+  (watch, untouched) = (played(week, [(arrival, :all_hands), (arrival, :stand_down)]), played(week))
   expect watch.works == untouched.works and watch.ledger == untouched.ledger
   expect duty_ticks(watch) == in_hours([126; 8]) and watch.trust() == 22
 }
 
 test "a new All hands gets two full hours" {
-  watch = played(216, [(192, :all_hands), (195, :stand_down), (198, :all_hands)])
-  expect drawn(watch, each(otto, basil), 192, 212) == "DDDrrrDDDDDDDDDDDDrr"
+  watch =
+    played(tue(12, 0), [(arrival, :all_hands), (tue(8, 30), :stand_down), (tue(9, 0), :all_hands)])
+  expect drawn(watch, each(otto, basil), arrival, tue(11, 20)) == "DDDrrrDDDDDDDDDDDDrr"
 }
 
 test "clams that are called up meet the flood, count and are credited" {
-  watch = played(week, [(236, :set_dials(6, 4)), (236, :all_hands)])
-  expect watch.ledger.entries[0] == Entry { at: 247, news: :alarm([0, 2, 4, 5, 6, 7]) }
+  watch = played(week, [(first_flood, :set_dials(6, 4)), (first_flood, :all_hands)])
+  expect watch.ledger.entries[0] == Entry { at: tue(17, 10), news: :alarm([0, 2, 4, 5, 6, 7]) }
   expect records(watch)[pearl].warnings == 1 and records(watch)[nell].warnings == 1
 
-  without = played(week, [(236, :set_dials(6, 4))])
+  without = played(week, [(first_flood, :set_dials(6, 4))])
   expect not without.ledger.entries.any(entry => entry.news is :alarm(_))
   expect records(without)[pearl].warnings == 0 and records(without)[nell].warnings == 0
 }
 
 test "a clam that's called up tires" {
-  (before, after) = (played(192), played(204, [(192, :all_hands)]))
+  (before, after) = (played(arrival), played(tue(10, 0), [(arrival, :all_hands)]))
   expect after.works.posts[otto].clam.energy == before.works.posts[otto].clam.energy - 36
 }
 
 test "a rest that's put in the rota during All hands begins when that ends" {
-  watch = played(222, [(192, :all_hands), (195, :rest(mabel, :morning, true))])
-  expect drawn(watch, mabel, 192, 218) == "D".repeat(12) + "r".repeat(12) + "DD"
+  watch = played(tue(13, 0), [(arrival, :all_hands), (tue(8, 30), :rest(mabel, :morning, true))])
+  expect drawn(watch, mabel, arrival, tue(12, 20)) == "D".repeat(12) + "r".repeat(12) + "DD"
 }
 
 test "All hands lasts across a week's end, but not the season's" {

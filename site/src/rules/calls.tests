@@ -1,25 +1,22 @@
 import random
-import ./calendar { Tick, arrival, hour, week }
-import ./diaries { all_left_to_porter, played }
+import ./calendar { arrival, hour, week }
+import ./diaries { all_left_to_porter, basil, cosmo, gus, ida, nell, otto, played }
 import ./helpers { Habits, just_alarms, just_trouble, whim }
+import ./moments { dated }
 import ./watch { Order, replay }
-
-fn time(tick: Tick) -> Text {
-  "{calendar.short_weekday(tick)} {calendar.time_of_day(tick)}"
-}
 
 // Plays until the porter calls, or the week ends.
 fn next_stop(edit watch: Watch, wanted: Wanted) -> (Text, List<Reason>) {
   loop {
     reasons = tick(edit watch, wanted)
     if not reasons.is_empty() or watch.works.now % week == 0 {
-      return (time(watch.works.now), reasons)
+      return (dated(watch.works.now), reasons)
     }
   }
 }
 
 fn alarms_logged(watch: Watch) -> List<Text> {
-  watch.ledger.entries.filter(entry => entry.news is :alarm(_)).map(entry => time(entry.at))
+  watch.ledger.entries.filter(entry => entry.news is :alarm(_)).map(entry => dated(entry.at))
 }
 
 fn feed_all(edit watch: Watch) {
@@ -28,15 +25,15 @@ fn feed_all(edit watch: Watch) {
 
 test "the first calls are for Nell, the flood, Nell again and two hungry clams" {
   var watch = Watch(1)
-  expect watch.works.posts[1].clam.is_hungry()
-  expect next_stop(edit watch, Wanted {}) == ("Tue 09:40", [:tired(6)])
+  expect watch.works.posts[otto].clam.is_hungry()
+  expect next_stop(edit watch, Wanted {}) == ("Tue 09:40", [:tired(nell)])
   expect next_stop(edit watch, Wanted {}) == ("Tue 16:50", [:alarm])
   expect alarms_logged(watch).is_empty()
-  expect next_stop(edit watch, Wanted {}) == ("Wed 00:20", [:tired(6)])
+  expect next_stop(edit watch, Wanted {}) == ("Wed 00:20", [:tired(nell)])
   expect alarms_logged(watch) == ["Tue 16:50"]
-  expect next_stop(edit watch, Wanted {}) == ("Wed 01:00", [:hungry(6), :hungry(7)])
-  watch.obey(:feed(6))
-  expect still_true([:hungry(6), :hungry(7)], watch.works) == [:hungry(7)]
+  expect next_stop(edit watch, Wanted {}) == ("Wed 01:00", [:hungry(nell), :hungry(cosmo)])
+  watch.obey(:feed(nell))
+  expect still_true([:hungry(nell), :hungry(cosmo)], watch.works) == [:hungry(cosmo)]
 }
 
 // With all eight left to the porter, the week's last alarm is a false one.
@@ -46,13 +43,13 @@ fn at_sundays_alarm() -> Watch {
     expect next_stop(edit watch, just_alarms) == (expected, [:alarm])
   }
 
-  expect ledger.counting(watch.works) == [3, 4, 5, 7]
+  expect ledger.counting(watch.works) == [gus, ida, basil, cosmo]
   watch
 }
 
 test "an alarm that's quieted by the dials or the rota before Play is never logged" {
   var watch = at_sundays_alarm()
-  watch.obey(each(Order.set_dials(5, 4), Order.rest(4, :afternoon, true)))
+  watch.obey(each(Order.set_dials(5, 4), Order.rest(ida, :afternoon, true)))
   expect still_true([:alarm], watch.works).is_empty()
   expect next_stop(edit watch, just_alarms) == ("Mon 00:00", [])
   expect alarms_logged(watch) == ["Tue 16:20", "Thu 05:10", "Sat 17:20"] and watch.trust() == 52
@@ -64,8 +61,8 @@ test "an alarm that's only put off calls again" {
   expect next_stop(edit watch, just_alarms) == ("Sun 14:30", [:alarm])
   expect next_stop(edit watch, just_alarms) == ("Mon 00:00", [])
   [.., sounded, judged] = watch.ledger.entries else panic("the log is too short")
-  expect sounded.news is :alarm(_) and time(sounded.at) == "Sun 14:30"
-  expect judged.news is :false_alarm(_) and time(judged.at) == "Sun 17:40"
+  expect sounded.news is :alarm(_) and dated(sounded.at) == "Sun 14:30"
+  expect judged.news is :false_alarm(_) and dated(judged.at) == "Sun 17:40"
   expect watch.trust() == 48
 }
 
@@ -80,7 +77,7 @@ test "trouble in town calls as it's logged, and an alarm that an order sounded d
   feed_all(edit watch)
   expect next_stop(edit watch, both) == ("Mon 00:00", [])
   expect next_stop(edit watch, both) == ("Mon 11:10", [:dry_taps])
-  expect watch.ledger.entries.last().map(entry => time(entry.at)) == "Mon 11:00"
+  expect watch.ledger.entries.last().map(entry => dated(entry.at)) == "Mon 11:00"
 }
 
 test "a week's last tick can bring a call, but the season's can't" {

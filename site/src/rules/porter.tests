@@ -1,12 +1,14 @@
 import ./calendar { arrival, week }
 import ./diaries { all_at, all_left_to_porter, basil, gus, mabel, otto, played }
+import ./moments { dated, tue, wed }
 import ./river { Berth }
 import ./watch { Order, Watch, replay }
 
-fn meals_of(watch: Watch, berth: Berth) -> List<Text> {
-  watch.works.posts[berth].meals.map(
-    tick => "{calendar.short_weekday(tick)} {calendar.time_of_day(tick)}"
-  )
+fn meals_of(watch: Watch, berth: Berth) -> List<Text> { watch.works.posts[berth].meals.map(dated) }
+
+// When the clam is first fed in week 1, if these orders are given at this tick.
+fn first_meal(berth: Berth, at: Tick, orders: [Order]) -> Text {
+  meals_of(played(week, all_at(at, orders)), berth)[0]
 }
 
 fn ticks_full_on_duty(post: Post) -> Int {
@@ -38,18 +40,17 @@ test "a reload at any time changes none of the porter's week" {
 
 test "a meal needs four hours of rest, which may run across shifts and midnight" {
   leave_otto = Order.leave_to_porter(otto, true)
-  expect meals_of(played(week, all_at(193, [leave_otto])), otto)[0] == "Wed 06:00"
-  expect meals_of(played(week, all_at(193, [leave_otto, :rest(otto, :afternoon, true)])), otto)[0]
-    == "Tue 08:10"
+  expect first_meal(otto, tue(8, 10), [leave_otto]) == "Wed 06:00"
+  expect first_meal(otto, tue(8, 10), [leave_otto, :rest(otto, :afternoon, true)]) == "Tue 08:10"
 
   leave_gus = Order.leave_to_porter(gus, true)
-  expect meals_of(played(week, all_at(282, [leave_gus])), gus)[0] == "Wed 18:00"
-  expect meals_of(played(week, all_at(282, [leave_gus, :rest(gus, :night, true)])), gus)[0]
-    == "Tue 23:00"
+  expect first_meal(gus, tue(23, 0), [leave_gus]) == "Wed 18:00"
+  expect first_meal(gus, tue(23, 0), [leave_gus, :rest(gus, :night, true)]) == "Tue 23:00"
 }
 
 test "a clam that's taken back before the clock moves isn't fed" {
-  watch = played(week, all_at(192, [:leave_to_porter(otto, true), :leave_to_porter(otto, false)]))
+  watch =
+    played(week, all_at(arrival, [:leave_to_porter(otto, true), :leave_to_porter(otto, false)]))
   expect meals_of(watch, otto).is_empty()
 }
 
@@ -63,12 +64,12 @@ test "a clam that's put on duty after its meal is full on duty, and then goes un
 
   post = watch.works.posts[otto]
   expect is_passed_over(post) and meals_of(watch, otto) == ["Tue 08:00"]
-  expect post.trace[193..216].all(reading => reading.shell == :shut(:full))
+  expect post.trace[tue(8, 10)..tue(12, 0)].all(reading => reading.shell == :shut(:full))
   expect ticks_full_on_duty(post) == 23
 }
 
 test "a clam that the keeper has just fed isn't fed twice" {
-  watch = played(week, all_at(192, [:leave_to_porter(otto, true), :feed(otto)]))
+  watch = played(week, all_at(arrival, [:leave_to_porter(otto, true), :feed(otto)]))
   expect meals_of(watch, otto)[..2] == ["Tue 08:00", "Wed 06:00"]
 }
 
@@ -86,15 +87,15 @@ test "All hands waits for a porter's meal to wear off, and then calls that clam 
   expect watch.works.is_resting(otto) and watch.works.is_resting(basil)
 
   // Basil's meal lasts until 09:20, and Otto's outlasts All hands, which ends at 10:10.
-  watch.run_until(216)
-  expect ticks_on_duty(watch, basil) == [200, 201, 202, 203, 204]
+  watch.run_until(tue(12, 0))
+  expect ticks_on_duty(watch, basil) == List.filled_by(5, i => tue(9, 20) + i)
   expect ticks_on_duty(watch, otto).is_empty() and watch.works.posts.sum(ticks_full_on_duty) == 0
 }
 
 // The ticks of the first Tuesday, from 08:00 until noon, that this clam spent on duty.
 fn ticks_on_duty(watch: Watch, berth: Berth) -> List<Int> {
   List
-    .filled_by(24, i => 192 + i)
+    .filled_by(24, i => arrival + i)
     .filter(tick => not watch.works.posts[berth].trace[tick].is_resting)
 }
 
@@ -113,10 +114,9 @@ test "All hands doesn't wait for the keeper's own meal, or once the keeper has c
 
 test "the porter serves nothing during All hands, and needs four hours of rest after it" {
   leave_otto = Order.leave_to_porter(otto, true)
-  expect meals_of(played(week, all_at(192, [leave_otto, :all_hands])), otto)[0] == "Wed 06:00"
-  expect meals_of(played(week, all_at(324, [leave_otto, :all_hands])), otto)[0] == "Wed 08:00"
-  expect meals_of(played(week, all_at(192, [leave_otto, :all_hands, :stand_down])), otto)[0]
-    == "Tue 08:00"
+  expect first_meal(otto, arrival, [leave_otto, :all_hands]) == "Wed 06:00"
+  expect first_meal(otto, wed(6, 0), [leave_otto, :all_hands]) == "Wed 08:00"
+  expect first_meal(otto, arrival, [leave_otto, :all_hands, :stand_down]) == "Tue 08:00"
 }
 
 test "whenever All hands is pressed, no porter's meal is full on duty" (seed: u32, gaps: List<u8>) {

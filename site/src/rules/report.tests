@@ -46,7 +46,7 @@ test response_to {
 // With seed 1, floods come on Tuesday at 15:20 and Saturday at 15:50, and a spill on Thursday at
 // 03:40. Nobody feeds the clams here, so all but Otto are alert only for the first of those.
 test "a neglected week, clam by clam" {
-  report = of_week(played(1008), 0)
+  report = of_week(played(calendar.week), 0)
   expect report.records.map(record => record.warnings) == [1, 0, 0, 0, 1, 1, 0, 1]
   expect report.records.map(record => record.misses) == [1, 3, 1, 3, 1, 2, 1, 2]
   expect report.records.map(record => record.false_alarms) == [0, 0, 0, 1, 1, 1, 0, 1]
@@ -55,8 +55,8 @@ test "a neglected week, clam by clam" {
 }
 
 test "a report doesn't change later, and the next one takes up where it left off" (seed: u32) {
-  first = of_week(played(1008, seed: seed), 0)
-  later = played(2016, seed: seed)
+  first = of_week(played(calendar.week, seed: seed), 0)
+  later = played(2 * calendar.week, seed: seed)
   expect of_week(later, 0) == first
   expect of_week(later, 1).trust_before == first.trust_after
   expect of_week(later, 1).trust_after == later.trust()

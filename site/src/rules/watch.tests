@@ -1,5 +1,6 @@
 import ./calendar { day }
 import ./diaries { mabel, played }
+import ./moments { sat, thu, wed }
 import ./report
 
 type Step = wait(u8) | give(Order)
@@ -30,9 +31,9 @@ test "guesses are marked at midnight, and a known quirk stays known" {
   expect watch.notes[0].known == truth and watch.notes[0].guess is none
 }
 
-// Saturday's flood is at Mabel's berth from tick 815, and Thursday's meal runs low at tick 818.
+// Saturday's flood is at Mabel's berth from 15:50, and her last meal runs low at 16:20.
 test "a clam that grows hungry in a flood goes on counting toward the alarm" {
-  var watch = played(819, [(417, :feed(mabel))])
+  var watch = played(sat(16, 30), [(wed(21, 30), :feed(mabel))])
   expect watch.works.posts[mabel].clam.is_hungry()
   for _ in 0..6 {
     expect watch.works.counts(mabel)
@@ -119,9 +120,12 @@ test "caring for the clams leaves the dials where the keeper put them" {
 }
 
 test "a diary whose orders are early, out of turn or after its end still loads" {
-  watch =
-    played(0, [(0, :set_dials(2, 2)), (500, :set_dials(3, 3)), (400, :set_dials(5, 6))], seed: -1)
-  expect watch.works.now == 500 and watch.works.dials == Dials { quorum: 5, wait: 6 }
+  watch = played(
+    0,
+    [(0, :set_dials(2, 2)), (thu(11, 20), :set_dials(3, 3)), (wed(18, 40), :set_dials(5, 6))],
+    seed: -1,
+  )
+  expect watch.works.now == thu(11, 20) and watch.works.dials == Dials { quorum: 5, wait: 6 }
   expect replay(watch.diary()) == watch
 }
 
