@@ -6,6 +6,7 @@ import ./playing { open_at, play, run_on, saved_text, set_dials, start_new_seaso
 import ./rules/calendar
 import ./rules/diaries { diary_at }
 import ./rules/helpers { just_alarms }
+import ./rules/moments { tue }
 
 with test_tabs
 
@@ -47,7 +48,7 @@ test "All hands puts the resting clams in the flume at once, for two hours" {
 }
 
 test "A calls all hands, who stay through a change of shift" {
-  tab = open_at(210)
+  tab = open_at(tue(11, 0))
   tab.press("a")
   play(tab, 11)
   expect all_hands(tab) == until("13:00") and resting(tab) == ""
@@ -78,7 +79,7 @@ test "pressing All hands while the clock runs gives the same season at any pace"
   wait(pace.tick_time * 12)
   tab.click("Pause")
   expect all_hands(tab) == off
-  expect saved_text(tab) == json.encode(diary_at(206, [(194, :all_hands)]))
+  expect saved_text(tab) == json.encode(diary_at(tue(10, 20), [(tue(8, 20), :all_hands)]))
 }
 
 test "called-up clams count after the wait, and Stand down quiets their alarm" {

@@ -1,5 +1,6 @@
 import test_tabs { BrowserTab, wait }
 import ./playing { open_at, quorum_dial, text_of }
+import ./rules/moments { first_alarm }
 
 shared type QuietBell {}
 
@@ -17,7 +18,6 @@ fn strikes_during(time: Duration) -> Int {
   Bell.strike.calls.size - before
 }
 
-// With seed 1, the alarm first sounds at tick 245, and then goes on for over two hours.
 fn unmuted_at(now: Int) -> BrowserTab {
   tab = open_at(now)
   tab.click("Unmute the bell")
@@ -25,7 +25,7 @@ fn unmuted_at(now: Int) -> BrowserTab {
 }
 
 test "the bell starts with the alarm, and is silent while the pipe is flushed" {
-  tab = unmuted_at(243)
+  tab = unmuted_at(first_alarm - 2)
   tab.click("Play")
   expect strikes_during(700ms) == 0 and text_of(tab, "#alarm-status") == "Quiet"
   expect strikes_during(800ms) == 2 and text_of(tab, "#alarm-status") == "Sounding"
@@ -34,7 +34,7 @@ test "the bell starts with the alarm, and is silent while the pipe is flushed" {
 }
 
 test "a pause, a sheet or the mute button silences the bell, though the alarm still sounds" {
-  tab = unmuted_at(245)
+  tab = unmuted_at(first_alarm)
   expect strikes_during(2s) == 0
   tab.click("Play")
   expect strikes_during(700ms) > 0

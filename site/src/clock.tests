@@ -1,11 +1,10 @@
 // What starts and stops the clock, and how fast it goes.
 import test_tabs { BrowserTab, css, open_tab, wait }
 import ./game { Pace }
-import ./playing {
-  alarm_for, call_text, feed_all, open_at, play, quorum_dial, saved_text, set_dials, text_of,
-}
+import ./playing { alarm_for, call_text, feed_all, open_at, play, quorum_dial, saved_text, set_dials, text_of }
 import ./rules/calendar
 import ./rules/helpers { just_alarms }
+import ./rules/moments { first_alarm, nell_tires, spill_reported }
 
 with test_tabs
 
@@ -51,7 +50,7 @@ test "the clock stands still while the notebook is open, and then carries on" {
 
 // Returns 150 ms after Tuesday's alarm has stopped the clock.
 fn just_called() -> BrowserTab {
-  tab = open_at(244, calls: just_alarms)
+  tab = open_at(first_alarm - 1, calls: just_alarms)
   tab.click("Play")
   wait(550ms)
   tab
@@ -74,9 +73,9 @@ type Stop = alarm | quieted_alarm | trouble | need | before_report
 // Returns at the moment that a call stops the clock.
 fn stopped_by(stop: Stop, pace: Pace) -> BrowserTab {
   now = match stop {
-    :alarm | :quieted_alarm => 244
-    :trouble => 476
-    :need => 201
+    :alarm | :quieted_alarm => first_alarm - 1
+    :trouble => spill_reported - 1
+    :need => nell_tires - 1
     :before_report => calendar.week - 2
   }
 

@@ -5,13 +5,14 @@ import test_tabs
 import ./playing { open_at }
 import ./presses { Press, any_press, expect_to_show, press_on_both }
 import ./rules/diaries { played }
+import ./rules/moments { mud_in_flume }
 
 with test_tabs
 
-// The first flood has just come in at tick 240, so a few presses can start or stop an alarm.
+// The first flood has just come in, so a few presses can start or stop an alarm.
 fn check_presses(presses: [Press]) {
-  tab = open_at(240)
-  var game = played(240)
+  tab = open_at(mud_in_flume)
+  var game = played(mud_in_flume)
   for press in presses {
     press_on_both(tab, edit game, press)
     expect_to_show(tab, game)

@@ -1,8 +1,8 @@
 // How the page as a whole fits a phone and a laptop. test/large_text.py tries other sizes of text.
 import test_tabs { BrowserTab, css, open_blank_tab, wait }
-import ./playing {
-  all_meals, bad_save, lost_save_notice, open_at, open_saved, play, quorum_dial, set_dials,
-}
+import ./playing { all_meals, bad_save, lost_save_notice, open_at, open_saved, play, quorum_dial, set_dials }
+import ./rules/calendar
+import ./rules/moments { first_alarm, mon }
 
 with test_tabs
 
@@ -22,7 +22,7 @@ test "a phone opens with Play, All hands and four traces in view" {
 }
 
 test "the page and its sheets fit a phone" {
-  tab = open_at(1100)
+  tab = open_at(mon(15, 20, week: 2))
   tab.resize(360, 740)
   expect not tab.overflows_horizontally(css("html"))
   for opener in ["How to play", "Study Cosmo", "Reports"] {
@@ -33,7 +33,7 @@ test "the page and its sheets fit a phone" {
 }
 
 test "on a phone, a report's Close button stays beside its title" {
-  tab = open_at(1008 * each(1..=4))
+  tab = open_at(calendar.week * each(1..=4))
   tab.resize(360, 740)
   (title, close) = (tab.bounding_box(css("dialog h2")), tab.bounding_box("Close"))
   expect title.x + title.width <= close.x and close.y < title.y + title.height
@@ -49,7 +49,7 @@ test "at 1280 by 800 the page fits, with all of the last keeper's note" {
 }
 
 test "at 1280 by 800 the page fits with a call and every warning, and the call covers no clam" {
-  tab = open_at(244, calls: none)
+  tab = open_at(first_alarm - 1, calls: none)
   tab.click(all_meals)
   for name in ["Mabel", "Ida"] { tab.click("Rest {name} 00–06") }
   tab.click("Play")

@@ -2,12 +2,14 @@
 import json
 import test_tabs { BrowserTab, css, wait }
 import ./playing { open_at, play_to_report, saved_text, text_of }
+import ./rules/calendar
 import ./rules/diaries { diary_at }
+import ./rules/moments { thu }
 
 with test_tabs
 
 test "starting over asks first" {
-  tab = open_at(480)
+  tab = open_at(thu(8, 0))
   tab.click("How to play")
   tab.click("New season…")
   tab.click("Cancel")
@@ -19,7 +21,7 @@ test "starting over asks first" {
 }
 
 fn finish_season() -> BrowserTab {
-  tab = open_at(4031)
+  tab = open_at(calendar.season - 1)
   tab.resize(1440, 900)
   play_to_report(tab)
   tab
@@ -28,7 +30,7 @@ fn finish_season() -> BrowserTab {
 fn expect_last_report(tab: BrowserTab) {
   expect tab.is_visible("Week 4 report: The old dye works")
   expect tab.has_text(css("#summary"), "The town's trust went from 0 to 4.")
-  expect saved_text(tab) == json.encode(diary_at(4032))
+  expect saved_text(tab) == json.encode(diary_at(calendar.season))
 }
 
 test "meeting new clams asks first, and declining leaves the report and the save" {

@@ -5,6 +5,7 @@ import test_tabs { css, open_tab, wait }
 import ./playing { all_meals, call_text, open_at, play, put_save, quorum_dial, saved_text, text_of }
 import ./presses { Press, expect_to_show, press_on_both }
 import ./rules/diaries { diary_at, played }
+import ./rules/moments { mud_in_flume, nell_tires, thu, tue }
 
 with test_tabs
 
@@ -33,9 +34,9 @@ test "Play in a second tab stops the first at once, and goes on past the hour" {
 }
 
 test "orders from two tabs all count, and both tabs show the same game" {
-  first = open_at(240)
+  first = open_at(mud_in_flume)
   second = open_tab("/")
-  var game = played(240)
+  var game = played(mud_in_flume)
   for i, press in [
     Press.quorum(2), :wait(1), :feed(1), :toggle(4, :afternoon), :play(3), :feed(6),
     :all_hands, :play(2), :reload, :all_hands,
@@ -48,15 +49,15 @@ test "orders from two tabs all count, and both tabs show the same game" {
 }
 
 test "an order in one tab stops the other's clock, and neither is left with a game of its own" {
-  first = open_at(240)
+  first = open_at(mud_in_flume)
   second = open_tab("/")
   first.click("Play")
   wait(3300ms)
   second.type(quorum_dial, "2")
   wait(5s)
 
-  // The first tab had run on to tick 248, but it last saved on the hour, at 246.
-  var game = played(246)
+  // The first tab had run on to 17:20, but it last saved on the hour.
+  var game = played(tue(17, 0))
   game.obey(:set_dials(2, 4))
   expect first.is_visible("Play")
   expect_to_show(first, game)
@@ -65,7 +66,7 @@ test "an order in one tab stops the other's clock, and neither is left with a ga
 
 test "of three tabs, only the one that was last told to play runs, and no order is lost" {
   set_time_limit(120s)
-  tabs = [open_at(240), open_tab("/"), open_tab("/")]
+  tabs = [open_at(mud_in_flume), open_tab("/"), open_tab("/")]
   var rng = random.new(each(0..4)), running: Int? = none, quorum = 4
   for _ in 0..12 {
     chosen = rng.below(3)
@@ -87,8 +88,8 @@ test "of three tabs, only the one that was last told to play runs, and no order 
 }
 
 test "a tab that slept through another's play doesn't put its old game back" {
-  tab = open_at(240)
-  later = json.encode(diary_at(2500))
+  tab = open_at(mud_in_flume)
+  later = json.encode(diary_at(thu(8, 40, week: 3)))
   tab.hide()
   put_save(tab, later, is_heard: false)
   tab.show()
@@ -111,7 +112,7 @@ type Saving =
   | starting_over
 
 test "nothing is ever saved over a game that the tab hasn't shown" {
-  tab = open_at(240)
+  tab = open_at(mud_in_flume)
   saving = Saving.all[each(0..Saving.all.size)]
   match saving {
     :feeding | :resting | :handing_over | :calling_all_hands | :dialing => {}
@@ -123,7 +124,7 @@ test "nothing is ever saved over a game that the tab hasn't shown" {
     }
   }
 
-  unseen = json.encode(diary_at(480, seed: 2))
+  unseen = json.encode(diary_at(thu(8, 0), seed: 2))
   put_save(tab, unseen, is_heard: false)
   match saving {
     :feeding => tab.click("Feed Otto")
@@ -146,7 +147,7 @@ test "nothing is ever saved over a game that the tab hasn't shown" {
 }
 
 test "another tab shares the call switches, but its game brings no call, and ends this one's" {
-  first = open_at(200)
+  first = open_at(nell_tires - 2)
   second = open_tab("/")
   first.click("Play")
   second.click("A clam in need")
@@ -159,9 +160,9 @@ test "another tab shares the call switches, but its game brings no call, and end
 }
 
 test "a call isn't shown, or saved, over a game that the tab had missed" {
-  tab = open_at(200, calls: none)
+  tab = open_at(nell_tires - 2, calls: none)
   tab.click("Play")
-  unseen = json.encode(diary_at(480, seed: 2))
+  unseen = json.encode(diary_at(thu(8, 0), seed: 2))
   put_save(tab, unseen, is_heard: false)
   wait(5s)
   expect saved_text(tab) == unseen and tab.count(css("#call")) == 0

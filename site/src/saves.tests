@@ -1,10 +1,8 @@
 // The game's copy in the browser's storage.
 import test_tabs { BrowserTab, css, open_tab, wait }
-import ./playing {
-  bad_save, lost_save_notice, open_at, open_saved, play, put_save, quorum_dial, saved_text,
-  start_new_season, text_of,
-}
+import ./playing { bad_save, lost_save_notice, open_at, open_saved, play, put_save, quorum_dial, saved_text, start_new_season, text_of }
 import ./rules/calendar
+import ./rules/moments { mud_in_flume, thu }
 
 with test_tabs
 
@@ -27,7 +25,7 @@ test "however a season began, another tab or a reload has the same one, with not
   beginning = Beginning.all[each(0..Beginning.all.size)]
   tab = match beginning {
     :first_visit => open_tab("/")
-    :return_visit | :starting_over => open_at(240)
+    :return_visit | :starting_over => open_at(mud_in_flume)
     :next_season => open_at(calendar.season)
   }
 
@@ -44,7 +42,7 @@ test "however a season began, another tab or a reload has the same one, with not
 }
 
 test "the game goes on when the browser has no room to save it" {
-  tab = open_at(240)
+  tab = open_at(mud_in_flume)
   tab.set_storage_full(true)
   tab.type(quorum_dial, "2")
   play(tab, 7)
@@ -97,7 +95,7 @@ test "a lost save's notice goes when another tab's season takes this one's place
 
 test "no save is called lost on a first visit, or if it's spoiled after the page has opened" {
   expect not open_tab("/").is_visible(lost_save_notice)
-  tab = open_at(480)
+  tab = open_at(thu(8, 0))
   expect not tab.is_visible(lost_save_notice)
   put_save(tab, bad_save)
   wait(100ms)

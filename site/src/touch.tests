@@ -3,6 +3,7 @@ import random
 import test_tabs { BrowserTab, css, wait }
 import ./playing { open_at, quorum_dial, saved_diary, text_of, wait_dial }
 import ./rules/helpers { just_alarms }
+import ./rules/moments { first_alarm, tue }
 import ./rules/watch { replay }
 
 with test_tabs
@@ -35,7 +36,7 @@ fn swipe(tab: BrowserTab, control: Str, along: F64, path: [(F64, F64)]) -> Bool 
 }
 
 test "a scroll that starts at either end of a dial leaves it alone" {
-  tab = open_at(201, calls: just_alarms, is_phone: true)
+  tab = open_at(tue(9, 30), calls: just_alarms, is_phone: true)
   for dial in [quorum_dial, wait_dial] {
     for along in [0.0, 1.0] {
       expect swipe(tab, dial, along, [(0.0, 120.0)])
@@ -48,7 +49,7 @@ test "a scroll that starts at either end of a dial leaves it alone" {
 }
 
 test "a tap at the first dial's left end, or a long or short drag to there, sounds the alarm" {
-  tab = open_at(201, calls: just_alarms, is_phone: true)
+  tab = open_at(tue(9, 30), calls: just_alarms, is_phone: true)
   (along, path): (F64, List<(F64, F64)>) =
     each((0.0, []), (0.43, [(-140.0, 0.0)]), (0.07, [(-17.0, 0.0)]))
   expect not swipe(tab, quorum_dial, along, path)
@@ -58,7 +59,7 @@ test "a tap at the first dial's left end, or a long or short drag to there, soun
 }
 
 test "a scroll from a dial doesn't answer a call" {
-  tab = open_at(244, calls: just_alarms, is_phone: true)
+  tab = open_at(first_alarm - 1, calls: just_alarms, is_phone: true)
   tab.click("Play")
   wait(1s)
   expect swipe(tab, quorum_dial, 1.0, [(0.0, 120.0)])
@@ -76,7 +77,7 @@ test "no swipe that scrolls gives an order, whatever it starts on and however it
     "Leave Cosmo's meals to the porter",
     "A clam in need",
   ])
-  tab = open_at(201, calls: just_alarms, is_phone: true)
+  tab = open_at(tue(9, 30), calls: just_alarms, is_phone: true)
   var rng = random.new(1), scrolls = 0
   for control in controls {
     // The finger slips a little to one side, sets off at a slant, and may then go anywhere.
@@ -100,7 +101,7 @@ test "no swipe that scrolls gives an order, whatever it starts on and however it
 test "a tap, a sideways drag or the mouse sets either dial to any value, and the keys move it" {
   set_time_limit(120s)
   (dial, most) = each((quorum_dial, 8), (wait_dial, 9))
-  tab = open_at(201, calls: just_alarms, is_phone: true)
+  tab = open_at(tue(9, 30), calls: just_alarms, is_phone: true)
   scroll_to_end(tab)
   box = tab.bounding_box(dial)
   for chosen in 1..=most {

@@ -1,13 +1,14 @@
 import test_tabs { BrowserTab, css }
 import ../playing { open_at, play, quorum_dial, text_of, wait_dial }
+import ../rules/moments { first_alarm, tue }
 
 with test_tabs
 
-// At tick 244, Ida has been shut for hours, Cosmo for two hours and Mabel for 80 minutes. Basil has
-// been shut for 30 minutes, and Otto for 10.
+// A tick before the first alarm, Ida has been shut for hours, Cosmo for two hours and Mabel for 80
+// minutes. Basil has been shut for 30 minutes, and Otto for 10.
 
 test "the alarm follows the dials at once" {
-  tab = open_at(244)
+  tab = open_at(first_alarm - 1)
   expect text_of(tab, "label span") == "Sounds when 4 clams on duty | have stayed shut for 40 min"
   expect text_of(tab, "#tally") == "Counting: Mabel, Ida and Cosmo"
     and text_of(tab, "#alarm-status") == "Quiet"
@@ -24,7 +25,7 @@ test "the alarm follows the dials at once" {
 }
 
 test "a shut clam stops counting when it's rested" {
-  tab = open_at(245)
+  tab = open_at(first_alarm)
   expect text_of(tab, "#alarm-status") == "Sounding"
   tab.click("Rest Ida 12–18")
   expect text_of(tab, "#alarm-status") == "Quiet"
@@ -32,7 +33,7 @@ test "a shut clam stops counting when it's rested" {
 }
 
 test "a rest that's undone before the clock moves loses nothing" {
-  tab = open_at(245)
+  tab = open_at(first_alarm)
   tab.click("Rest Ida 12–18")
   tab.click("Rest Ida 12–18")
   expect text_of(tab, "#tally") == "Counting: Mabel, Ida, Basil and Cosmo"
@@ -40,7 +41,7 @@ test "a rest that's undone before the clock moves loses nothing" {
 
 // Otto is the glutton, so his meal keeps him shut throughout.
 test "one reading at rest starts a clam's wait afresh" {
-  tab = open_at(216)
+  tab = open_at(tue(12, 0))
   tab.click("Feed Otto")
   play(tab, 4)
   expect text_of(tab, "#tally").contains("Otto")
@@ -91,7 +92,7 @@ test "a meal that outlasts the rest counts from the start of the shift" {
 }
 
 test "the gate stays shut for two hours after the alarm's last tick" {
-  tab = open_at(245)
+  tab = open_at(first_alarm)
   play(tab, 1)
   tab.type(quorum_dial, "8")
   play(tab, 10)

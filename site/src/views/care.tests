@@ -1,5 +1,6 @@
 import test_tabs { BrowserTab, css, wait }
 import ../playing { all_meals, open_at, play, text_of }
+import ../rules/moments { tue }
 
 with test_tabs
 
@@ -38,7 +39,7 @@ test "left on duty, a delicate clam is soon tired" {
 }
 
 test "a rest in another shift waits for that shift, and outlasts a reload" {
-  tab = open_at(215)
+  tab = open_at(tue(11, 50))
   tab.click("Rest Gus 12–18")
   tab.reload()
   expect tab.attribute("Rest Gus 12–18", "aria-pressed") == "true"

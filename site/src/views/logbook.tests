@@ -1,6 +1,8 @@
 import test_tabs { css }
 import ../playing { open_at, play, text_of }
+import ../rules/calendar { arrival }
 import ../rules/diaries { played }
+import ../rules/moments { first_alarm, sun, thu, tue }
 import ../rules/river { gate_place }
 
 with test_tabs
@@ -12,7 +14,7 @@ test "a new log has just the last keeper's note" {
 }
 
 test "the log lists the news, newest first, and its changes add up to the trust" {
-  tab = open_at(480)
+  tab = open_at(thu(8, 0))
   expect tab.texts(css(".entry > *")) == [
     "Thu 07:30",
     "A spill ran from the town's taps for 1 h 50 min.",
@@ -27,7 +29,7 @@ test "the log lists the news, newest first, and its changes add up to the trust"
 }
 
 test "feeding four on duty at once raises a false alarm" {
-  tab = open_at(205)
+  tab = open_at(tue(10, 10))
   for name in ["Mabel", "Pearl", "Gus", "Ida"] { tab.click("Feed {name}") }
   play(tab, 21)
 
@@ -40,7 +42,7 @@ test "feeding four on duty at once raises a false alarm" {
 const false_alarm = "That alarm was false. The gate turned away no bad water."
 
 test "a false alarm's entry is true with mud in the flume" {
-  tab = open_at(245, [(192, :set_dials(6, 1))])
+  tab = open_at(first_alarm, [(arrival, :set_dials(6, 1))])
   play(tab, 2)
   expect tab.count(css("stop.water-muddy")) > 0 and text_of(tab, "#trust") == "36"
   expect tab.texts(css(".entry > *"))[..3] == ["Tue 17:00", false_alarm, "−4"]
@@ -48,7 +50,8 @@ test "a false alarm's entry is true with mud in the flume" {
 }
 
 test "a false alarm's entry reads the same with an untested spill in the flume as with harmless water" {
-  (now, time) = each((3964, "Sun 12:30"), (971, "Sun 17:40"))
+  // The first has the spill. Each is opened a tick after its entry was written.
+  (now, time) = each((sun(12, 40, week: 4), "Sun 12:30"), (sun(17, 50), "Sun 17:40"))
   expect open_at(now).texts(css(".entry > *"))[..2] == [time, false_alarm]
 }
 
@@ -56,7 +59,7 @@ test "a false alarm's entry reads the same with an untested spill in the flume a
 test "every false alarm's entry says just what happened at the gate, whatever is in the flume" {
   var with_bad_water = 0
   for seed in 1..=6 {
-    season = played(calendar.season, [(192, :set_dials(seed, 1))], seed: seed)
+    season = played(calendar.season, [(arrival, :set_dials(seed, 1))], seed: seed)
     water = season.works.river
     for entry in season.ledger.entries {
       :false_alarm(closure) = entry.news else continue

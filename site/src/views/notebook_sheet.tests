@@ -1,9 +1,8 @@
 import test_tabs { BrowserTab, css, role }
 import ../playing { open_at, play, style_of, text_of }
+import ../rules/moments { tue }
 
 with test_tabs
-
-// With seed 1, Mabel is wakeful, Otto is a glutton and Ida is a sleepyhead.
 
 fn guess(tab: BrowserTab, name: Str, quirk: Str) {
   tab.click("Study {name}")
@@ -18,7 +17,7 @@ test "the notebook shows up to seven days of the chosen clam" {
   tab.click(role(:tab, "Gus"))
   expect tab.is_visible("Gus, day by day") and tab.count(css(".day .tint-3")) == 2
 
-  later = open_at(1200)
+  later = open_at(tue(8, 0, week: 2))
   later.click("Study Ida")
   expect text_of(later, ".day > span") == "Wed | Thu | Fri | Sat | Sun | Mon | Tue"
   expect style_of(later, "[aria-label$='Wednesday'] .paper").contains("translate: -200%")
@@ -26,7 +25,7 @@ test "the notebook shows up to seven days of the chosen clam" {
 }
 
 test "a right guess is confirmed at midnight, and labels that clam's closings" {
-  tab = open_at(287)
+  tab = open_at(tue(23, 50))
   guess(tab, "Ida", "Sleepyhead")
   expect text_of(tab, "#clam-4 small") == "Sleepyhead?" and tab.count(css(".closing")) == 0
   play(tab, 1)
@@ -44,7 +43,7 @@ test "a right guess is confirmed at midnight, and labels that clam's closings" {
 }
 
 test "a wrong guess is ruled out, and can't be made again" {
-  tab = open_at(287)
+  tab = open_at(tue(23, 50))
   guess(tab, "Otto", "Jumpy")
   play(tab, 1)
   expect tab.is_visible("The biologist rules out Jumpy for Otto.")
@@ -54,7 +53,7 @@ test "a wrong guess is ruled out, and can't be made again" {
 }
 
 test "a guess that's pressed again is rubbed out" {
-  tab = open_at(287)
+  tab = open_at(tue(23, 50))
   guess(tab, "Mabel", "Wakeful")
   guess(tab, "Mabel", "Wakeful")
   play(tab, 1)

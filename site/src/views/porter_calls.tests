@@ -1,12 +1,10 @@
 import json
 import test_tabs { BrowserTab, css, wait }
-import ../playing {
-  alarm_for, all_meals, call_text, feed_all, open_at, quorum_dial, saved_text, set_dials,
-  start_new_season, text_of,
-}
+import ../playing { alarm_for, all_meals, call_text, feed_all, open_at, quorum_dial, saved_text, set_dials, start_new_season, text_of }
 import ../rules/calendar
 import ../rules/diaries { all_left_to_porter, diary_at }
 import ../rules/helpers { just_alarms, just_trouble }
+import ../rules/moments { first_alarm, nell_tires, sat, spill_reported, sun, thu }
 
 with test_tabs
 
@@ -42,9 +40,9 @@ test "a new browser is called for everything, at the same times at any pace" {
 }
 
 test "a call saves the game between the hours, and Play clears it and moves on" {
-  tab = open_at(200, calls: none)
+  tab = open_at(nell_tires - 2, calls: none)
   expect next_stop(tab) == "Tuesday 09:40"
-  expect saved_text(tab) == json.encode(diary_at(202))
+  expect saved_text(tab) == json.encode(diary_at(nell_tires))
   tab.click("Play")
   expect tab.count(css("#call")) == 0
   wait(500ms)
@@ -52,14 +50,14 @@ test "a call saves the game between the hours, and Play clears it and moves on" 
 }
 
 test "the call for Thursday's alarm says nothing of the spill" {
-  tab = open_at(460, all_left_to_porter(), calls: just_alarms)
+  tab = open_at(thu(4, 40), all_left_to_porter(), calls: just_alarms)
   expect next_stop(tab) == "Thursday 05:10"
   expect call_text(tab) == alarm_for("Otto, Gus, Basil and Nell")
 }
 
 test "an alarm can be called off, or put off, before the town hears it" {
   set_time_limit(120s)
-  tab = open_at(948, all_left_to_porter(), calls: just_alarms)
+  tab = open_at(sun(14, 0), all_left_to_porter(), calls: just_alarms)
   tab.click("Fast")
   expect next_stop(tab) == "Sunday 14:20"
     and call_text(tab) == alarm_for("Gus, Ida, Basil and Cosmo")
@@ -74,7 +72,7 @@ test "an alarm can be called off, or put off, before the town hears it" {
 }
 
 test "an alarm's call names the clams that count now, and no order brings it back" {
-  tab = open_at(244, calls: just_alarms)
+  tab = open_at(first_alarm - 1, calls: just_alarms)
   expect next_stop(tab) == "Tuesday 16:50"
   tab.type(quorum_dial, "3")
   tab.click("Rest Ida 12–18")
@@ -87,8 +85,8 @@ test "an alarm's call names the clams that count now, and no order brings it bac
 
 test "a call tells of bad water in the taps" {
   (now, time, news) = each(
-    (475, "Thursday 07:30", "A spill got into the town's taps."),
-    (849, "Saturday 21:50", "A flood got into the town's taps."),
+    (spill_reported - 2, "Thursday 07:30", "A spill got into the town's taps."),
+    (sat(21, 30), "Saturday 21:50", "A flood got into the town's taps."),
   )
   tab = open_at(now, calls: just_trouble)
   expect next_stop(tab) == time and call_text(tab) == news
@@ -97,7 +95,7 @@ test "a call tells of bad water in the taps" {
 }
 
 test "the keeper's own alarm brings no call, but the dry taps that follow do" {
-  tab = open_at(1002, calls: just_trouble)
+  tab = open_at(sun(23, 0), calls: just_trouble)
   tab.click("An alarm")
   set_dials(tab, 1, 1)
   feed_all(tab)
@@ -126,7 +124,7 @@ test "a call waits behind the week's report, and there's none at the season's en
 }
 
 test "the calls outlast a season and a reload, but the meals and the notice don't" {
-  tab = open_at(200, calls: none)
+  tab = open_at(nell_tires - 2, calls: none)
   expect next_stop(tab) == "Tuesday 09:40"
   tab.click("A clam in need")
   tab.click(all_meals)

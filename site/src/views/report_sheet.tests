@@ -1,13 +1,14 @@
 import test_tabs { BrowserTab, css, open_tab, role, wait }
 import ../playing { feed_all, open_at, play, play_to_report, run_on, set_dials, text_of }
-import ../rules/calendar { Tick }
+import ../rules/calendar { Tick, arrival }
 import ../rules/diaries { all_at, gus, mabel, pearl, played }
+import ../rules/moments { fri, mon, sat, sun, thu, tue, wed }
 import ../rules/watch { Order }
 
 with test_tabs
 
 test "the week ends with a report, and the clock waits for the keeper" {
-  tab = open_at(1006)
+  tab = open_at(calendar.week - 2)
   expect not tab.is_visible("Reports")
   tab.click("Play")
   wait(1m)
@@ -29,10 +30,10 @@ test "the week ends with a report, and the clock waits for the keeper" {
 
 test "the report's table has each clam's own record" {
   // Mabel is kept fed, and is resting when the spill comes. Gus gets afternoons off from Tuesday.
-  tab = open_at(1008, [
-    (192, :rest(gus, :afternoon, true)),
-    (300, :feed(mabel)),
-    (600, :feed(mabel)),
+  tab = open_at(calendar.week, [
+    (arrival, :rest(gus, :afternoon, true)),
+    (wed(2, 0), :feed(mabel)),
+    (fri(4, 0), :feed(mabel)),
   ])
   expect text_of(tab, "tbody tr:nth-child(1) td") == "Mabel | 126 | 2 | 0 | 0 | Earned its keep"
   expect text_of(tab, "tbody tr:nth-child(4) td") == "Gus | 90 | 0 | 1 | 0 | Let it pass"
@@ -41,32 +42,33 @@ test "the report's table has each clam's own record" {
 
 // Pearl is the stoic. She's put on duty for Tuesday's flood, which reaches her at 15:40.
 fn pearl_kept_until(now: Int) -> List<(Tick, Order)> {
-  rota = all_at(192, [:rest(pearl, :night, true), :rest(pearl, :afternoon, false)])
-  meals = [432, 720].filter(at => at <= now).flat_map(at => all_at(at, [:feed(pearl)]))
+  rota = all_at(arrival, [:rest(pearl, :night, true), :rest(pearl, :afternoon, false)])
+  meals = [thu(0, 0), sat(0, 0)].filter(at => at <= now).flat_map(at => all_at(at, [:feed(pearl)]))
   rota + meals
 }
 
 test "the stoic shuts as its hour in a flood ends" {
-  tab = open_at(243, pearl_kept_until(243))
+  tab = open_at(tue(16, 30), pearl_kept_until(tue(16, 30)))
   expect text_of(tab, "#clock") == "Tuesday 16:30"
   expect tab.attribute(css("#clam-2 .strip"), "aria-label") == "Pearl's trace, now open"
   play(tab, 1)
   expect tab.attribute(css("#clam-2 .strip"), "aria-label") == "Pearl's trace, now shut for 10 min"
-  expect played(244, pearl_kept_until(244)).works.posts[pearl].trace[243].shell == :shut(:water)
+  post = played(tue(16, 40), pearl_kept_until(tue(16, 40))).works.posts[pearl]
+  expect post.trace[tue(16, 30)].shell == :shut(:water)
 }
 
 test "a stoic that's well kept earns its keep" {
-  tab = open_at(1008, pearl_kept_until(1008))
+  tab = open_at(calendar.week, pearl_kept_until(calendar.week))
 
   // The change of rota leaves her no rest on Tuesday.
   expect text_of(tab, "tbody tr:nth-child(3) td") == "Pearl | 132 | 2 | 0 | 0 | Earned its keep"
 }
 
 test "the report's key doesn't promise a warning to a clam that's called up late" {
-  orders = all_at(239, [:set_dials(6, 4), :all_hands])
-  expect played(1008, orders).works.posts[pearl].trace[244].shell == :shut(:water)
+  orders = all_at(tue(15, 50), [:set_dials(6, 4), :all_hands])
+  expect played(calendar.week, orders).works.posts[pearl].trace[tue(16, 40)].shell == :shut(:water)
 
-  tab = open_at(1008, orders)
+  tab = open_at(calendar.week, orders)
   expect text_of(tab, "tbody tr:nth-child(3) td") == "Pearl | 128 | 0 | 1 | 0 | Let it pass"
   expect text_of(tab, ".key")
     == "A clam warns by shutting for the water, not for a nap or a meal, within an hour of bad water reaching its berth. "
@@ -76,7 +78,7 @@ test "the report's key doesn't promise a warning to a clam that's called up late
 
 // At 23:00 on a Sunday, the keeper sets the dials and feeds all eight.
 fn sunday_supper(week: Int, quorum: Int, wait: Int) -> BrowserTab {
-  tab = open_at(week * 1008 - 6)
+  tab = open_at(sun(23, 0, week: week))
   set_dials(tab, quorum, wait)
   feed_all(tab)
   tab
@@ -109,7 +111,7 @@ test "a false alarm late on Sunday is in that week's report, and not in the next
     "Sun 23:20 Alarm! Mabel, Otto, Pearl, Ida, Basil and Nell stayed shut.",
   ]
 
-  later = run_on(tab, 2016)
+  later = run_on(tab, 2 * calendar.week)
   expect later.is_visible("Week 2 report: Roadworks")
   expect text_of(later, "tbody td:nth-child(5)") == "0 | 0 | 0 | 0 | 0 | 0 | 0 | 0"
 }
@@ -117,7 +119,7 @@ test "a false alarm late on Sunday is in that week's report, and not in the next
 test "a false alarm isn't forgiven when the gate goes on to keep out Monday's flood" {
   tab = sunday_supper(1, 1, 1)
   expect text_of(tab, "#gate") == "GATE SHUT"
-  later = run_on(tab, 1111)
+  later = run_on(tab, mon(17, 10, week: 2))
   expect latest(later, 4) == [
     "Mon 17:10 A flood went by, and not a drop reached the town.",
     "Mon 11:00 The gate has been shut so long that the taps are dry.",
@@ -138,7 +140,7 @@ test "a false alarm on the last Sunday isn't free" {
 }
 
 test "an earlier report can be read again" {
-  tab = open_at(2100)
+  tab = open_at(mon(14, 0, week: 3))
   tab.click("Reports")
   expect tab.is_visible("Week 2 report: Roadworks")
   tab.click(role(:tab, "Week 1"))
@@ -147,7 +149,7 @@ test "an earlier report can be read again" {
 }
 
 test "the last report tells every quirk, and leads to a new season in every tab" {
-  tab = open_at(4031)
+  tab = open_at(calendar.season - 1)
   tab.click("Play")
   wait(1s)
   other = open_tab("/")

@@ -1,6 +1,7 @@
 // The top bar keeps its notices in view, and its buttons still.
 import test_tabs { css, wait }
 import ../playing { bad_save, open_at, open_saved }
+import ../rules/moments { first_alarm }
 
 with test_tabs
 
@@ -14,7 +15,7 @@ test "the notice of a lost save is in view on a phone, however far the page has 
 }
 
 test "the porter's call is in view on a phone, however far the page has scrolled" {
-  tab = open_at(244, calls: none)
+  tab = open_at(first_alarm - 1, calls: none)
   tab.resize(360, 740)
   tab.focus(each("Play", "A clam in need"))
   tab.press("p")
