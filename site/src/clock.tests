@@ -1,10 +1,15 @@
 // What starts and stops the clock, and how fast it goes.
+import json
 import test_tabs { BrowserTab, css, open_tab, wait }
 import ./game { Pace }
-import ./playing { alarm_for, call_text, feed_all, open_at, play, quorum_dial, saved_text, set_dials, text_of }
+import ./playing {
+  alarm_for, call_text, feed_all, open_at, play, put_save, quorum_dial, saved_text, set_dials,
+  text_of,
+}
 import ./rules/calendar
+import ./rules/diaries { diary_at }
 import ./rules/helpers { just_alarms }
-import ./rules/moments { first_alarm, nell_tires, spill_reported }
+import ./rules/moments { first_alarm, nell_tires, spill_reported, thu }
 
 with test_tabs
 
@@ -16,6 +21,14 @@ test "the clock waits for Play, and stops at Pause" {
   play(tab, 7)
   wait(5s)
   expect text_of(tab, "#clock") == "Tuesday 09:10"
+}
+
+test "the brisk pace covers an hour in 900 ms" {
+  tab = open_at()
+  tab.click("Brisk")
+  tab.click("Play")
+  wait(950ms)
+  expect text_of(tab, "#clock") == "Tuesday 09:00"
 }
 
 test "the fast pace covers an hour in 300 ms" {
@@ -109,6 +122,17 @@ test "after any call, at any pace, Play and P do nothing for just half a second"
   expect tab.screen() == before.0
   tab.press("p")
   expect text_of(tab, ".play") == "Pause" and call_text(tab) == ""
+}
+
+test "the half second after a call outlasts the game that it was for" {
+  tab = just_called()
+  put_save(tab, json.encode(diary_at(thu(8, 0), seed: 2)))
+  wait(100ms)
+  tab.click("Play")
+  expect text_of(tab, "#clock") == "Thursday 08:00" and text_of(tab, ".play") == "Play"
+  wait(300ms)
+  tab.click("Play")
+  expect text_of(tab, ".play") == "Pause"
 }
 
 test "the dials, All hands and Feed work at once after a call" {

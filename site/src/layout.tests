@@ -1,6 +1,8 @@
 // How the page as a whole fits a phone and a laptop. test/large_text.py tries other sizes of text.
 import test_tabs { BrowserTab, css, open_blank_tab, wait }
-import ./playing { all_meals, bad_save, lost_save_notice, open_at, open_saved, play, quorum_dial, set_dials }
+import ./playing {
+  all_meals, bad_save, lost_save_notice, open_at, open_saved, play, quorum_dial, set_dials,
+}
 import ./rules/calendar
 import ./rules/moments { first_alarm, mon }
 

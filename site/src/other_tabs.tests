@@ -98,6 +98,16 @@ test "a tab that slept through another's play doesn't put its old game back" {
   expect text_of(tab, "#week") == "Week 3 of 4: The long rain"
 }
 
+test "a press of Play that's dropped doesn't tell the other tabs to stop" {
+  tab = open_at(mud_in_flume)
+  play(tab, 1)
+  starts = tab.stored(:local, "clam-watch-starts")
+  put_save(tab, json.encode(diary_at(thu(8, 0))), is_heard: false)
+  tab.click("Play")
+  expect text_of(tab, "#clock") == "Thursday 08:00" and text_of(tab, ".play") == "Play"
+  expect starts == "1" and tab.stored(:local, "clam-watch-starts") == starts
+}
+
 // The ways in which the page comes to save the game.
 type Saving =
   | feeding

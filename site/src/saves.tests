@@ -1,6 +1,9 @@
 // The game's copy in the browser's storage.
 import test_tabs { BrowserTab, css, open_tab, wait }
-import ./playing { bad_save, lost_save_notice, open_at, open_saved, play, put_save, quorum_dial, saved_text, start_new_season, text_of }
+import ./playing {
+  bad_save, lost_save_notice, open_at, open_saved, play, put_save, quorum_dial, saved_text,
+  start_new_season, text_of,
+}
 import ./rules/calendar
 import ./rules/moments { mud_in_flume, thu }
 

@@ -1,7 +1,8 @@
 // What a finger does on a phone. A scroll never gives an order.
 import random
 import test_tabs { BrowserTab, css, wait }
-import ./playing { open_at, quorum_dial, saved_diary, text_of, wait_dial }
+import ./playing { open_at, quorum_dial, saved_diary, saved_text, text_of, wait_dial }
+import ./rules/calendar
 import ./rules/helpers { just_alarms }
 import ./rules/moments { first_alarm, tue }
 import ./rules/watch { replay }
@@ -129,4 +130,54 @@ test "a tap, a sideways drag or the mouse sets either dial to any value, and the
 
   tab.press_in(dial, "left")
   expect_saved(tab, dial, most - 1)
+}
+
+// A test can't aim at a disabled control, so this aims at the same place in the dial's label.
+fn drag_across_first_dial(tab: BrowserTab) {
+  scroll_to_end(tab)
+  label = css("label:has([aria-label='{quorum_dial}'])")
+  dial = tab.bounding_box(quorum_dial)
+  y = dial.y + dial.height / 2.0 - tab.bounding_box(label).y
+  tab.finger_down(label, dial.width / 2.0, y)
+  for x in [dial.width / 4.0, 4.0] { tab.finger_move(label, x, y) }
+  tab.finger_up()
+}
+
+test "a drag across the first dial turns it until the season's last tick" {
+  tab = open_at(calendar.season - 1, is_phone: true)
+  drag_across_first_dial(tab)
+  expect dials(tab) == "1 and 4"
+}
+
+test "once the season is over, nothing gives an order, but the rest can still be pressed" {
+  set_time_limit(120s)
+  tab = open_at(calendar.season, is_phone: true)
+  tab.tap("Close")
+  expect tab.is_disabled(quorum_dial) and tab.is_disabled(wait_dial)
+  expect tab.count(css(".rota button:disabled")) == 32
+    and tab.count(css(".meals input:disabled")) == 9
+  expect tab.count(css(".rota button:enabled, .meals input:enabled")) == 0
+
+  saved = saved_text(tab)
+  drag_across_first_dial(tab)
+  for key in ["2", "p"] { tab.press(key) }
+  wait(1s)
+  expect dials(tab) == "4 and 4" and text_of(tab, ".play") == "Play"
+  expect text_of(tab, "#clock") == "Monday 00:00" and saved_text(tab) == saved
+
+  for pace in ["Fast", "Brisk", "Slow"] {
+    tab.tap(pace)
+    expect tab.attribute(pace, "aria-pressed") == "true"
+  }
+
+  for call in ["An alarm", "Trouble in town", "A clam in need"] {
+    tab.tap(call)
+    expect tab.is_checked(call)
+  }
+
+  tab.tap("Study Otto")
+  expect tab.count(css(".choice:disabled")) == 8 and tab.count(css("dialog .rota :disabled")) == 4
+  tab.tap("Close")
+  tab.tap("Reports")
+  expect tab.is_visible("Week 4 report: The old dye works")
 }

@@ -1,5 +1,5 @@
 import test_tabs { BrowserTab, css }
-import ../playing { open_at, play, quorum_dial, text_of, wait_dial }
+import ../playing { open_at, play, quorum_dial, set_dials, text_of, wait_dial }
 import ../rules/moments { first_alarm, tue }
 
 with test_tabs
@@ -120,4 +120,11 @@ test "during All hands, the warning of too few on duty is of what comes after it
     == "After All hands, it can't sound during 06–12: too few are on duty."
   tab.click("Stand down")
   expect text_of(tab, "#shortfall") == "It can't sound during 06–12: too few are on duty."
+}
+
+test "the panel's words fit one clam and the longest wait" {
+  tab = open_at()
+  set_dials(tab, 1, 9)
+  expect tab.attribute(wait_dial, "max") == "9"
+  expect text_of(tab, "label span") == "Sounds when 1 clam on duty | has stayed shut for 1 h 30 min"
 }

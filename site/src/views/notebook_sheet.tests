@@ -1,5 +1,5 @@
 import test_tabs { BrowserTab, css, role }
-import ../playing { open_at, play, style_of, text_of }
+import ../playing { open_at, play, run_on, style_of, text_of }
 import ../rules/moments { tue }
 
 with test_tabs
@@ -58,4 +58,23 @@ test "a guess that's pressed again is rubbed out" {
   guess(tab, "Mabel", "Wakeful")
   play(tab, 1)
   expect text_of(tab, "#clam-0 small") == "Guess quirk"
+}
+
+test "the notebook takes a guess and a rest, and only the last guess is marked" {
+  tab = open_at()
+  tab.click("Study Otto")
+  tab.click("Jumpy")
+  expect text_of(tab, "#marking")
+    == "You've penciled in Jumpy. The biologist will mark it at midnight."
+  tab.click("Glutton")
+  tab.click(css("dialog [aria-label='Rest Otto 18–24']"))
+  tab.click("Close")
+  expect text_of(tab, "#clam-1 .rota button") == "duty | rest | duty | rest"
+
+  later = run_on(tab, tue(23, 50))
+  play(later, 1)
+  expect later.texts(css(".entry span")).filter(news => news.contains("biologist"))
+    == ["The biologist confirms Glutton for Otto."]
+  later.click("Study Otto")
+  expect text_of(later, "#marking") == "Confirmed: Glutton. The chart now says why Otto shuts."
 }

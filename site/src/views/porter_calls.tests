@@ -1,6 +1,9 @@
 import json
 import test_tabs { BrowserTab, css, wait }
-import ../playing { alarm_for, all_meals, call_text, feed_all, open_at, quorum_dial, saved_text, set_dials, start_new_season, text_of }
+import ../playing {
+  alarm_for, all_meals, call_text, feed_all, open_at, quorum_dial, saved_text, set_dials,
+  start_new_season, text_of,
+}
 import ../rules/calendar
 import ../rules/diaries { all_left_to_porter, diary_at }
 import ../rules/helpers { just_alarms, just_trouble }

@@ -1,5 +1,5 @@
 import test_tabs { BrowserTab, css, open_tab, role, wait }
-import ../playing { feed_all, open_at, play, play_to_report, run_on, set_dials, text_of }
+import ../playing { all_meals, feed_all, open_at, play, play_to_report, run_on, set_dials, text_of }
 import ../rules/calendar { Tick, arrival }
 import ../rules/diaries { all_at, gus, mabel, pearl, played }
 import ../rules/moments { fri, mon, sat, sun, thu, tue, wed }
@@ -167,4 +167,18 @@ test "the last report tells every quirk, and leads to a new season in every tab"
   wait(1s)
   expect text_of(tab, "#clock") == "Tuesday 08:00" and text_of(tab, "#trust") == "40"
   expect text_of(other, "#clock") == "Tuesday 08:00" and other.count(css("dialog")) == 0
+}
+
+test "the last report's verdict follows the town's trust" {
+  (ticks, trust, verdict) = each(
+    (5, "84", "The town drinks your health, straight from the tap."),
+    (6, "76", "The town asks you to stay on for another season."),
+    (4, "36", "The town keeps the clams, and a few bottles in the cellar."),
+  )
+  tab = open_at()
+  tab.click(all_meals)
+  set_dials(tab, 4, ticks)
+  ended = run_on(tab, calendar.season)
+  expect text_of(ended, "#trust") == trust
+  expect text_of(ended, "#outlook") == "The season is over. {verdict}"
 }
