@@ -3,6 +3,7 @@ import widgets/tooltips
 import ./bell { Bell, BrowserBell }
 import ./commands
 import ./game
+import ./sheets
 import ./views/alarm_panel { AlarmPanel }
 import ./views/help_sheet { HelpSheet }
 import ./views/logbook { Logbook }
@@ -32,7 +33,7 @@ view Page() {
         <Logbook/>
       </div>
     </main>
-    if game.sheet is some(sheet) {
+    if sheets.current is some(sheet) {
       match sheet {
         :notebook(berth) => <NotebookSheet berth={berth}/>
         :report(week) => <ReportSheet week={week}/>

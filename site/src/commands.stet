@@ -4,6 +4,7 @@ import ./bell
 import ./game
 import ./rules/colony { names }
 import ./rules/river { Berth, berth_count }
+import ./sheets
 
 pub type Action = play_or_pause | all_hands | help | feed(Berth)
 
@@ -31,7 +32,7 @@ pub fn press(event: KeyEvent) {
   match pressed {
     :play_or_pause => play_or_pause()
     :all_hands => game.call_or_stand_down()
-    :help => game.open(:help)
+    :help => sheets.open(:help)
     :feed(berth) => game.give(:feed(berth))
   }
 }

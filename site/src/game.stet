@@ -1,11 +1,12 @@
 // The game that's being played: its clock, and its copy in the browser's storage.
 import storage
 import widgets/dialog
-import ./rules/calendar { Week }
-import ./rules/calls { Reason, Wanted }
-import ./rules/report
-import ./rules/river { Berth, berth_count }
+import ./call_switches
+import ./rules/calendar
+import ./rules/calls { Reason }
+import ./rules/river { berth_count }
 import ./rules/watch { Diary, Order, Watch, replay }
+import ./sheets
 
 pub table Pace | label: Str | tick_time: Duration {
   slow         | "Slow"     | 400ms
@@ -16,20 +17,14 @@ pub table Pace | label: Str | tick_time: Duration {
 // For this long after a call has stopped the clock, a press of Play was probably meant for Pause.
 const reaction_time = 500ms
 
-pub type Sheet = notebook(Berth) | report(Week) | help
-
 live saved = storage.slot("clam-watch", Diary { seed: 0 }, on.outside_change: follow_other_tab())
 
 // Starting the clock doesn't change the save, so the other tabs hear of it by this count.
 live starts = storage.slot("clam-watch-starts", 0, on.outside_change: follow_other_tab())
 
-// The switches for the porter's calls belong to the browser, so they outlast a season.
-live switches = storage.slot("clam-watch-calls", Wanted {})
-
 pub var watch = replay(@saved.found else Diary { seed: new_seed() })
 pub var pace = Pace.slow
 pub var is_running = false
-pub var sheet: Sheet? = report_due(@watch)
 
 // Whether this season was dealt in place of a save that couldn't be read, and is still untouched.
 pub var is_save_lost = @saved.is_unreadable
@@ -40,9 +35,8 @@ pub var reasons: List<Reason> = []
 // When the porter last stopped the clock, in real time.
 var called_at: MonotonicTime? = none
 
-pub live wanted = @switches.value
 pub live works = @watch.works
-pub live is_ticking = @is_running and @sheet is none
+pub live is_ticking = @is_running and sheets.current is none
 
 fn new_seed() -> Int { Random.below(1_000_000_000) }
 
@@ -51,11 +45,6 @@ fn save() {
   @saved.read_again()
   @saved.set(@watch.diary())
   @is_save_lost = false
-}
-
-// The report on the week that has just ended, if one has.
-fn report_due(watch: Watch) -> Sheet? {
-  if watch.works.now % calendar.week == 0 { :report(report.weeks_done(watch) - 1) } else { none }
 }
 
 pub action start_over() {
@@ -74,7 +63,7 @@ pub fn start_season() {
   @watch = Watch(new_seed())
   @is_running = false
   @reasons = []
-  @sheet = none
+  sheets.close()
   save()
 }
 
@@ -85,7 +74,7 @@ fn follow_other_tab() {
   @reasons = []
   @is_save_lost = false
   @watch = replay(diary)
-  @sheet = report_due(@watch)
+  sheets.reset_for(@watch)
 }
 
 pub fn give(order: Order) {
@@ -118,13 +107,7 @@ fn pause() {
   save()
 }
 
-pub fn want(wanted: Wanted) { @switches.set(wanted) }
-
 pub fn set_pace(pace: Pace) { @pace = pace }
-
-pub fn open(sheet: Sheet) { @sheet = sheet }
-
-pub fn close() { @sheet = none }
 
 // The first clams can be studied before anything is pressed. A save that can't be read is left
 // until the keeper does something, since a newer version of the page may be using it.
@@ -132,21 +115,23 @@ task save_first_season {
   if @saved.found is none and not @saved.is_unreadable { save() }
 }
 
+task open_report_if_due { sheets.reset_for(@watch) }
+
 task keep_time {
   run while @is_ticking
 
   loop {
     await sleep(@pace.tick_time)
-    @reasons = calls.tick(edit @watch, @wanted)
+    @reasons = calls.tick(edit @watch, call_switches.wanted)
     if not @reasons.is_empty() {
       @called_at = Clock.monotonic()
       pause()
     }
 
     if @watch.works.now % calendar.hour == 0 { save() }
-    if report_due(@watch) is some(due) {
+    if sheets.report_due(@watch) is some(due) {
       pause()
-      open(due)
+      sheets.open(due)
     }
   }
 }

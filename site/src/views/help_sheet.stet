@@ -4,6 +4,7 @@ import ../commands { commands }
 import ../game
 import ../rules/clam { Shell }
 import ../rules/river { Berth }
+import ../sheets
 import ./sheet { Sheet }
 import ./shell { ClamFigure }
 
@@ -51,7 +52,7 @@ pub view HelpSheet() {
     </details>
     <footer>
       <button class="ghost" on.click={game.start_over()}>"New season…"</button>
-      <button class="primary" on.click={game.close()}>"Back to the clams"</button>
+      <button class="primary" on.click={sheets.close()}>"Back to the clams"</button>
     </footer>
   </Sheet>
 }

@@ -4,6 +4,7 @@ import ../rules/calendar
 import ../rules/colony { names }
 import ../rules/ledger { Entry, News }
 import ../rules/report
+import ../sheets
 import ./wording { named, signed }
 
 fn describe(news: News) -> Text {
@@ -28,7 +29,7 @@ pub view Logbook() {
     <header>
       <h2 id="log-title">"Logbook"</h2>
       if @weeks_done > 0 {
-        <button class="link" on.click={game.open(:report(@weeks_done - 1))}>"Reports"</button>
+        <button class="link" on.click={sheets.open(:report(@weeks_done - 1))}>"Reports"</button>
       }
     </header>
     <div class="pages" role="log" tabindex="0" aria-labelledby="log-title">
@@ -57,7 +58,7 @@ view Handover() {
       "Find each one's nap on the chart, and rest it then. Feed the hungry, a few at a time, or leave meals to the porter, who also calls you when you're needed. Now press Play."
     </p>
     <p class="signature">
-      <button class="link" on.click={game.open(:help)}>"Full instructions"</button>
+      <button class="link" on.click={sheets.open(:help)}>"Full instructions"</button>
       <span>"— the last keeper"</span>
     </p>
   </div>

@@ -5,6 +5,7 @@ import ../rules/calendar { Shift, Tick, day }
 import ../rules/colony { names }
 import ../rules/quirk { Quirk }
 import ../rules/river { Berth, berth_count }
+import ../sheets
 import ./care { Rota }
 import ./sheet { Sheet }
 import ./strip { Legend, Strip }
@@ -25,7 +26,7 @@ pub view NotebookSheet(berth: Berth) {
       aria-label="Clams"
       items={berths}
       selected={berth}
-      on.select={game.open(:notebook(value))}
+      on.select={sheets.open(:notebook(value))}
     >
       view label(item) { {names[item]} }
     </tabs.Tabs>

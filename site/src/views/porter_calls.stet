@@ -1,23 +1,27 @@
 // The switches for the porter's calls, and the notice that says why the clock has stopped.
+import ../call_switches
 import ../game
 import ../rules/calls { Reason, Wanted }
 import ../rules/ledger
 import ../rules/river { Berth }
+import ../sheets
 import ./wording { named }
 
 pub view CallSwitches() {
+  live wanted = call_switches.wanted
+
   <div class="switches" role="group" aria-labelledby="calls-title">
     <b id="calls-title">"The porter calls me for"</b>
-    <Switch is_on={game.wanted.alarm} on.flip={game.want(Wanted { ..game.wanted, alarm: value })}>
+    <Switch is_on={@wanted.alarm} on.flip={call_switches.want(Wanted { ..@wanted, alarm: value })}>
       "An alarm"
     </Switch>
     <Switch
-      is_on={game.wanted.trouble}
-      on.flip={game.want(Wanted { ..game.wanted, trouble: value })}
+      is_on={@wanted.trouble}
+      on.flip={call_switches.want(Wanted { ..@wanted, trouble: value })}
     >
       "Trouble in town"
     </Switch>
-    <Switch is_on={game.wanted.need} on.flip={game.want(Wanted { ..game.wanted, need: value })}>
+    <Switch is_on={@wanted.need} on.flip={call_switches.want(Wanted { ..@wanted, need: value })}>
       "A clam in need"
     </Switch>
   </div>
@@ -63,7 +67,7 @@ fn lines(reasons: [Reason], counting: [Berth], is_all_hands: Bool = false) -> Li
 
 pub view CallNotice(...div) {
   // It's drawn only once the report has closed, or a screen reader wouldn't announce it.
-  if not game.reasons.is_empty() and game.sheet is not some(:report(_)) {
+  if not game.reasons.is_empty() and sheets.current is not some(:report(_)) {
     <div id="call" role="alert" ...>
       <b>"The porter calls:"</b>
       <ul>

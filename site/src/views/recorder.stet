@@ -5,6 +5,7 @@ import ../rules/chart
 import ../rules/clam { Shell }
 import ../rules/colony { names }
 import ../rules/river { Berth, berth_count }
+import ../sheets
 import ./care { AllMealsSwitch, FeedButton, MealsSwitch, Needs, Rota, RotaHeads }
 import ./porter_calls { CallSwitches }
 import ./shell { ClamFigure }
@@ -53,7 +54,7 @@ view NameTag(berth: Berth, shell: Shell) {
   <button
     class="plain who"
     aria-label="Study {names[berth]}"
-    on.click={game.open(:notebook(berth))}
+    on.click={sheets.open(:notebook(berth))}
   >
     <svg viewBox="-36 -46 74 68" aria-hidden="true">
       <ClamFigure berth={berth} shell={shell} is_tired={game.works.posts[berth].clam.is_tired()}/>

@@ -5,6 +5,7 @@ import ../rules/almanac
 import ../rules/calendar { Week, day, week_count }
 import ../rules/ledger { Entry, Trust }
 import ../rules/report { Report }
+import ../sheets
 import ./roll_call { RollCall }
 import ./sheet { Sheet }
 
@@ -28,7 +29,7 @@ pub view ReportSheet(week: Week) {
         aria-label="Weeks"
         items={@weeks}
         selected={week}
-        on.select={game.open(:report(value))}
+        on.select={sheets.open(:report(value))}
       >
         view label(item) { "Week {item + 1}" }
       </tabs.Tabs>
@@ -78,7 +79,7 @@ view WhatNext(next_week: Int) {
     if next_week < week_count {
       outlook = almanac.outlooks[next_week]
       <p id="outlook"><b>"Week {next_week + 1}: {outlook.title}. "</b>{outlook.forecast}</p>
-      <button class="primary" on.click={game.close()}>"Back to the clams"</button>
+      <button class="primary" on.click={sheets.close()}>"Back to the clams"</button>
     } else {
       <p id="outlook"><b>"The season is over. "</b>{rank(game.watch.trust())}</p>
       <button class="primary" on.click={game.start_over()}>"Meet eight new clams"</button>

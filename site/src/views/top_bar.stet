@@ -5,6 +5,7 @@ import ../commands
 import ../game { Pace }
 import ../rules/almanac
 import ../rules/calendar
+import ../sheets
 import ./porter_calls { CallNotice }
 
 pub view TopBar() {
@@ -83,7 +84,7 @@ view Tools() {
       class="icon"
       aria-label="How to play"
       data-tip="How to play"
-      on.click={game.open(:help)}
+      on.click={sheets.open(:help)}
     >
       <Icon name={icons.circle_question_mark}/>
     </button>
