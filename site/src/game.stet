@@ -1,11 +1,11 @@
 // The game that's being played: its clock, and its copy in the browser's storage.
-import storage
 import widgets/dialog
 import ./call_switches
 import ./rules/calendar
 import ./rules/calls { Reason }
 import ./rules/river { berth_count }
 import ./rules/watch { Diary, Order, Watch, replay }
+import ./saves
 import ./sheets
 
 pub table Pace | label: Str | tick_time: Duration {
@@ -17,17 +17,12 @@ pub table Pace | label: Str | tick_time: Duration {
 // For this long after a call has stopped the clock, a press of Play was probably meant for Pause.
 const reaction_time = 500ms
 
-live saved = storage.slot("clam-watch", Diary { seed: 0 }, on.outside_change: follow_other_tab())
+// Only one tab can keep the watch, so this one stops and shows what another has done.
+live save = saves.slot(on.takeover: replace_game(replay(value)))
 
-// Starting the clock doesn't change the save, so the other tabs hear of it by this count.
-live starts = storage.slot("clam-watch-starts", 0, on.outside_change: follow_other_tab())
-
-pub var watch = replay(@saved.found else Diary { seed: new_seed() })
+pub var watch = replay(@save.found else Diary { seed: new_seed() })
 pub var pace = Pace.slow
 pub var is_running = false
-
-// Whether this season was dealt in place of a save that couldn't be read, and is still untouched.
-pub var is_save_lost = @saved.is_unreadable
 
 // Why the porter has stopped the clock. This is empty unless it has.
 pub var reasons: List<Reason> = []
@@ -36,15 +31,31 @@ pub var reasons: List<Reason> = []
 var called_at: MonotonicTime? = none
 
 pub live works = @watch.works
+pub live is_save_lost = @save.is_lost
 pub live is_ticking = @is_running and sheets.current is none
 
 fn new_seed() -> Int { Random.below(1_000_000_000) }
 
-fn save() {
-  // If the tab has missed a save, this runs follow_other_tab, and the newer game is kept.
-  @saved.read_again()
-  @saved.set(@watch.diary())
-  @is_save_lost = false
+// A save that can't be read is left until the keeper does something, since a newer version of the
+// page may be using it. A first season is saved at once, so that a reload has the same clams.
+task open_page {
+  sheets.reset_for(@watch)
+  if @save.found is none and not @save.is_lost { save_or_follow_other_tab() }
+}
+
+// Puts another game on the page, and leaves nothing of the last one running or open.
+fn replace_game(take watch: Watch) {
+  @watch = watch
+  @is_running = false
+  @reasons = []
+  sheets.reset_for(@watch)
+}
+
+// If another tab has saved since this one last heard, that game replaces this one here, and
+// whatever was about to be saved is dropped.
+fn save_or_follow_other_tab() {
+  @save.catch_up()
+  @save.write(@watch.diary())
 }
 
 pub action start_over() {
@@ -59,34 +70,22 @@ pub action start_over() {
   if is_sure { start_season() }
 }
 
-pub fn start_season() {
-  @watch = Watch(new_seed())
-  @is_running = false
-  @reasons = []
-  sheets.close()
-  save()
-}
-
-// Only one tab can keep the watch, so this one stops and shows what the other has done.
-fn follow_other_tab() {
-  diary = @saved.found else return
-  @is_running = false
-  @reasons = []
-  @is_save_lost = false
-  @watch = replay(diary)
-  sheets.reset_for(@watch)
+// This doesn't ask. A claim in app.stet names it, and proves that it's only reached after a yes.
+fn start_season() {
+  replace_game(Watch(new_seed()))
+  save_or_follow_other_tab()
 }
 
 pub fn give(order: Order) {
   @watch.obey(order)
   @reasons = calls.still_true(@reasons, @watch.works)
-  save()
+  save_or_follow_other_tab()
 }
 
 // The eight orders are saved together, so that no tab ever has just some of them.
 pub fn leave_all_to_porter(is_left: Bool) {
   for berth in 0..berth_count { @watch.obey(:leave_to_porter(berth, is_left)) }
-  save()
+  save_or_follow_other_tab()
 }
 
 pub fn call_or_stand_down() {
@@ -97,25 +96,17 @@ pub fn play_or_pause() {
   if @called_at is some(called_at) and Clock.monotonic() - called_at < reaction_time { return }
   @is_running = not @is_running and not @watch.is_over()
   @reasons = []
-  save()
-  if @is_running { @starts.change(it => it = it +% 1) }
+  save_or_follow_other_tab()
+  if @is_running { @save.announce_start() }
 }
 
 fn pause() {
   if not @is_running { return }
   @is_running = false
-  save()
+  save_or_follow_other_tab()
 }
 
 pub fn set_pace(pace: Pace) { @pace = pace }
-
-// The first clams can be studied before anything is pressed. A save that can't be read is left
-// until the keeper does something, since a newer version of the page may be using it.
-task save_first_season {
-  if @saved.found is none and not @saved.is_unreadable { save() }
-}
-
-task open_report_if_due { sheets.reset_for(@watch) }
 
 task keep_time {
   run while @is_ticking
@@ -128,7 +119,7 @@ task keep_time {
       pause()
     }
 
-    if @watch.works.now % calendar.hour == 0 { save() }
+    if @watch.works.now % calendar.hour == 0 { save_or_follow_other_tab() }
     if sheets.report_due(@watch) is some(due) {
       pause()
       sheets.open(due)
