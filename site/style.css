@@ -40,7 +40,7 @@ html, body { background: var(--deep); }
   color: var(--ink);
 }
 
-/* Whatever moves from tick to tick glides for this long. These match Pace in game.stet. */
+/* Whatever moves from tick to tick glides for this long. These match Pace in clock.stet. */
 .pace-slow { --tick: 400ms; }
 .pace-brisk { --tick: 150ms; }
 .pace-fast { --tick: 50ms; }

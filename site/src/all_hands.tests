@@ -1,7 +1,7 @@
 // All hands, as it's pressed and shown on the page.
 import json
 import test_tabs { BrowserTab, css, wait }
-import ./game { Pace }
+import ./clock { Pace }
 import ./playing { open_at, play, run_on, saved_text, set_dials, start_new_season, text_of }
 import ./rules/calendar
 import ./rules/diaries { diary_at }

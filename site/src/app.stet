@@ -1,9 +1,11 @@
 import widgets/dialog
 import widgets/tooltips
 import ./bell { Bell, BrowserBell }
+import ./clock
 import ./commands
 import ./game
 import ./sheets
+import ./timekeeper
 import ./views/alarm_panel { AlarmPanel }
 import ./views/help_sheet { HelpSheet }
 import ./views/logbook { Logbook }
@@ -20,8 +22,8 @@ claim before game.start_season() { dialog.confirm returned true }
 
 view Page() {
   <div
-    class="light watch pace-{game.pace.name}"
-    class.running={game.is_ticking}
+    class="light watch pace-{clock.pace.name}"
+    class.running={timekeeper.is_ticking}
     on.keydown={commands.press(event)}
   >
     <TopBar/>

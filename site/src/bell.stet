@@ -2,6 +2,7 @@
 import browser
 import storage
 import ./game
+import ./timekeeper
 
 // A bell's overtones aren't whole multiples of its note. These are their pitches and volumes.
 const partials = [(587.0, 0.07), (1174.0, 0.04), (1409.0, 0.025), (2348.0, 0.012)]
@@ -23,7 +24,7 @@ pub BrowserBell is Bell {
 live muting = storage.slot("clam-watch-muted", false)
 
 pub live is_muted = @muting.value
-live is_ringing = game.is_ticking and game.works.is_sounding() and not @is_muted
+live is_ringing = timekeeper.is_ticking and game.works.is_sounding() and not @is_muted
 
 var audio: AudioContext? = none
 

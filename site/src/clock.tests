@@ -1,7 +1,6 @@
 // What starts and stops the clock, and how fast it goes.
 import json
 import test_tabs { BrowserTab, css, open_tab, wait }
-import ./game { Pace }
 import ./playing {
   alarm_for, call_text, feed_all, open_at, play, put_save, quorum_dial, saved_text, set_dials,
   text_of,

@@ -5,6 +5,7 @@ import ./game
 import ./rules/colony { names }
 import ./rules/river { Berth, berth_count }
 import ./sheets
+import ./timekeeper
 
 pub type Action = play_or_pause | all_hands | help | feed(Berth)
 
@@ -23,7 +24,7 @@ var listener = shortcuts.Listener()
 
 pub fn play_or_pause() {
   bell.wake()
-  game.play_or_pause()
+  timekeeper.play_or_pause()
 }
 
 pub fn press(event: KeyEvent) {

@@ -1,5 +1,6 @@
 // The switches for the porter's calls, and the notice that says why the clock has stopped.
 import ../call_switches
+import ../clock
 import ../game
 import ../rules/calls { Reason, Wanted }
 import ../rules/ledger
@@ -67,12 +68,12 @@ fn lines(reasons: [Reason], counting: [Berth], is_all_hands: Bool = false) -> Li
 
 pub view CallNotice(...div) {
   // It's drawn only once the report has closed, or a screen reader wouldn't announce it.
-  if not game.reasons.is_empty() and sheets.current is not some(:report(_)) {
+  if not clock.reasons.is_empty() and sheets.current is not some(:report(_)) {
     <div id="call" role="alert" ...>
       <b>"The porter calls:"</b>
       <ul>
         for line in lines(
-          game.reasons,
+          clock.reasons,
           ledger.counting(game.works),
           is_all_hands: game.works.is_all_hands(),
         ) {

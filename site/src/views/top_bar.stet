@@ -2,7 +2,8 @@
 import icons { Icon }
 import ../bell
 import ../commands
-import ../game { Pace }
+import ../clock { Pace }
+import ../game
 import ../rules/almanac
 import ../rules/calendar
 import ../sheets
@@ -49,7 +50,7 @@ pub view TopBar() {
 view Controls() {
   <div class="controls">
     <button class="play" disabled={game.watch.is_over()} on.click={commands.play_or_pause()}>
-      if game.is_running {
+      if clock.is_running {
         <Icon name={icons.pause}/>"Pause"
       } else {
         <Icon name={icons.play}/>"Play"
@@ -65,7 +66,7 @@ view Controls() {
     </button>
     <div class="paces" role="group" aria-label="Speed">
       for pace in Pace.all {
-        <button aria-pressed={pace == game.pace} on.click={game.set_pace(pace)}>
+        <button aria-pressed={pace == clock.pace} on.click={clock.set_pace(pace)}>
           {pace.label}
         </button>
       }
