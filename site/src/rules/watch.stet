@@ -1,4 +1,5 @@
 // A whole game. It depends only on its seed and the keeper's orders, so those are all that's saved.
+// The spec functions that its claims use are in watch_specs.stet.
 import json { Json }
 import ./alarm { Dials, Quorum, Wait }
 import ./almanac
@@ -12,6 +13,8 @@ import ./post { Post, Reading }
 import ./quirk { Quirk }
 import ./river { Berth, berth_count }
 import ./works { Works, first_dials }
+
+part watch_specs
 
 pub type Order =
   | feed(Berth)
@@ -53,23 +56,6 @@ pub type Watch {
     post = @works.posts[berth]
     porter.digests_at_rest(post, @works.now) or is_keepers_doing(@orders, berth, post.meals)
   }
-  // A full clam has had a meal. One that's dated now is the keeper's, as the clock hasn't moved.
-  claim every berth in 0..berth_count {
-    has_dated_meal(@works.posts[berth], @works.now, @orders, berth)
-  }
-  // The porter answers for each last meal that isn't the keeper's doing, and for no other.
-  claim every berth in 0..berth_count {
-    post = @works.posts[berth]
-    post.is_porter_fed
-      == not (post.meals.is_empty() or is_keepers_doing(@orders, berth, post.meals))
-  }
-  // No order is dated ahead, and a clam that the keeper has just fed has no room for more.
-  claim every dated in @orders {
-    dated.at <= @works.now
-      and if dated.at == @works.now and dated.order is :feed(berth) {
-        not @works.posts[berth].clam.has_appetite()
-      }
-  }
   // The notebook never confirms a wrong quirk, or rules out the right one.
   claim @notes.size == berth_count
   claim every berth, note in @notes { note.is_true_of(@works.posts[berth].clam.quirk) }
@@ -78,88 +64,9 @@ pub type Watch {
   // A false alarm is charged exactly once, and the claim above puts that in the week that it
   // sounded.
   claim audit.charges_once(@ledger, @works)
-  // The laboratory and the weekly report rely on this.
+  // The last two only carry other proofs: of the meals above, and of the laboratory and the report.
+  claim meals_match_orders(@works, @orders)
   claim almanac.is_orderly(@works.river.surges)
-
-// The dials as the keeper last set them.
-spec fn chosen_dials(orders: [DatedOrder]) -> Dials {
-  latest = orders.last() else return first_dials
-  if latest.order is :set_dials(quorum, wait) { return Dials { quorum, wait } }
-  chosen_dials(orders[..orders.size - 1])
-}
-
-// Whether the keeper last chose to rest this clam in this shift, or else whether the old rota did.
-spec fn chosen_rest(orders: [DatedOrder], berth: Berth, shift: Shift) -> Bool {
-  latest = orders.last() else return Int(shift) == berth % 4
-  if latest.order is :rest(whom, during, is_resting) and whom == berth and during == shift {
-    return is_resting
-  }
-
-  chosen_rest(orders[..orders.size - 1], berth, shift)
-}
-
-// Whether the keeper last chose to leave this clam's meals to the porter. None is left at first.
-spec fn chosen_porter(orders: [DatedOrder], berth: Berth) -> Bool {
-  latest = orders.last() else return false
-  if latest.order is :leave_to_porter(whom, is_left) and whom == berth { return is_left }
-  chosen_porter(orders[..orders.size - 1], berth)
-}
-
-// All hands ends two hours after its latest press, or with the season, unless it's stood down.
-spec fn all_hands_end(orders: [DatedOrder]) -> Int {
-  claim result == 0 or any dated in orders {
-    dated.order == :all_hands and result <= dated.at + 2 * calendar.hour
-  }
-
-  latest = orders.last() else return 0
-  match latest.order {
-    :all_hands => min(latest.at + 2 * calendar.hour, calendar.season)
-    :stand_down => 0
-    else => all_hands_end(orders[..orders.size - 1])
-  }
-}
-
-// Who rests, in terms of the keeper's orders. All hands leaves a clam to its rota only while it's
-// full from a meal that isn't the keeper's doing.
-spec fn Watch.is_off_duty(self, berth: Berth) -> Bool {
-  post = @works.posts[berth]
-  is_excused = post.clam.full_for > 0 and not is_keepers_doing(@orders, berth, post.meals)
-  chosen_rest(@orders, berth, calendar.shift_at(@works.now))
-    and (@works.now >= all_hands_end(@orders) or is_excused)
-}
-
-// So the scene and the alarm follow All hands and Stand down at once, even while paused.
-pub proof fn rests_as_ordered(watch: Watch, berth: Berth) {
-  claim watch.works.is_resting(berth) == watch.is_off_duty(berth)
-}
-
-// No clam is kept from the rest that its rota gives it, unless All hands was pressed less than two
-// hours ago. And All hands never takes a clam off duty.
-pub proof fn no_press_outlasts_two_hours(watch: Watch, berth: Berth) {
-  spec works = watch.works
-  claim if works.is_resting(berth) != works.posts[berth].rests_in(works.shift()) {
-    not works.is_resting(berth) and any dated in watch.orders {
-      dated.order == :all_hands and 0 <= (works.now - dated.at) * calendar.tick_minutes < 120
-    }
-  }
-}
-
-// A tick's orders come before the porter's round, so one that's dated with a meal isn't after it.
-spec fn is_keepers_doing(orders: [DatedOrder], berth: Berth, meals: [Tick]) -> Bool {
-  last_meal = meals.last() else return false
-  any dated in orders {
-    match dated.order {
-      :feed(whom) => whom == berth and dated.at == last_meal
-      :rest(whom, _, _) => whom == berth and dated.at > last_meal
-      else => false
-    }
-  }
-}
-
-spec fn has_dated_meal(post: Post, now: Tick, orders: [DatedOrder], berth: Berth) -> Bool {
-  last_meal = post.meals.last() else return post.clam.full_for == 0
-  last_meal < now or (last_meal == now and is_keepers_doing(orders, berth, post.meals))
-}
 
 pub fn Watch.new(seed: Int) -> Watch {
   claim never panics
@@ -192,20 +99,9 @@ pub fn Watch.tick(edit self) {
   claim @seed == old @seed and @orders == old @orders
 
   // The town hears of the gate, the laboratory's findings and the marked guesses, and no more.
-  claim if old @works.now < calendar.season {
-    @ledger.closure == ledger.next_closure(old @ledger.closure, old @works)
-      and @ledger.entries
-        == old @ledger.entries
-          + ledger.gate_reports(old @ledger.closure, old @works)
-          + ledger.lab_reports(@works, @works.river.surges)
-          + (if @works.now % calendar.day == 0 {
-            marks(old @notes, @works, berth_count)
-          } else {
-            []
-          })
-  }
+  claim if old @works.now < calendar.season { @has_logged_tick(old self) }
 
-  // So a pen draws a clam full on duty only if that's the keeper's doing.
+  // A pen draws a clam full on duty only if that's the keeper's doing.
   claim every berth in 0..berth_count {
     post = @works.posts[berth]
     if old @works.now < calendar.season
@@ -236,16 +132,6 @@ pub fn Watch.tick(edit self) {
   @ledger.test_water(@works)
   proof audit.survives_a_tick(old @ledger, @ledger, old @works, @works)
   if @works.now % calendar.day == 0 { @mark_guesses() }
-}
-
-// What the biologist says of the guesses for the first `count` berths.
-spec fn marks(notes: [Note], works: Works, count: Int) -> [Entry] {
-  if count <= 0 or count > min(notes.size, berth_count) { return [] }
-  berth = count - 1
-  earlier = marks(notes, works, berth)
-  guess = notes[berth].guess else return earlier
-  is_right = guess == works.posts[berth].clam.quirk
-  earlier + [Entry { at: works.now, news: :guess_marked(berth, guess, is_right) }]
 }
 
 fn Watch.mark_guesses(edit self) {
@@ -294,31 +180,6 @@ pub fn Watch.obey(edit self, order: Order) {
   }
 
   @orders.push(DatedOrder { at: @works.now, order })
-}
-
-// Whether the works and the notebook differ from `before` by just what the order asked for.
-pub spec fn Watch.has_obeyed(self, before: Watch, order: Order) -> Bool {
-  match order {
-    :feed(berth) => @works.differs_only_at(before.works, berth)
-      and @works.posts[berth].was_fed(before.works.posts[berth], @works.now, false)
-      and @notes == before.notes
-    :rest(berth, shift, is_resting) => @works.differs_only_at(before.works, berth)
-      and @works.posts[berth].was_rostered(before.works.posts[berth], shift, is_resting)
-      and @notes == before.notes
-    :set_dials(quorum, wait) =>
-      @works.was_dialed(before.works, Dials { quorum, wait }) and @notes == before.notes
-    :guess(berth, guess) => @works == before.works
-      and @notes[berth].was_penciled(before.notes[berth], guess)
-      and every other in 0..berth_count { other == berth or @notes[other] == before.notes[other] }
-    :leave_to_porter(berth, is_left) => @works.differs_only_at(before.works, berth)
-      and @works.posts[berth] == Post { ..before.works.posts[berth], is_left_to_porter: is_left }
-      and @notes == before.notes
-    :all_hands => @works.was_mustered(
-      before.works,
-      min(@works.now + 2 * calendar.hour, calendar.season),
-    ) and @notes == before.notes
-    :stand_down => @works.was_mustered(before.works, 0) and @notes == before.notes
-  }
 }
 
 pub fn Watch.diary(self) -> Diary { Diary { seed: @seed, now: @works.now, orders: @orders } }
