@@ -104,7 +104,7 @@ fn trouble_in(news: News) -> Reason? {
 }
 
 fn needs(works: Works) -> List<Reason> {
-  claim every reason: Reason { result.has(reason) == is_need(reason, works, berth_count) }
+  claim every reason: Reason { result.has(reason) == is_need(reason, works) }
 
   var found = List<Reason>()
   for berth in 0..berth_count {
@@ -115,11 +115,11 @@ fn needs(works: Works) -> List<Reason> {
   found
 }
 
-// Whether this is a need of a clam in one of the first `count` berths.
-spec fn is_need(reason: Reason, works: Works, count: Int) -> Bool {
+// Whether this is a need that its clam has now.
+spec fn is_need(reason: Reason, works: Works) -> Bool {
   match reason {
-    :hungry(berth) => berth < count and works.posts[berth].clam.is_hungry()
-    :tired(berth) => berth < count and works.posts[berth].clam.is_tired()
+    :hungry(berth) => works.posts[berth].clam.is_hungry()
+    :tired(berth) => works.posts[berth].clam.is_tired()
     else => false
   }
 }

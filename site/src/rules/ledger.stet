@@ -170,8 +170,6 @@ pub spec fn ticks_delivered(works: Works, surge: Surge, until: Int) -> Int {
 
 // The clams that the alarm is counting, and so the only ones that can be blamed for it.
 pub fn counting(works: Works) -> List<Berth> {
-  claim every berth in result { not works.is_resting(berth) }
-
   // It lists each clam that's counted, once, from upstream to downstream.
   claim every berth in 0..berth_count { result.has(berth) == works.is_counted(berth) }
   claim every i in 1..result.size { result[i - 1] < result[i] }

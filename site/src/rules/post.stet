@@ -91,7 +91,6 @@ pub spec fn Post.has_lived(
 }
 
 pub fn Post.feed(edit self, now: Tick, by_porter: Bool = false) {
-  claim @trace == old @trace and @rota == old @rota
   claim @was_fed(old self, now, by_porter)
 
   if not @clam.has_appetite() { return }

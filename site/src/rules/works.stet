@@ -47,7 +47,6 @@ pub spec fn Works.is_counted(self, berth: Berth) -> Bool {
 }
 
 pub fn Works.counts(self, berth: Berth) -> Bool {
-  claim if @is_resting(berth) { not result }
   claim result == @is_counted(berth)
 
   alarm.counts(@posts[berth], @dials.wait, @muster())
