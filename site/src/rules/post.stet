@@ -11,6 +11,11 @@ pub fn Reading.is_shut(self) -> Bool { @shell is :shut(_) }
 // All that decides who is on duty at some moment, apart from the posts themselves.
 pub data Muster { shift: Shift, is_all_hands: Bool = false }
 
+// All that a post is given in one tick. Its clam meets the flume's water only if it's on duty.
+pub data Conditions { tick: Tick, muster: Muster, flume_water: Water, is_shaking: Bool }
+
+pub type Feeder = keeper | porter
+
 pub data Post {
   clam: Clam,
   // Whether the clam rests in each shift of the day.
@@ -51,35 +56,31 @@ pub fn Post.shut_on_duty_for(self) -> Size {
 
 // Lives through one tick. A resting clam is lifted out of the flume into a dish of spring water, so
 // the river doesn't reach it, though a truck still does.
-pub fn Post.live(edit self, tick: Tick, flume_water: Water, is_shaking: Bool, is_all_hands: Bool) {
-  claim @has_lived(old self, tick, flume_water, is_shaking, is_all_hands)
+pub fn Post.live(edit self, conditions: Conditions) {
+  claim @has_lived(old self, conditions)
 
   // No clam is upset by water that isn't there, or that it has been lifted out of.
   claim if @trace[@trace.size - 1].shell == :shut(:water) {
-    flume_water != :clear
-      and not (old self).is_resting(Muster { shift: calendar.shift_at(tick), is_all_hands })
+    conditions.flume_water != :clear and not (old self).is_resting(conditions.muster)
   }
 
   // A truck shuts every clam but the stoic, even one that's resting.
-  claim if is_shaking and @clam.quirk != :stoic { @trace[@trace.size - 1].shell is :shut(_) }
+  claim if conditions.is_shaking and @clam.quirk != :stoic {
+    @trace[@trace.size - 1].shell is :shut(_)
+  }
 
-  is_resting = @is_resting(Muster { shift: calendar.shift_at(tick), is_all_hands })
+  Conditions { tick, muster, flume_water, is_shaking } = conditions
+  is_resting = @is_resting(muster)
   water = if is_resting { Water.clear } else { flume_water }
   (clam, shell) = @clam.live(Surroundings { tick, water, is_shaking, is_resting })
   @clam = clam
   @trace.push(Reading { shell, is_resting })
 }
 
-// Whether this is what `before` becomes in one tick, given that water and nothing else.
-pub spec fn Post.has_lived(
-  self,
-  before: Post,
-  tick: Tick,
-  flume_water: Water,
-  is_shaking: Bool,
-  is_all_hands: Bool,
-) -> Bool {
-  is_resting = before.is_resting(Muster { shift: calendar.shift_at(tick), is_all_hands })
+// Whether this is what `before` becomes in one tick, given these conditions and nothing else.
+pub spec fn Post.has_lived(self, before: Post, conditions: Conditions) -> Bool {
+  Conditions { tick, muster, flume_water, is_shaking } = conditions
+  is_resting = before.is_resting(muster)
   water = if is_resting { Water.clear } else { flume_water }
   (clam, shell) = before.clam.live(Surroundings { tick, water, is_shaking, is_resting })
   @clam == clam
@@ -90,20 +91,21 @@ pub spec fn Post.has_lived(
     and @meals == before.meals
 }
 
-pub fn Post.feed(edit self, now: Tick, by_porter: Bool = false) {
-  claim @was_fed(old self, now, by_porter)
+pub fn Post.feed(edit self, now: Tick, feeder: Feeder) {
+  claim @was_fed(old self, now, feeder)
 
   if not @clam.has_appetite() { return }
   @clam = @clam.fed()
-  @is_porter_fed = by_porter
+  @is_porter_fed = feeder == :porter
   @meals.push(now)
 }
 
 // Whether this is what `before` becomes when it's offered a meal. Only one that's eaten is marked.
-pub spec fn Post.was_fed(self, before: Post, now: Tick, by_porter: Bool) -> Bool {
+pub spec fn Post.was_fed(self, before: Post, now: Tick, feeder: Feeder) -> Bool {
   @clam == before.clam.fed()
     and @meals == (if @clam == before.clam { before.meals } else { before.meals + [now] })
-    and @is_porter_fed == (if @clam == before.clam { before.is_porter_fed } else { by_porter })
+    and @is_porter_fed
+      == (if @clam == before.clam { before.is_porter_fed } else { feeder == :porter })
     and @trace == before.trace
     and @rota == before.rota
     and @is_left_to_porter == before.is_left_to_porter

@@ -2,7 +2,7 @@
 import fields
 import ./calendar { Tick, Week, hour }
 import ./ledger { Entry, Trust }
-import ./post { Muster, Post }
+import ./post { Conditions, Muster, Post }
 import ./quirk
 import ./river { Berth, Surge, Water, berth_count }
 import ./watch { Watch }
@@ -141,7 +141,7 @@ spec fn misses(post: Post, reached_at: Int) -> Bool {
 }
 
 // One tick at a post, with the post as it was before and after.
-pub spec data Turn { before: Post, after: Post, is_shaking: Bool, is_all_hands: Bool }
+pub spec data Turn { before: Post, after: Post, muster: Muster, is_shaking: Bool }
 
 // Every clam can earn its keep. Whatever its quirk, one that stays on duty and isn't hungry is
 // credited with a warning of any water that it minds, even if it's fed or startled in that hour.
@@ -150,12 +150,15 @@ pub proof fn a_kept_clam_warns(turns: [Turn], reached_at: Tick, water: Water) {
   require turns[0].before.trace.size == reached_at
     and quirk.minds(turns[0].before.clam.quirk, water)
   require every i, turn in turns {
-    turn.after.has_lived(turn.before, reached_at + i, water, turn.is_shaking, turn.is_all_hands)
-      and not turn.before.is_resting(Muster {
-        shift: calendar.shift_at(reached_at + i),
-        is_all_hands: turn.is_all_hands,
-      })
-      and not turn.before.clam.is_hungry()
+    Turn { before, after, muster, is_shaking } = turn
+    after.has_lived(before, Conditions {
+      tick: reached_at + i,
+      muster,
+      flume_water: water,
+      is_shaking,
+    })
+      and not before.is_resting(muster)
+      and not before.clam.is_hungry()
   }
 
   require every i in 1..hour {

@@ -69,7 +69,7 @@ pub proof fn no_press_outlasts_two_hours(watch: Watch, berth: Berth) {
 pub spec fn Watch.has_obeyed(self, before: Watch, order: Order) -> Bool {
   match order {
     :feed(berth) => @works.differs_only_at(before.works, berth)
-      and @works.posts[berth].was_fed(before.works.posts[berth], @works.now, false)
+      and @works.posts[berth].was_fed(before.works.posts[berth], @works.now, :keeper)
       and @notes == before.notes
     :rest(berth, shift, is_resting) => @works.differs_only_at(before.works, berth)
       and @works.posts[berth].was_rostered(before.works.posts[berth], shift, is_resting)

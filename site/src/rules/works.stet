@@ -2,7 +2,7 @@
 import ./alarm { Dials }
 import ./calendar { Shift, Tick }
 import ./porter
-import ./post { Muster, Post }
+import ./post { Conditions, Muster, Post }
 import ./river { Berth, Place, River, Water, berth_count, gate_place }
 
 // After an alarm, the gate stays shut until all that was in the works has gone down the drain.
@@ -36,7 +36,7 @@ pub fn Works.shift(self) -> Shift { calendar.shift_at(@now) }
 
 pub fn Works.is_all_hands(self) -> Bool { @now < @all_hands_until }
 
-fn Works.muster(self) -> Muster { Muster { shift: @shift(), is_all_hands: @is_all_hands() } }
+pub fn Works.muster(self) -> Muster { Muster { shift: @shift(), is_all_hands: @is_all_hands() } }
 
 pub fn Works.is_resting(self, berth: Berth) -> Bool { @posts[berth].is_resting(@muster()) }
 
@@ -72,10 +72,11 @@ pub fn Works.tick(edit self) {
 
   is_sounding = @is_sounding()
   is_shaking = @river.trucks.has(@now)
-  is_all_hands = @is_all_hands()
+  muster = @muster()
   for berth in 0..berth_count {
-    porter.serve(edit @posts[berth], @now, is_all_hands)
-    @posts[berth].live(@now, @river.water_at(berth, @now), is_shaking, is_all_hands)
+    flume_water = @river.water_at(berth, @now)
+    porter.serve(edit @posts[berth], @now, muster)
+    @posts[berth].live(Conditions { tick: @now, muster, flume_water, is_shaking })
   }
 
   @alarms.push(is_sounding)
@@ -91,14 +92,15 @@ pub spec fn Works.has_ticked(self, before: Works) -> Bool {
     and @dials == before.dials
     and @all_hands_until == before.all_hands_until
     and every berth in 0..berth_count {
-      porter.has_dined_and_lived(
-        @posts[berth],
-        before.posts[berth],
-        before.now,
-        @river.water_at(berth, before.now),
-        @river.trucks.has(before.now),
-        before.is_all_hands(),
-      )
+      porter.has_dined_and_lived(@posts[berth], before.posts[berth], Conditions {
+        tick: before.now,
+        muster: Muster {
+          shift: calendar.shift_at(before.now),
+          is_all_hands: before.is_all_hands(),
+        },
+        flume_water: @river.water_at(berth, before.now),
+        is_shaking: @river.trucks.has(before.now),
+      })
     }
 }
 
@@ -124,9 +126,9 @@ pub spec fn Works.was_mustered(self, before: Works, until: Int) -> Bool {
 
 pub fn Works.feed(edit self, berth: Berth) {
   claim @differs_only_at(old self, berth)
-    and @posts[berth].was_fed((old @posts)[berth], @now, false)
+    and @posts[berth].was_fed((old @posts)[berth], @now, :keeper)
 
-  @posts[berth].feed(@now)
+  @posts[berth].feed(@now, :keeper)
 }
 
 pub fn Works.set_rest(edit self, berth: Berth, shift: Shift, is_resting: Bool) {

@@ -57,19 +57,21 @@ pub view FeedButton(berth: Berth) {
 }
 
 pub view MealsSwitch(berth: Berth) {
-  live post = game.works.posts[berth]
-
   <label class="meals">
     <input
       type="checkbox"
       role="switch"
       aria-label="Leave {names[berth]}'s meals to the porter"
-      checked={@post.is_left_to_porter}
+      checked={game.works.posts[berth].is_left_to_porter}
       disabled={game.watch.is_over()}
       on.change={game.give(:leave_to_porter(berth, checked))}
     />
   </label>
-  if porter.is_passed_over(@post) {
+}
+
+// Says why the porter won't feed this clam, or why All hands has left it resting.
+pub view Remark(berth: Berth) {
+  if porter.is_passed_over(game.works.posts[berth]) {
     <small class="remark unfed">"No rest, so the porter won't feed {names[berth]}."</small>
   } else if game.works.is_all_hands() and game.works.is_resting(berth) {
     <small class="remark excused">"Rests until the porter's meal wears off."</small>

@@ -4,6 +4,7 @@ import ../clock
 import ../game
 import ../rules/calls { Reason, Wanted }
 import ../rules/ledger
+import ../rules/post { Muster }
 import ../rules/river { Berth }
 import ../sheets
 import ./wording { named }
@@ -36,9 +37,9 @@ view Switch(is_on: Bool, on.flip: Bool, children: view()) {
 }
 
 // The notice's lines, with the most pressing first.
-fn lines(reasons: [Reason], counting: [Berth], is_all_hands: Bool = false) -> List<Text> {
+fn lines(reasons: [Reason], counting: [Berth], muster: Muster) -> List<Text> {
   // The rota alone can't rest a clam during All hands.
-  means = if is_all_hands {
+  means = if muster.is_all_hands {
     "the dials, or with Stand down and the rota"
   } else {
     "the dials or the rota"
@@ -72,11 +73,7 @@ pub view CallNotice(...div) {
     <div id="call" role="alert" ...>
       <b>"The porter calls:"</b>
       <ul>
-        for line in lines(
-          clock.reasons,
-          ledger.counting(game.works),
-          is_all_hands: game.works.is_all_hands(),
-        ) {
+        for line in lines(clock.reasons, ledger.counting(game.works), game.works.muster()) {
           <li>{line}</li>
         }
       </ul>

@@ -5,7 +5,7 @@ import ../playing {
   start_new_season, text_of,
 }
 import ../rules/calendar
-import ../rules/diaries { all_left_to_porter, diary_at }
+import ../rules/diaries { all_left_to_porter, diary_at, mabel, otto, pearl }
 import ../rules/helpers { just_alarms, just_trouble }
 import ../rules/moments { first_alarm, nell_tires, sat, spill_reported, sun, thu }
 
@@ -142,9 +142,12 @@ test "the calls outlast a season and a reload, but the meals and the notice don'
   expect switches(tab) == [false, false, false]
 }
 
-expect lines([:alarm, :bad_taps(:muddy), :tired(0), :hungry(1), :tired(1)], [2]) == [
-  alarm_for("Pearl"),
-  "A flood got into the town's taps.",
-  "Otto is hungry.",
-  "Mabel and Otto are tired.",
-]
+test "a call has a line for each reason, but one for all the hungry and one for all the tired" {
+  reasons: List<Reason> = [:alarm, :bad_taps(:muddy), :tired(mabel), :hungry(otto), :tired(otto)]
+  expect lines(reasons, [pearl], Muster { shift: :night }) == [
+    alarm_for("Pearl"),
+    "A flood got into the town's taps.",
+    "Otto is hungry.",
+    "Mabel and Otto are tired.",
+  ]
+}

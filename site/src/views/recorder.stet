@@ -6,7 +6,7 @@ import ../rules/clam { Shell }
 import ../rules/colony { names }
 import ../rules/river { Berth, berth_count }
 import ../sheets
-import ./care { AllMealsSwitch, FeedButton, MealsSwitch, Needs, Rota, RotaHeads }
+import ./care { AllMealsSwitch, FeedButton, MealsSwitch, Needs, Remark, Rota, RotaHeads }
 import ./porter_calls { CallSwitches }
 import ./shell { ClamFigure }
 import ./strip { Legend, Ruler, Strip }
@@ -44,6 +44,7 @@ view ClamRow(berth: Berth) {
     <Needs berth={berth}/>
     <FeedButton berth={berth}/>
     <MealsSwitch berth={berth}/>
+    <Remark berth={berth}/>
     <Rota berth={berth}/>
   </div>
 }

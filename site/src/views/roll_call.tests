@@ -2,8 +2,8 @@ import test_tabs { BrowserTab, css, role }
 import ../playing { open_at, text_of }
 import ../rules/calendar { Shift, arrival }
 import ../rules/diaries { all_at, all_left_to_porter, mabel, otto, pearl }
-import ../rules/watch { Order }
 import ../rules/quirk { Quirk }
+import ../rules/watch { Order }
 
 with test_tabs
 
