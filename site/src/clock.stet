@@ -1,5 +1,5 @@
 // Whether the game's clock is running, how fast, and why it has stopped. timekeeper.stet moves it.
-import ./rules/calls { Reason }
+import ./rules/calls { CallReason }
 import ./rules/works { Works }
 
 pub table Pace | label: Str | tick_time: Duration {
@@ -12,7 +12,7 @@ pub table Pace | label: Str | tick_time: Duration {
 const reaction_time = 500ms
 
 // A call has the real time at which it stopped the clock, and those of its reasons that are left.
-type State = running | paused | called(at: MonotonicTime, reasons: List<Reason>)
+type State = running | paused | called(at: MonotonicTime, reasons: List<CallReason>)
 
 pub var pace = Pace.slow
 var state = State.paused
@@ -20,7 +20,7 @@ var state = State.paused
 pub live is_running = @state is :running
 
 // Why the porter has stopped the clock. This is empty unless it has.
-pub live reasons: List<Reason> = if @state is :called(_, reasons) { reasons } else { [] }
+pub live reasons: List<CallReason> = if @state is :called(_, reasons) { reasons } else { [] }
 
 pub fn set_pace(pace: Pace) { @pace = pace }
 
@@ -31,7 +31,9 @@ pub fn stop() {
   @state = if @state is :called(at, _) { :called(at, []) } else { :paused }
 }
 
-pub fn stop_for_call(take reasons: List<Reason>) { @state = :called(Clock.monotonic(), reasons) }
+pub fn stop_for_call(take reasons: List<CallReason>) {
+  @state = :called(Clock.monotonic(), reasons)
+}
 
 pub fn is_just_called() -> Bool {
   @state is :called(at, _) and Clock.monotonic() - at < reaction_time

@@ -2,7 +2,7 @@
 // another game in its place.
 import widgets/dialog
 import ./clock
-import ./rules/calls { Reason, Wanted }
+import ./rules/calls { CallReason, Wanted }
 import ./rules/river { berth_count }
 import ./rules/watch { Diary, Order, Watch, replay }
 import ./saves
@@ -76,4 +76,4 @@ pub fn call_or_stand_down() {
 }
 
 // Moves on by one tick, and returns the reasons to call the keeper. It doesn't save.
-pub fn tick(wanted: Wanted) -> List<Reason> { calls.tick(edit @watch, wanted) }
+pub fn tick(wanted: Wanted) -> List<CallReason> { calls.tick(edit @watch, wanted) }

@@ -11,9 +11,9 @@ pub data Wanted { alarm: Bool = true, trouble: Bool = true, need: Bool = true }
 
 pub Wanted is Json
 
-pub type Reason = alarm | bad_taps(Water) | dry_taps | hungry(Berth) | tired(Berth)
+pub type CallReason = alarm | bad_taps(Water) | dry_taps | hungry(Berth) | tired(Berth)
 
-fn Wanted.covers(self, reason: Reason) -> Bool {
+fn Wanted.covers(self, reason: CallReason) -> Bool {
   match reason {
     :alarm => @alarm
     :bad_taps(_) | :dry_taps => @trouble
@@ -22,14 +22,14 @@ fn Wanted.covers(self, reason: Reason) -> Bool {
 }
 
 // Moves the game on by one tick, and returns the reasons to call the keeper that it brought.
-pub fn tick(edit watch: Watch, wanted: Wanted) -> List<Reason> {
+pub fn tick(edit watch: Watch, wanted: Wanted) -> List<CallReason> {
   claim never panics
 
   // Whichever calls are on, the game moves on just as it does without them.
   claim watch == ticked(old watch)
 
   // The porter calls for all that's wanted and has just come about, and for nothing else.
-  claim every reason: Reason {
+  claim every reason: CallReason {
     result.has(reason)
       == (watch.works.now < calendar.season and is_call(reason, wanted, old watch, watch))
   }
@@ -56,7 +56,7 @@ pub fn tick(edit watch: Watch, wanted: Wanted) -> List<Reason> {
   watch.tick()
   if watch.is_over() { return [] }
 
-  var reasons = List<Reason>()
+  var reasons = List<CallReason>()
   if was_gate_open and watch.works.is_sounding() { reasons.push(:alarm) }
   reasons.append(troubles(watch.ledger.entries[old_entry_count..]))
   reasons.append(needs(watch.works).filter(need => not old_needs.has(need)))
@@ -70,7 +70,7 @@ spec fn ticked(watch: Watch) -> Watch {
 }
 
 // The three calls, in terms of the game before and after a tick.
-spec fn is_call(reason: Reason, wanted: Wanted, before: Watch, after: Watch) -> Bool {
+spec fn is_call(reason: CallReason, wanted: Wanted, before: Watch, after: Watch) -> Bool {
   news = after.ledger.entries[before.ledger.entries.size..]
   (was, posts) = (before.works.posts, after.works.posts)
   match reason {
@@ -87,15 +87,15 @@ spec fn is_call(reason: Reason, wanted: Wanted, before: Watch, after: Watch) -> 
   }
 }
 
-fn troubles(entries: [Entry]) -> List<Reason> {
-  claim every reason: Reason {
+fn troubles(entries: [Entry]) -> List<CallReason> {
+  claim every reason: CallReason {
     result.has(reason) == any entry in entries { trouble_in(entry.news) == reason }
   }
 
   entries.filter_map(entry => trouble_in(entry.news))
 }
 
-fn trouble_in(news: News) -> Reason? {
+fn trouble_in(news: News) -> CallReason? {
   match news {
     :let_through(surge, _) => :bad_taps(surge.water)
     :dry_taps => :dry_taps
@@ -103,10 +103,10 @@ fn trouble_in(news: News) -> Reason? {
   }
 }
 
-fn needs(works: Works) -> List<Reason> {
-  claim every reason: Reason { result.has(reason) == is_need(reason, works) }
+fn needs(works: Works) -> List<CallReason> {
+  claim every reason: CallReason { result.has(reason) == is_need(reason, works) }
 
-  var found = List<Reason>()
+  var found = List<CallReason>()
   for berth in 0..berth_count {
     if works.posts[berth].clam.is_hungry() { found.push(:hungry(berth)) }
     if works.posts[berth].clam.is_tired() { found.push(:tired(berth)) }
@@ -116,7 +116,7 @@ fn needs(works: Works) -> List<Reason> {
 }
 
 // Whether this is a need that its clam has now.
-spec fn is_need(reason: Reason, works: Works) -> Bool {
+spec fn is_need(reason: CallReason, works: Works) -> Bool {
   match reason {
     :hungry(berth) => works.posts[berth].clam.is_hungry()
     :tired(berth) => works.posts[berth].clam.is_tired()
@@ -125,7 +125,7 @@ spec fn is_need(reason: Reason, works: Works) -> Bool {
 }
 
 // The reasons that are left after an order. Trouble in town has happened, so no order undoes it.
-pub fn still_true(reasons: [Reason], works: Works) -> List<Reason> {
+pub fn still_true(reasons: [CallReason], works: Works) -> List<CallReason> {
   // An order never brings a call, and takes away just the reasons that it has dealt with.
   claim every reason in result { reasons.has(reason) }
   claim result.has(:alarm) == (reasons.has(:alarm) and works.is_sounding())

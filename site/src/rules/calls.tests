@@ -6,7 +6,7 @@ import ./moments { dated }
 import ./watch { Order, replay }
 
 // Plays until the porter calls, or the week ends.
-fn next_stop(edit watch: Watch, wanted: Wanted) -> (Text, List<Reason>) {
+fn next_stop(edit watch: Watch, wanted: Wanted) -> (Text, List<CallReason>) {
   loop {
     reasons = tick(edit watch, wanted)
     if not reasons.is_empty() or watch.works.now % week == 0 {
@@ -90,8 +90,8 @@ test "a week's last tick can bring a call, but the season's can't" {
 }
 
 // A plain account of the three calls, with its own figures, from the game before and after a tick.
-fn plain_reasons(before: Watch, after: Watch, wanted: Wanted) -> List<Reason> {
-  var reasons = List<Reason>()
+fn plain_reasons(before: Watch, after: Watch, wanted: Wanted) -> List<CallReason> {
+  var reasons = List<CallReason>()
   now = after.works.now
   if now == 4032 { return reasons }
   if wanted.alarm and after.works.delivered(now - 1) is not none and after.works.is_sounding() {

@@ -1,6 +1,6 @@
 // Works out what goes on the chart paper, for the ticks from `from` until just before `to`.
 import ./calendar { Tick }
-import ./clam { Reason, Shell }
+import ./clam { Shell, ShutReason }
 import ./river { Berth, Water }
 import ./works { Works }
 
@@ -33,7 +33,7 @@ pub fn alarms(works: Works, from: Tick, to: Tick) -> List<Span<Bool>> {
   spans_where(from, to, tick => works.alarms[tick])
 }
 
-pub fn closings(works: Works, berth: Berth, from: Tick, to: Tick) -> List<Span<Reason>> {
+pub fn closings(works: Works, berth: Berth, from: Tick, to: Tick) -> List<Span<ShutReason>> {
   spans(from, to, tick => if works.posts[berth].trace[tick].shell is :shut(why) {
     some(why)
   } else {

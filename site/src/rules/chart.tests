@@ -21,8 +21,10 @@ test "a closing is split where its reason changes" {
   var works = works_of(:wakeful, surge_of(:muddy, 5, 12))
   works.feed(0)
   run_to(edit works, 20)
-  expect closings(works, 0, 0, 20)
-    == [Span { from: 0, to: 5, value: Reason.full }, Span { from: 5, to: 12, value: Reason.water }]
+  expect closings(works, 0, 0, 20) == [
+    Span { from: 0, to: 5, value: ShutReason.full },
+    Span { from: 5, to: 12, value: ShutReason.water },
+  ]
   expect pen_line(works, 0, 10, 12) == "11,86 12,86"
 }
 

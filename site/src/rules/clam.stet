@@ -18,14 +18,14 @@ pub type Level = Int where 0 <= it <= full_level
 // How far a shell is open, in percent.
 pub type Gape = Int where 30 <= it <= 100
 
-pub table Reason | label: Str {
-  water          | "water!"
-  startled       | "startled"
-  full           | "full"
-  sleepy         | "asleep"
+pub table ShutReason | label: Str {
+  water              | "water!"
+  startled           | "startled"
+  full               | "full"
+  sleepy             | "asleep"
 }
 
-pub type Shell = open(Gape) | shut(Reason)
+pub type Shell = open(Gape) | shut(ShutReason)
 
 // All that a clam can sense in one tick.
 pub data Surroundings { tick: Tick, water: Water, is_shaking: Bool, is_resting: Bool }

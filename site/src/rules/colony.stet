@@ -18,7 +18,7 @@ pub fn deal(seed: Int) -> List<Post> {
   claim result.size == berth_count and every post in result { post.trace.is_empty() }
   claim every post in result {
     not post.is_left_to_porter
-      and not post.is_porter_fed
+      and not post.porter_answers_for_meal
       and post.meals.is_empty()
       and post.clam.full_for == 0
   }

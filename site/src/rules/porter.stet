@@ -61,13 +61,19 @@ pub spec fn digests_at_rest(post: Post, now: Tick) -> Bool {
 pub spec fn has_dined_and_lived(post: Post, before: Post, conditions: Conditions) -> Bool {
   dines = is_due(before, conditions.tick, conditions.muster)
   clam = if dines { before.clam.fed() } else { before.clam }
-  dined = Post { ..before, clam, is_porter_fed: dines or before.is_porter_fed, meals: post.meals }
+  dined = Post {
+    ..before,
+    clam,
+    porter_answers_for_meal: dines or before.porter_answers_for_meal,
+    meals: post.meals,
+  }
+
   post.meals == (if dines { before.meals + [conditions.tick] } else { before.meals })
     and post.has_lived(dined, conditions)
 }
 
 // Whether the clam is left to the porter, who will never find it resting.
-pub fn is_passed_over(post: Post) -> Bool {
+pub fn is_left_with_no_rest(post: Post) -> Bool {
   claim result == (post.is_left_to_porter and every shift: Shift { not post.rests_in(shift) })
   claim if result {
     every now: Tick {

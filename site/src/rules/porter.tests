@@ -58,12 +58,12 @@ test "a clam that's put on duty after its meal is full on duty, and then goes un
   var watch = Watch(1)
   watch.obey(:leave_to_porter(otto, true))
   watch.tick()
-  expect not is_passed_over(watch.works.posts[otto])
+  expect not is_left_with_no_rest(watch.works.posts[otto])
   watch.obey(:rest(otto, :morning, false))
   watch.run_until(week)
 
   post = watch.works.posts[otto]
-  expect is_passed_over(post) and meals_of(watch, otto) == ["Tue 08:00"]
+  expect is_left_with_no_rest(post) and meals_of(watch, otto) == ["Tue 08:00"]
   expect post.trace[tue(8, 10)..tue(12, 0)].all(reading => reading.shell == :shut(:full))
   expect ticks_full_on_duty(post) == 23
 }
@@ -138,6 +138,6 @@ test "under any rota, nobody is full on duty, and all who rest are fed" (seed: u
 
   watch.run_until(week)
   for post in watch.works.posts {
-    expect ticks_full_on_duty(post) == 0 and post.meals.is_empty() == is_passed_over(post)
+    expect ticks_full_on_duty(post) == 0 and post.meals.is_empty() == is_left_with_no_rest(post)
   }
 }

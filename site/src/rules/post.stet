@@ -21,8 +21,9 @@ pub data Post {
   // Whether the clam rests in each shift of the day.
   rota: [Bool; 4] = [false; 4],
   is_left_to_porter: Bool = false,
-  // Whether the porter gave it its last meal, going by the rota that it still has.
-  is_porter_fed: Bool = false,
+  // The porter answers for a meal of its own wearing off at rest. That ends when the keeper gives
+  // the next meal, or edits the rota that the porter went by.
+  porter_answers_for_meal: Bool = false,
   // There's a reading for each tick that has passed.
   trace: List<Reading> = [],
   meals: List<Tick> = [],
@@ -31,7 +32,7 @@ pub data Post {
 pub fn Post.rests_in(self, shift: Shift) -> Bool { @rota[Int(shift)] }
 
 // A porter's meal never leaves a clam full on duty, so All hands waits until one has worn off.
-pub fn Post.is_excused(self) -> Bool { @is_porter_fed and @clam.full_for > 0 }
+pub fn Post.is_excused(self) -> Bool { @porter_answers_for_meal and @clam.full_for > 0 }
 
 pub fn Post.is_resting(self, muster: Muster) -> Bool {
   @rests_in(muster.shift) and (not muster.is_all_hands or @is_excused())
@@ -87,7 +88,7 @@ pub spec fn Post.has_lived(self, before: Post, conditions: Conditions) -> Bool {
     and @trace == before.trace + [Reading { shell, is_resting }]
     and @rota == before.rota
     and @is_left_to_porter == before.is_left_to_porter
-    and @is_porter_fed == before.is_porter_fed
+    and @porter_answers_for_meal == before.porter_answers_for_meal
     and @meals == before.meals
 }
 
@@ -96,7 +97,7 @@ pub fn Post.feed(edit self, now: Tick, feeder: Feeder) {
 
   if not @clam.has_appetite() { return }
   @clam = @clam.fed()
-  @is_porter_fed = feeder == :porter
+  @porter_answers_for_meal = feeder == :porter
   @meals.push(now)
 }
 
@@ -104,8 +105,8 @@ pub fn Post.feed(edit self, now: Tick, feeder: Feeder) {
 pub spec fn Post.was_fed(self, before: Post, now: Tick, feeder: Feeder) -> Bool {
   @clam == before.clam.fed()
     and @meals == (if @clam == before.clam { before.meals } else { before.meals + [now] })
-    and @is_porter_fed
-      == (if @clam == before.clam { before.is_porter_fed } else { feeder == :porter })
+    and @porter_answers_for_meal
+      == (if @clam == before.clam { before.porter_answers_for_meal } else { feeder == :porter })
     and @trace == before.trace
     and @rota == before.rota
     and @is_left_to_porter == before.is_left_to_porter
@@ -114,7 +115,7 @@ pub spec fn Post.was_fed(self, before: Post, now: Tick, feeder: Feeder) -> Bool 
 // Whether this is `before` with that one shift of its rota set. Nothing else changes, except that
 // the porter no longer answers for its last meal.
 pub spec fn Post.was_rostered(self, before: Post, shift: Shift, is_resting: Bool) -> Bool {
-  self == Post { ..before, rota: @rota, is_porter_fed: false }
+  self == Post { ..before, rota: @rota, porter_answers_for_meal: false }
     and @rests_in(shift) == is_resting
     and every other: Shift { other == shift or @rests_in(other) == before.rests_in(other) }
 }

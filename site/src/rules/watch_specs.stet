@@ -132,7 +132,9 @@ spec fn is_keepers_doing(orders: [DatedOrder], berth: Berth, meals: [Tick]) -> B
 // next, to carry the rules about the porter's meals and All hands.
 spec fn meals_match_orders(works: Works, orders: [DatedOrder]) -> Bool {
   (every berth in 0..berth_count { has_dated_meal(works.posts[berth], works.now, orders, berth) })
-    and (every berth in 0..berth_count { has_right_feeder(works.posts[berth], orders, berth) })
+    and (every berth in 0..berth_count {
+      is_answered_for_rightly(works.posts[berth], orders, berth)
+    })
     and every dated in orders { has_taken_effect(dated, works) }
 }
 
@@ -143,8 +145,9 @@ spec fn has_dated_meal(post: Post, now: Tick, orders: [DatedOrder], berth: Berth
 }
 
 // The porter answers for each last meal that isn't the keeper's doing, and for no other.
-spec fn has_right_feeder(post: Post, orders: [DatedOrder], berth: Berth) -> Bool {
-  post.is_porter_fed == not (post.meals.is_empty() or is_keepers_doing(orders, berth, post.meals))
+spec fn is_answered_for_rightly(post: Post, orders: [DatedOrder], berth: Berth) -> Bool {
+  post.porter_answers_for_meal
+    == not (post.meals.is_empty() or is_keepers_doing(orders, berth, post.meals))
 }
 
 // No order is dated ahead, and a clam that the keeper has just fed has no room for more.

@@ -136,7 +136,7 @@ pub fn Works.set_rest(edit self, berth: Berth, shift: Shift, is_resting: Bool) {
   claim @posts[berth].was_rostered((old @posts)[berth], shift, is_resting)
 
   @posts[berth].rota[Int(shift)] = is_resting
-  @posts[berth].is_porter_fed = false
+  @posts[berth].porter_answers_for_meal = false
 }
 
 pub fn Works.leave_to_porter(edit self, berth: Berth, is_left: Bool) {

@@ -71,7 +71,7 @@ pub view MealsSwitch(berth: Berth) {
 
 // Says why the porter won't feed this clam, or why All hands has left it resting.
 pub view Remark(berth: Berth) {
-  if porter.is_passed_over(game.works.posts[berth]) {
+  if porter.is_left_with_no_rest(game.works.posts[berth]) {
     <small class="remark unfed">"No rest, so the porter won't feed {names[berth]}."</small>
   } else if game.works.is_all_hands() and game.works.is_resting(berth) {
     <small class="remark excused">"Rests until the porter's meal wears off."</small>

@@ -2,7 +2,7 @@
 import ../call_switches
 import ../clock
 import ../game
-import ../rules/calls { Reason, Wanted }
+import ../rules/calls { CallReason, Wanted }
 import ../rules/ledger
 import ../rules/post { Muster }
 import ../rules/river { Berth }
@@ -37,7 +37,7 @@ view Switch(is_on: Bool, on.flip: Bool, children: view()) {
 }
 
 // The notice's lines, with the most pressing first.
-fn lines(reasons: [Reason], counting: [Berth], muster: Muster) -> List<Text> {
+fn lines(reasons: [CallReason], counting: [Berth], muster: Muster) -> List<Text> {
   // The rota alone can't rest a clam during All hands.
   means = if muster.is_all_hands {
     "the dials, or with Stand down and the rota"

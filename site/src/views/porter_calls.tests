@@ -143,7 +143,13 @@ test "the calls outlast a season and a reload, but the meals and the notice don'
 }
 
 test "a call has a line for each reason, but one for all the hungry and one for all the tired" {
-  reasons: List<Reason> = [:alarm, :bad_taps(:muddy), :tired(mabel), :hungry(otto), :tired(otto)]
+  reasons: List<CallReason> = [
+    :alarm,
+    :bad_taps(:muddy),
+    :tired(mabel),
+    :hungry(otto),
+    :tired(otto),
+  ]
   expect lines(reasons, [pearl], Muster { shift: :night }) == [
     alarm_for("Pearl"),
     "A flood got into the town's taps.",

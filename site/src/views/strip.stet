@@ -3,7 +3,7 @@
 import ../game
 import ../rules/calendar { Tick, day, shift_length }
 import ../rules/chart { Span }
-import ../rules/clam { Reason }
+import ../rules/clam { ShutReason }
 import ../rules/river { Berth }
 
 fn percent(ticks: Int) -> F64 { F64(ticks) * 100.0 / F64(day) }
@@ -77,7 +77,7 @@ pub view Strip(berth: Berth, from: Tick, label: Str) {
 }
 
 // Says why a clam was shut. A short closing has room for its color, but not for the word.
-view Closing(from: Tick, span: Span<Reason>) {
+view Closing(from: Tick, span: Span<ShutReason>) {
   <g class="closing why-{span.value.name}">
     <rect x="{percent(span.from)}%" width="{percent(span.to - span.from)}%" y="91%" height="9%"/>
     if span.to - span.from >= 8 {
@@ -126,7 +126,7 @@ pub view Legend(has_alarm: Bool = true) {
     if has_alarm { <li><i class="alarm"></i>"Alarm"</li> }
     <li class="reasons">
       "Why a known clam shut:"
-      for reason in Reason.all {
+      for reason in ShutReason.all {
         <span><i class="why-{reason.name}"></i>{reason.label}</span>
       }
     </li>
