@@ -9,13 +9,24 @@
   --deep: #0f2b31;
   --mist: #a9c6c6;
   --paper: #fbf5e6;
+  --white-paper: #fffdf7;
   --rule: #e3d8bd;
   --ink: #26343a;
   --faint-ink: #675f4d;
   --brass: #e8b955;
+  --dark-brass: #b98620;
+
   --alarm: #bf3524;
+  --alarm-glow: #ff5a40;
   --good: #23704f;
+  --pale-good: #d5ebdc;
   --caution: #9a5700;
+  --pale-caution: #f8e2b4;
+  --dark-caution: #7a4500;
+
+  /* These two stand out on a dark ground, in the top bar and the scene. */
+  --mint: #7fd6b4;
+  --coral: #ffab9b;
 
   --clear: #6cc3d5;
   --cloudy: #bccfc0;

@@ -14,7 +14,7 @@
 .track span { display: block; height: 100%; border-radius: inherit; background: var(--fill); }
 
 .feed { grid-area: feed; width: 100%; padding-inline: 0; }
-.feed.urgent { border-color: #b98620; background: var(--brass); font-weight: 700; }
+.feed.urgent { border-color: var(--dark-brass); background: var(--brass); font-weight: 700; }
 
 .meals { display: grid; grid-area: meals; grid-template-columns: auto; place-content: center; justify-items: center; align-self: stretch; gap: 0; }
 .meals input { margin: 0; }
@@ -32,14 +32,14 @@
   padding: 0;
   border: 1px solid var(--rule);
   border-radius: 5px;
-  background: #fffdf7;
+  background: var(--white-paper);
   color: #7a725e;
   font-size: 0.72rem;
   font-weight: 400;
 }
 .rota button:hover { border-color: #4d8fb8; }
 .rota button[aria-pressed="true"] { border-color: #a9c8db; background: #cfe3ef; color: #1f5577; font-weight: 700; }
-.rota button.now { border-color: #b98620; box-shadow: 0 0 0 1px #b98620; }
+.rota button.now { border-color: var(--dark-brass); box-shadow: 0 0 0 1px var(--dark-brass); }
 
 .rota-heads { row-gap: 0; line-height: 1.3; color: var(--faint-ink); font-size: 0.68rem; text-align: center; white-space: nowrap; }
 .rota-heads b { grid-column: 1 / -1; }

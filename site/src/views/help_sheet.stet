@@ -6,7 +6,7 @@ import ../rules/clam { Shell }
 import ../rules/river { Berth }
 import ../sheets
 import ./sheet { Sheet }
-import ./shell { ClamFigure }
+import ./shell { ClamPicture }
 
 pub view HelpSheet() {
   <Sheet title="How to keep the watch">
@@ -59,9 +59,7 @@ pub view HelpSheet() {
 
 view Topic(title: Str, berth: Berth, shell: Shell, is_tired: Bool = false, children: view()) {
   <div class="topic">
-    <svg viewBox="-36 -46 74 68" aria-hidden="true">
-      <ClamFigure berth={berth} shell={shell} is_tired={is_tired}/>
-    </svg>
+    <ClamPicture class="picture" berth={berth} shell={shell} is_tired={is_tired}/>
     <h3>{title}</h3>
     <p>children()</p>
   </div>

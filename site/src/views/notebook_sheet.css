@@ -16,16 +16,16 @@ h3 { margin: 0; font-size: 1.1rem; }
   padding: 5px 10px;
   border: 1px solid var(--rule);
   border-radius: 6px;
-  background: #fffdf7;
+  background: var(--white-paper);
   line-height: 1.3;
   text-align: left;
 }
 .choice small { grid-column: 1 / -1; color: var(--faint-ink); font-size: 0.76rem; }
 .choice i { font-size: 0.8rem; }
-.choice:hover:enabled { border-color: #b98620; }
+.choice:hover:enabled { border-color: var(--dark-brass); }
 .choice:disabled { opacity: 0.6; }
-.choice[aria-pressed="true"] { border-color: #b98620; background: #fbe9b9; }
-.choice.confirmed { border-color: var(--good); background: #d5ebdc; opacity: 1; }
+.choice[aria-pressed="true"] { border-color: var(--dark-brass); background: #fbe9b9; }
+.choice.confirmed { border-color: var(--good); background: var(--pale-good); opacity: 1; }
 .ruled-out b { text-decoration: line-through; }
 
 @media (max-width: 50em) {

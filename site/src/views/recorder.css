@@ -12,7 +12,7 @@ section { --slide: var(--tick); container-type: inline-size; padding-block: 8px;
 }
 
 .who { display: grid; grid-area: who; grid-template-columns: 38px 1fr; align-items: center; gap: 0 6px; padding: 0; text-align: left; }
-.who svg { grid-row: span 2; width: 38px; }
+.picture { grid-row: span 2; width: 38px; }
 .who b { color: var(--pen); font: 700 1rem/1.1 var(--font-heading); }
 
 .who small { color: var(--faint-ink); font-size: 0.72rem; line-height: 1.2; text-decoration: underline dotted; white-space: nowrap; }
@@ -45,7 +45,7 @@ footer { display: grid; grid-template-columns: 1fr auto; align-items: start; gap
     padding-block: 4px;
   }
   .who { grid-template-columns: minmax(0, 28px) 1fr; column-gap: 4px; }
-  .who svg { width: 100%; }
+  .picture { width: 100%; }
   .heads h2 { white-space: nowrap; }
   footer { grid-template-columns: 1fr; }
 }

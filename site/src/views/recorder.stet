@@ -8,7 +8,7 @@ import ../rules/river { Berth, berth_count }
 import ../sheets
 import ./care { AllMealsSwitch, FeedButton, MealsSwitch, Needs, Remark, Rota, RotaHeads }
 import ./porter_calls { CallSwitches }
-import ./shell { ClamFigure }
+import ./shell { ClamPicture }
 import ./strip { Legend, Ruler, Strip }
 
 live yesterday = game.works.now - day
@@ -57,9 +57,12 @@ view NameTag(berth: Berth, shell: Shell) {
     aria-label="Study {names[berth]}"
     on.click={sheets.open(:notebook(berth))}
   >
-    <svg viewBox="-36 -46 74 68" aria-hidden="true">
-      <ClamFigure berth={berth} shell={shell} is_tired={game.works.posts[berth].clam.is_tired()}/>
-    </svg>
+    <ClamPicture
+      class="picture"
+      berth={berth}
+      shell={shell}
+      is_tired={game.works.posts[berth].clam.is_tired()}
+    />
     <b>{names[berth]}</b>
     <small class.known={@note.known is not none}>
       if @note.known is some(quirk) {

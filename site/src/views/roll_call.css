@@ -1,8 +1,8 @@
-.roll-call { --background: #fffdf7; --card: #fffdf7; }
+.roll-call { --background: var(--white-paper); --card: var(--white-paper); }
 .roll-call :global(td) { height: auto; padding-block: 3px; }
 
 .portrait { display: flex; flex-wrap: wrap; align-items: center; gap: 0 8px; }
-.portrait svg { width: 32px; height: 30px; }
+.picture { width: 32px; height: 30px; }
 .portrait b { color: var(--pen); font: 700 1rem var(--font-heading); }
 .portrait small { color: var(--faint-ink); }
 

@@ -6,7 +6,7 @@ import ../rules/calendar { hour }
 import ../rules/colony { names }
 import ../rules/report { Record, Verdict }
 import ../rules/river { Berth }
-import ./shell { ClamFigure }
+import ./shell { ClamPicture }
 
 pub data Row {
   berth: Berth,
@@ -65,13 +65,12 @@ view Portrait(row: Row) {
   live is_told = game.watch.notes[row.berth].known is not none or game.watch.is_over()
 
   <span class="portrait tint-{row.berth}">
-    <svg viewBox="-36 -46 74 68" aria-hidden="true">
-      <ClamFigure
-        berth={row.berth}
-        shell={if row.verdict == :earned { :open(100) } else { :shut(:sleepy) }}
-        is_tired={false}
-      />
-    </svg>
+    <ClamPicture
+      class="picture"
+      berth={row.berth}
+      shell={if row.verdict == :earned { :open(100) } else { :shut(:sleepy) }}
+      is_tired={false}
+    />
     <b>{row.name}</b>
     if @is_told {
       <small>{game.works.posts[row.berth].clam.quirk.title}</small>

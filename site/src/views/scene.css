@@ -28,9 +28,9 @@ stop { transition: stop-color var(--tick) linear; }
 .sign { fill: #dccbaa; font-size: 11px; font-weight: 700; letter-spacing: 0.12em; text-anchor: middle; }
 .signboard { fill: var(--paper); }
 .on-water { fill: #12343b; }
-.wheel { fill: #27211d; stroke: #7fd6b4; stroke-width: 5; transition: rotate 0.6s, stroke 0.3s; }
+.wheel { fill: #27211d; stroke: var(--mint); stroke-width: 5; transition: rotate 0.6s, stroke 0.3s; }
 .shut .wheel { rotate: 135deg; stroke: #ff6b52; }
-.shut .sign { fill: #ffab9b; }
+.shut .sign { fill: var(--coral); }
 
 .dish { fill: #a5e3ee2e; stroke: #d9eef055; stroke-width: 1.5; }
 .hoist { translate: 0 245px; transition: translate 0.45s ease-in-out; }
@@ -42,7 +42,7 @@ stop { transition: stop-color var(--tick) linear; }
 .name { fill: var(--paper); font: 700 14px var(--font-heading); }
 .resting .name { fill: var(--mist); font-weight: 400; }
 .lamp { fill: #10242a; stroke: #80705a; stroke-width: 1.5; }
-.counting .lamp { fill: #ff5a40; stroke: #ffc9bd; filter: drop-shadow(0 0 5px #ff5a40); }
+.counting .lamp { fill: var(--alarm-glow); stroke: #ffc9bd; filter: drop-shadow(0 0 5px var(--alarm-glow)); }
 
 .shaking { animation: shake 0.1s linear 4; }
 @keyframes shake { 50% { translate: 1px 2px; } }

@@ -41,7 +41,7 @@
 .tank { fill: #8fb3ba; }
 
 .bell { fill: var(--brass); stroke: #8a6420; stroke-width: 1.5; }
-.peal { fill: none; stroke: #ff5a40; stroke-width: 3.5; stroke-linecap: round; opacity: 0; }
+.peal { fill: none; stroke: var(--alarm-glow); stroke-width: 3.5; stroke-linecap: round; opacity: 0; }
 .ringing .peal { opacity: 1; }
 .ringing .bell { animation: swing 0.3s ease-in-out infinite alternate; }
 @keyframes swing { from { rotate: -22deg; } to { rotate: 22deg; } }

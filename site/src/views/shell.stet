@@ -9,6 +9,13 @@ fn lid_angle(shell: Shell) -> Int {
   }
 }
 
+// A clam by itself, in a picture that's just large enough. The caller's style sheet sizes it.
+pub view ClamPicture(berth: Berth, shell: Shell, is_tired: Bool, ...svg) {
+  <svg viewBox="-36 -46 74 68" aria-hidden="true" ...>
+    <ClamFigure berth={berth} shell={shell} is_tired={is_tired}/>
+  </svg>
+}
+
 pub view ClamFigure(berth: Berth, shell: Shell, is_tired: Bool) {
   <g class="clam tint-{berth}" class.shut={shell is :shut(_)}>
     <ellipse class="flesh" cx="1" cy="-3" rx="26" ry="12"/>

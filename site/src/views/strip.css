@@ -1,5 +1,5 @@
 .strip, .ruler { display: block; width: 100%; overflow: hidden; container-type: inline-size; }
-.strip { height: var(--strip-height, 2.375rem); background: #fffdf7; }
+.strip { height: var(--strip-height, 2.375rem); background: var(--white-paper); }
 .ruler { height: 30px; font-size: 11px; }
 .paper { transition: translate var(--slide, 0s) linear; }
 .stretched, .truck-mark { overflow: visible; }

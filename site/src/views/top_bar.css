@@ -1,6 +1,4 @@
 header {
-  --rally: #ffab9b;
-
   display: flex;
   flex-wrap: wrap;
   align-items: center;
@@ -15,16 +13,16 @@ h1 { font-size: 1.6rem; line-height: 1.1; }
 /* A fixed size keeps the bar still as the days' names change, and as All hands comes and goes. */
 .times { display: grid; align-content: center; width: 9.5rem; height: 2.25rem; text-align: right; white-space: nowrap; }
 #clock { margin: 0; font: 1.2rem var(--font-heading); font-variant-numeric: tabular-nums lining-nums; }
-#all-hands-end { margin: 0; color: var(--rally); font-size: 0.8rem; font-weight: 700; line-height: 1.1; }
+#all-hands-end { margin: 0; color: var(--coral); font-size: 0.8rem; font-weight: 700; line-height: 1.1; }
 
 .controls { display: flex; gap: 0.5rem; }
 .controls button { font-size: 0.875rem; }
 .play { width: 6rem; border: 0; background: var(--brass); color: var(--deep); font-weight: 700; }
 .play:hover { background: #f3cd79; }
 
-.all-hands { width: 6rem; padding-inline: 0; border: 1px solid var(--rally); background: none; color: var(--rally); font-weight: 700; }
+.all-hands { width: 6rem; padding-inline: 0; border: 1px solid var(--coral); background: none; color: var(--coral); font-weight: 700; }
 .all-hands:hover { background: #ffffff14; }
-.all-hands.called { background: var(--rally); color: var(--deep); }
+.all-hands.called { background: var(--coral); color: var(--deep); }
 
 .paces { display: flex; padding: 3px; border-radius: var(--radius); background: #ffffff14; }
 .paces button { min-height: 0; border: 0; background: none; box-shadow: none; color: var(--mist); }
@@ -39,7 +37,7 @@ h1 { font-size: 1.6rem; line-height: 1.1; }
 .trust > :first-child { display: flex; align-items: baseline; justify-content: space-between; }
 .trust b { color: var(--paper); font-size: 1.2rem; line-height: 1; }
 .bar { height: 6px; border-radius: 3px; background: #ffffff24; }
-.bar span { display: block; height: 100%; border-radius: inherit; background: #7fd6b4; transition: width 0.6s; }
+.bar span { display: block; height: 100%; border-radius: inherit; background: var(--mint); transition: width 0.6s; }
 
 /* A notice has a row of its own in the bar, so that it stays in view as a phone scrolls. */
 .notice { flex-basis: 100%; grid-column: 1 / -1; margin: 0; padding: 6px 12px; font-size: 0.85rem; line-height: 1.3; }
