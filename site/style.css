@@ -77,13 +77,35 @@ h1, h2, h3 { font-family: var(--font-heading); letter-spacing: 0; }
 .panel { padding: 10px 14px; border-radius: 12px; background: var(--paper); }
 .panel h2 { margin: 0; font-size: 1.1rem; }
 
-/* The layout changes at widths that are measured in text, so larger text gets a narrower one. */
-@media (max-width: 65.625em) {
+/*
+The layouts, and the sizes at which each begins. Most are measured in text, so that larger text gets
+a narrower layout. CSS can't name a size, so each query repeats it and says which layout it's for.
+To move one, change it here, and test/layout_sizes.py lists the queries that no longer agree.
+
+By the size of the window:
+  sticky-bar       68em 38em       Narrow or short: the top bar stays put, with its notice in it.
+  stacked          65.625em        The alarm and the logbook go side by side, above the pens.
+  narrow-notebook  50em            The notebook's guesses go under its days.
+  phone            40em            The page is one column, as are a report's days.
+  tiny-bar         22em            A phone with large text: the top bar takes more rows.
+  loose-bar        19em 30em 27em  Very short, or narrow and short: the bar scrolls away after all.
+
+A stacked page scrolls, so sticky-bar has to begin at a width no less than stacked does.
+
+By the width of the pens' panel, which the alarm may be beside:
+  two-line-rows    42.5rem         Each trace goes under its clam's controls.
+  three-line-rows  19rem           The rota gets a line too, and the call switches one each.
+
+In pixels, since the scene is a picture. With ordinary text, these begin with stacked and phone:
+  small-scene      1050px          The bubbles are larger.
+  phone-scene      640px           The scene loses its ends and bubbles, and has larger names.
+*/
+@media (max-width: 65.625em) { /* Layout: stacked */
   .desk { grid-template-columns: minmax(0, 1fr); }
-  .side-panels { grid-template: auto / 1fr 1fr; order: -1; }
+  .side-panels { --log-height: 11rem; grid-template: auto / 1fr 1fr; order: -1; }
 }
 
-@media (max-width: 40em) {
+@media (max-width: 40em) { /* Layout: phone */
   .side-panels { grid-template: auto / minmax(0, 1fr); order: 0; }
   .panel { padding-inline: 10px; }
   .watch { padding: 0 8px 20px; }

@@ -46,11 +46,11 @@
 .rota-heads .now { border-radius: 4px; background: var(--brass); color: var(--deep); }
 
 /* The controls make room for a remark, so that the row is no taller for it. */
-@container (width > 42.5rem) {
+@container (width > 42.5rem) { /* Layout: not two-line-rows */
   .feed:has(~ .remark), .remark ~ .rota button { height: 1.375rem; min-height: 0; }
 }
 
-@container (max-width: 42.5rem) {
+@container (max-width: 42.5rem) { /* Layout: two-line-rows */
   .gauge { grid-template-columns: 1fr; font-size: 0.65rem; }
   .track { height: 4px; }
   .rota-heads { font-size: 0.62rem; }

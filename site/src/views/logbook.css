@@ -2,7 +2,7 @@ section { display: grid; grid-template-rows: auto 1fr; gap: 4px; }
 header { display: flex; align-items: baseline; justify-content: space-between; }
 
 /* The log takes the height that's left, and never stretches the page. */
-.pages { contain: size; min-height: 5rem; overflow-y: auto; font-size: 0.82rem; line-height: 1.3; scrollbar-width: thin; }
+.pages { contain: size; min-height: var(--log-height, 5rem); overflow-y: auto; font-size: 0.82rem; line-height: 1.3; scrollbar-width: thin; }
 p { margin: 0; }
 
 .entry {
@@ -22,7 +22,3 @@ b { color: var(--good); }
 .handover { display: grid; gap: 6px; padding-top: 4px; font: italic 0.92rem/1.2 var(--font-heading); }
 .signature { color: var(--faint-ink); display: flex; align-items: baseline; justify-content: space-between; }
 .signature button { font: 0.85rem var(--font-sans); }
-
-@media (max-width: 65.625em) {
-  .pages { min-height: 11rem; }
-}

@@ -28,7 +28,7 @@ h3 { margin: 0; font-size: 1.1rem; }
 .choice.confirmed { border-color: var(--good); background: var(--pale-good); opacity: 1; }
 .ruled-out b { text-decoration: line-through; }
 
-@media (max-width: 50em) {
+@media (max-width: 50em) { /* Layout: narrow-notebook */
   .spread { grid-template-columns: minmax(0, 1fr); }
   .days { --strip-height: 36px; }
 }

@@ -8,6 +8,6 @@ input { margin: 0; }
 ul { margin: 0; padding: 0; list-style: none; }
 li { margin: 0; }
 
-@container (max-width: 19rem) {
+@container (max-width: 19rem) { /* Layout: three-line-rows */
   .switches { grid-template-columns: auto; row-gap: 6px; }
 }

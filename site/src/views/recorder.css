@@ -34,7 +34,7 @@ section { --slide: var(--tick); container-type: inline-size; padding-block: 8px;
 footer { display: grid; grid-template-columns: 1fr auto; align-items: start; gap: 8px; padding-top: 6px; }
 
 /* On a phone, each trace gets a line of its own, under the clam's controls. */
-@container (max-width: 42.5rem) {
+@container (max-width: 42.5rem) { /* Layout: two-line-rows */
   .line {
     grid-template:
       "who    feed   meals  rota   rota"
@@ -51,7 +51,7 @@ footer { display: grid; grid-template-columns: 1fr auto; align-items: start; gap
 }
 
 /* With large text too, the rota needs another line, or the controls would cover the name. */
-@container (max-width: 19rem) {
+@container (max-width: 19rem) { /* Layout: three-line-rows */
   .line {
     grid-template:
       "who    feed   meals"

@@ -13,7 +13,7 @@ small { padding: 1px 6px; border-radius: 4px; font-size: 0.76rem; font-weight: 7
 .next { display: flex; flex-wrap: wrap; align-items: center; gap: 8px 20px; padding: 10px 14px; border-radius: 8px; background: #f1e7cc; }
 .next p { flex: 1 1 20rem; }
 
-@media (max-width: 40em) {
+@media (max-width: 40em) { /* Layout: phone */
   .days { grid-template-columns: 1fr; gap: 2px; }
   .days li { flex-flow: row wrap; align-items: center; padding-bottom: 3px; }
   .days span { width: 2rem; }

@@ -48,13 +48,13 @@ stop { transition: stop-color var(--tick) linear; }
 @keyframes shake { 50% { translate: 1px 2px; } }
 
 /* On a phone that's held sideways, a bubble takes all the room that its berth has. */
-@media (max-width: 1050px) {
+@media (max-width: 1050px) { /* Layout: small-scene */
   .thought { transform-box: fill-box; transform-origin: bottom; scale: 1.5; }
   .thought text { font-size: 13.5px; }
 }
 
 /* A phone gives up the scene's two ends, to keep the clams large enough to see. */
-@media (max-width: 640px) {
+@media (max-width: 640px) { /* Layout: phone-scene */
   svg { aspect-ratio: 1010 / 330; }
   .name { font: 34px var(--font-sans); text-anchor: middle; translate: 16px 15px; }
   .lamp { transform-box: fill-box; transform-origin: center; translate: 27px 37px; scale: 1.7; }

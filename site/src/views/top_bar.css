@@ -43,7 +43,7 @@ h1 { font-size: 1.6rem; line-height: 1.1; }
 .notice { flex-basis: 100%; grid-column: 1 / -1; margin: 0; padding: 6px 12px; font-size: 0.85rem; line-height: 1.3; }
 
 /* On a large screen it lies over the sky instead, between the rain and the bell, so nothing moves. */
-@media (width > 68em) and (height > 38em) {
+@media (width > 68em) and (height > 38em) { /* Layout: not sticky-bar */
   .notice {
     position: fixed;
     inset-inline: 0 4vw;
@@ -62,11 +62,11 @@ h1 { font-size: 1.6rem; line-height: 1.1; }
 button:focus-visible { outline-color: white; }
 
 /* On a narrow or short screen the page scrolls, so the clock and its controls stay at the top. */
-@media (max-width: 68em), (max-height: 38em) {
+@media (max-width: 68em), (max-height: 38em) { /* Layout: sticky-bar */
   header { position: sticky; top: 0; z-index: 1; column-gap: 0.75rem; margin-inline: -8px; padding: 8px; background: var(--deep); }
 }
 
-@media (max-width: 40em) {
+@media (max-width: 40em) { /* Layout: phone */
   header {
     display: grid;
     grid-template: "title title tools" 2.75rem "clock trust trust" "controls controls controls" / 1fr auto auto;
@@ -85,7 +85,7 @@ button:focus-visible { outline-color: white; }
 }
 
 /* This is a phone with large text. */
-@media (max-width: 22em) {
+@media (max-width: 22em) { /* Layout: tiny-bar */
   header {
     grid-template: "title title" 2.75rem "trust tools" 2.75rem "clock clock" "controls controls" / 1fr auto;
     top: calc(-5.5rem - 14px);
@@ -97,6 +97,6 @@ button:focus-visible { outline-color: white; }
 }
 
 /* Where the bar and its notice would leave too little of the screen, they scroll with the page. */
-@media (max-height: 19em), (max-width: 30em) and (max-height: 27em) {
+@media (max-height: 19em), (max-width: 30em) and (max-height: 27em) { /* Layout: loose-bar */
   header { position: static; }
 }
