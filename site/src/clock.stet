@@ -1,6 +1,5 @@
 // Whether the game's clock is running, how fast, and why it has stopped. timekeeper.stet moves it.
 import ./rules/calls { CallReason }
-import ./rules/works { Works }
 
 pub table Pace | label: Str | tick_time: Duration {
   slow         | "Slow"     | 400ms
@@ -39,7 +38,7 @@ pub fn is_just_called() -> Bool {
   @state is :called(at, _) and Clock.monotonic() - at < reaction_time
 }
 
-// An order takes away the reasons for a call that are no longer true.
-pub fn drop_answered_reasons(works: Works) {
-  if @state is :called(at, reasons) { @state = :called(at, calls.still_true(reasons, works)) }
+// Leaves the call, if there is one, with just these of its reasons.
+pub fn keep_reasons(take reasons: List<CallReason>) {
+  if @state is :called(at, _) { @state = :called(at, reasons) }
 }

@@ -4,32 +4,33 @@ import widgets/dialog
 import ./clock
 import ./rules/calls { CallReason, Wanted }
 import ./rules/river { berth_count }
-import ./rules/watch { Diary, Order, Watch, replay }
+import ./rules/watch { Diary, Order, replay }
 import ./saves
 import ./sheets
 
 // Only one tab can keep the watch, so this one stops and shows what another has done.
-live save = saves.slot(on.takeover: replace_game(replay(value)))
+live save = saves.slot(on.takeover: replace_game(value))
 
-pub var watch = replay(@save.found else Diary { seed: new_seed() })
+pub var watch = replay(@save.found else new_diary())
 
 pub live works = @watch.works
 pub live is_save_lost = @save.is_lost
 
-fn new_seed() -> Int { Random.below(1_000_000_000) }
+fn new_diary() -> Diary { Diary { seed: Random.below(1_000_000_000) } }
 
 // A save that can't be read is left until the keeper does something, since a newer version of the
 // page may be using it. A first season is saved at once, so that a reload has the same clams.
 task open_page {
-  sheets.reset_for(@watch)
+  sheets.reset_at(@watch.works.now)
   if @save.found is none and not @save.is_lost { save_or_follow_other_tab() }
 }
 
-// Puts another game on the page, and leaves nothing of the last one running or open.
-fn replace_game(take watch: Watch) {
-  @watch = watch
+// Puts another game on the page, and leaves nothing of the last one running or open. The sheets get
+// just the time, since a page copies all of a var that's passed to code that changes another.
+fn replace_game(diary: Diary) {
+  @watch = replay(diary)
   clock.stop()
-  sheets.reset_for(@watch)
+  sheets.reset_at(@watch.works.now)
 }
 
 // If another tab has saved since this one last heard, that game replaces this one here, and
@@ -55,13 +56,13 @@ pub action start_over() {
 
 // This doesn't ask. A claim in app.stet names it, and proves that it's only reached after a yes.
 fn start_season() {
-  replace_game(Watch(new_seed()))
+  replace_game(new_diary())
   save_or_follow_other_tab()
 }
 
 pub fn give(order: Order) {
   @watch.obey(order)
-  clock.drop_answered_reasons(@watch.works)
+  clock.keep_reasons(calls.still_true(clock.reasons, @watch.works))
   save_or_follow_other_tab()
 }
 

@@ -1,8 +1,6 @@
 // Which sheet, if any, is laid over the page.
-import ./rules/calendar { Week }
-import ./rules/report
+import ./rules/calendar { Tick, Week }
 import ./rules/river { Berth }
-import ./rules/watch { Watch }
 
 pub type SheetChoice = notebook(Berth) | report(Week) | help
 
@@ -13,9 +11,9 @@ pub fn open(choice: SheetChoice) { @current = choice }
 pub fn close() { @current = none }
 
 // A game that has just come onto the page has nothing open but a report that's due.
-pub fn reset_for(watch: Watch) { @current = report_due(watch) }
+pub fn reset_at(now: Tick) { @current = report_due(now) }
 
 // The report on the week that has just ended, if one has.
-pub fn report_due(watch: Watch) -> SheetChoice? {
-  if watch.works.now % calendar.week == 0 { :report(report.weeks_done(watch) - 1) } else { none }
+pub fn report_due(now: Tick) -> SheetChoice? {
+  if now % calendar.week == 0 { :report(now / calendar.week - 1) } else { none }
 }

@@ -31,7 +31,7 @@ task keep_time {
 }
 
 fn stop_for_report() {
-  report = sheets.report_due(game.watch) else return
+  report = sheets.report_due(game.works.now) else return
   clock.stop()
   sheets.open(report)
 }
