@@ -10,9 +10,15 @@ from chromium import open_tab
 
 MEASURE = pathlib.Path(__file__).with_name("layout_faults.js").read_text()
 
+# These are ticks in the season of seed 1.
+BEFORE_FIRST_ALARM = 244  # Tuesday 16:40
+BEFORE_NELL_TIRES = 289  # Wednesday 00:10
+SECOND_MONDAY = 1100  # 15:20
+SEASONS_END = 4032
+
 
 def first_alarm(tab):
-    tab.open_save({"seed": 1, "now": 244})
+    tab.open_save({"seed": 1, "now": BEFORE_FIRST_ALARM})
     tab.click(".play")
     tab.wait_for("#call")
 
@@ -22,7 +28,8 @@ def every_warning(tab):
     orders = [{"guess": [berth, "sleepyhead"]} for berth in range(8)]
     orders += [{"leave_to_porter": [0, True]}, {"rest": [0, "night", False]}, "all_hands"]
     orders += [{"set_dials": [8, 9]}]
-    tab.open_save({"seed": 1, "now": 289, "orders": [{"at": 289, "order": it} for it in orders]})
+    dated = [{"at": BEFORE_NELL_TIRES, "order": it} for it in orders]
+    tab.open_save({"seed": 1, "now": BEFORE_NELL_TIRES, "orders": dated})
     tab.click(".play")
     tab.wait_for(":root:has(#call):has(.unfed):has(#shortfall):has(.called)")
 
@@ -33,12 +40,12 @@ def lost_save(tab):
 
 
 def last_report(tab):
-    tab.open_save({"seed": 1, "now": 4032})
+    tab.open_save({"seed": 1, "now": SEASONS_END})
     tab.wait_for("#outlook")
 
 
 def notebook(tab):
-    tab.open_save({"seed": 1, "now": 1100})
+    tab.open_save({"seed": 1, "now": SECOND_MONDAY})
     tab.click(".who")
     tab.wait_for(".choice")
 
